@@ -6,8 +6,11 @@ pub const cell_side = 1_954_745
 pub const cells_per_league = 3
 pub const league = cells_per_league * cell_side
 
+// This has room for the map, and for far more than a stride beyond each of its edges.
+pub type Coordinate = Int where -100 * league <= it <= 100 * league
+
 // x runs east from the map's top left corner, and y runs south.
-pub data Point { x: Int, y: Int }
+pub data Point { x: Coordinate, y: Coordinate }
 
 // Degrees clockwise from north.
 pub type Bearing = Int where 0 <= it < 360
@@ -64,7 +67,12 @@ pub spec fn are_a_stride_apart(a: Point, b: Point) -> Bool {
   (b.x - a.x) * (b.x - a.x) + (b.y - a.y) * (b.y - a.y) == (7 * league) * (7 * league)
 }
 
-// This is rounded, so it's for planning and reporting, and never judges a landing.
+// These two are rounded, so they're for planning and reporting, and never judge a landing.
+pub fn Point.bearing_to(self, other: Point) -> Bearing {
+  degrees = F64(other.x - @x).atan2(F64(@y - other.y)).to_degrees()
+  turned(0, degrees.round().to_int_clamped(-180, 180))
+}
+
 pub fn Point.leagues_to(self, other: Point) -> F64 {
   F64(other.x - @x).hypot(F64(other.y - @y)) / F64(league)
 }

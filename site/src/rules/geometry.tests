@@ -20,3 +20,4 @@ test "north is up the map, and east is to the right" {
 
 expect turned(350, 20) == 10 and turned(10, -20) == 350
 expect at_leagues(1.0, 1.0).leagues_to(at_leagues(4.0, 5.0)).is_near(5.0, 1e-9)
+expect at_leagues(5.0, 5.0).bearing_to(at_leagues(4.0, 6.0)) == 225
