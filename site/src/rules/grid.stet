@@ -4,8 +4,11 @@ import ./geometry { Point, cell_side }
 pub const columns = 144
 pub const rows = 108
 
+// This holds the cell of any Point. Having a range keeps the survey's arithmetic quick.
+pub type Line = Int where -1000 <= it <= 1000
+
 // A cell includes its north and west edges. It may be off the map.
-pub data Cell { column: Int, row: Int }
+pub data Cell { column: Line, row: Line }
 
 pub fn cell_at(point: Point) -> Cell {
   Cell { column: point.x.floor_div(cell_side), row: point.y.floor_div(cell_side) }

@@ -1,6 +1,6 @@
 // What the ground is like at each point of the map.
 import ./geometry { Point, cell_side, cells_per_league }
-import ./grid { Cell, cell_at, columns, rows }
+import ./grid { Cell, Line, cell_at, columns, rows }
 
 pub type Ground = meadow | hilltop | marsh | water
 
@@ -22,7 +22,7 @@ pub fn Layer.new(level_at: fn(F64, F64) -> F64) -> Layer {
 }
 
 // The level at the north-west corner of a cell.
-pub fn Layer.level(self, column: Int, row: Int) -> Int { @levels[row * (columns + 1) + column] }
+pub fn Layer.level(self, column: Line, row: Line) -> Int { @levels[row * (columns + 1) + column] }
 
 fn Layer.covers(self, point: Point) -> Bool {
   Cell { column, row } = cell_at(point)

@@ -1,0 +1,57 @@
+import ./chart { is_in_village, slack }
+import ./geometry { at_leagues, turned }
+import ./grid { all_cells }
+import ./samples { disc, park }
+
+test "a number always gives the same country, and the next number gives another" {
+  expect generate(7) == generate(7)
+  expect generate(7).post_office != generate(8).post_office
+}
+
+test "a country has seven villages, on firm ground, and each has a neighbor next door" {
+  country = generate(each(1, 2, 3, 20270108, 99_999_999))
+  expect Set.of(country.villages.map(village => village.name)).size == 7
+
+  sites = [country.post_office] + country.villages.map(village => village.address())
+  for site in sites {
+    expect sites.count(other => 3.0 < site.leagues_to(other) < 5.5) == 1
+    expect sites.count(other => site.leagues_to(other) <= 3.0) == 1
+    for cell in all_cells() {
+      if is_in_village(cell.middle(), site) {
+        expect country.terrain.ground_at(cell.middle()).is_firm()
+      }
+    }
+  }
+}
+
+test "a country has every kind of ground inland" {
+  country = generate(each(1..=5))
+  inland = all_cells().filter(cell => 24 <= cell.column < 120 and 18 <= cell.row < 90)
+  grounds = inland.map(cell => country.terrain.ground_at(cell.middle()))
+  expect Set.of(grounds).size == 4
+}
+
+test "a courier who is always as early or as late as allowed still finds every village" {
+  country = generate(each(11, 12))
+  error = each(-slack, slack)
+  for village in country.villages {
+    var heel = country.post_office
+    for _ in 0..Int(village.chart.advice_at(heel).strides) {
+      if is_in_village(heel, village.address()) { break }
+      heel = heel.stepped(turned(village.chart.advice_at(heel).aim, error))
+      expect country.terrain.ground_at(heel).is_firm()
+    }
+
+    expect heel.leagues_to(village.address()) <= 1.5
+  }
+}
+
+test "a country is refused if a route is flooded, or its post office is" {
+  chart = survey(park(), at_leagues(16.0, 18.0)) else panic("the park has no chart")
+  villages = [Village { name: "Aby", letter: "A bill", chart }]
+  expect Country.verified("Park", park(), at_leagues(20.0, 18.0), villages) is not none
+  expect Country.verified("Park", park(), at_leagues(20.0, 11.0), villages) is none
+
+  flooded = Terrain { ..park(), water: disc(9.0, 18.0, 1.0) }
+  expect Country.verified("Park", flooded, at_leagues(20.0, 18.0), villages) is none
+}
