@@ -1,4 +1,7 @@
 // Ground that is simple enough to work out answers on by hand.
+import ./country { Country, Village }
+import ./geometry { at_leagues }
+import ./survey { survey }
 import ./terrain { Layer, Terrain }
 
 pub fn disc(east: F64, south: F64, radius: F64) -> Layer {
@@ -12,4 +15,16 @@ pub fn park() -> Terrain {
     marsh: disc(27.0, 18.0, 2.0),
     hills: disc(20.0, 25.0, 2.0),
   }
+}
+
+// The post office is at (20, 18). Aby is a stride to its west, and Beeham is a stride south of Aby.
+pub fn parkland(terrain: Terrain = park()) -> Frozen<Country> {
+  villages = [village(terrain, "Aby", 13.0, 18.0), village(terrain, "Beeham", 13.0, 25.0)]
+  country = Country.verified("Parkland", terrain, at_leagues(20.0, 18.0), villages)
+  Frozen.of(country else panic("the park's routes weren't verified"))
+}
+
+fn village(terrain: Terrain, name: Str, east: F64, south: F64) -> Village {
+  chart = survey(terrain, at_leagues(east, south)) else panic("{name} has no chart")
+  Village { name, letter: "A bill", chart }
 }

@@ -1,0 +1,60 @@
+import ./geometry { at_leagues, turned }
+import ./samples { disc, park, parkland }
+import ./terrain { Terrain }
+
+const start = Round(parkland())
+
+test "a stride plants the free boot, and the other sets off from where it stood" {
+  var round = start
+  expect round.swing() == Swing { foot: :left, from: 180, ground: :meadow }
+  expect round.put_down(180) == :stood(:hilltop)
+  expect round.heel() == at_leagues(20.0, 25.0)
+  expect round.swing() == Swing { foot: :right, from: 0, ground: :hilltop }
+}
+
+test "the next swing starts exactly opposite the last stride" {
+  for bearing in 20..340 {
+    var round = start
+    _ = round.put_down(bearing)
+    expect round.swing().from == turned(bearing, 180)
+  }
+}
+
+test "a lake refuses the boot, at the cost of a stride" {
+  var round = start
+  expect round.put_down(0) == :splash
+  expect round.score() == 1 and round.trail.strides() == 0
+  expect round.swing().foot == :left
+}
+
+test "a letter is delivered once, and the last one finishes the round" {
+  var round = start
+  expect round.put_down(270) == :delivered(0)
+  expect round.put_down(90) == :stood(:meadow)
+  expect round.put_down(270) == :stood(:meadow)
+  expect round.undelivered() == [1] and not round.is_finished()
+  expect round.put_down(180) == :delivered(1)
+  expect round.is_finished()
+  expect (round.delivered_on(0), round.delivered_on(1)) == (some(1), some(4))
+}
+
+test "sinking two strides into a marsh takes two strides back, on alternate feet" {
+  var round = Round(parkland(Terrain { ..park(), marsh: disc(30.5, 18.0, 4.0) }))
+  expect round.put_down(90) == :stood(:marsh)
+  expect round.put_down(90) == :stood(:marsh)
+  round.scramble_back()
+  heels = [20.0, 27.0, 34.0, 27.0, 20.0].map(east => at_leagues(east, 18.0))
+  expect round.trail.prints.map(print => print.heel) == heels
+  expect round.trail.prints.map(print => print.foot) == [:right, :left, :right, :left, :right]
+  expect round.score() == 4
+}
+
+test "sinking goes back to the latest firm ground, and not to the start" {
+  var round = start
+  for bearing in [180, 45] { _ = round.put_down(bearing) }
+  expect round.put_down(90) == :stood(:meadow)
+  firm = round.heel()
+  expect round.put_down(300) == :stood(:marsh)
+  round.scramble_back()
+  expect round.heel() == firm and round.score() == 5
+}
