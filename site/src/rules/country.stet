@@ -36,6 +36,10 @@ pub fn Country.verified(
   Country { name, terrain, post_office, villages }
 }
 
+pub fn Country.sites(self) -> List<Point> {
+  [@post_office] + @villages.map(village => village.address())
+}
+
 pub fn generate(number: CountryNumber) -> Country {
   var rng = random.new(number)
   loop {

@@ -12,7 +12,7 @@ test "a country has seven villages, on firm ground, and each has a neighbor next
   country = generate(each(1, 2, 3, 20270108, 99_999_999))
   expect Set.of(country.villages.map(village => village.name)).size == 7
 
-  sites = [country.post_office] + country.villages.map(village => village.address())
+  sites = country.sites()
   for site in sites {
     expect sites.count(other => 3.0 < site.leagues_to(other) < 5.5) == 1
     expect sites.count(other => site.leagues_to(other) <= 3.0) == 1
