@@ -1,15 +1,19 @@
-import ./drawing/ornaments { Ornaments }
-import ./drawing/paper
-import ./drawing/places { Places }
-import ./drawing/scenery { Scenery }
-import ./rules/country { generate }
+import ./dispatch { Dispatch }
+import ./game
+import ./stage { Stage }
 
-var country = Frozen.of(generate(1))
+// Space takes a stride wherever the focus is, since there's no time to go and find a button.
+fn hear_key(event: KeyEvent) {
+  if event.key != " " or game.is_finished { return }
+  event.prevent_default()
+  if not event.repeat { game.put_down() }
+}
 
 view Page() {
-  <svg viewBox="0 0 {paper.width} {paper.height}" role="img" aria-label="A map of {@country.name}">
-    <Scenery country={@country}/>
-    <Ornaments/>
-    <Places country={@country} waiting={[0, 1, 2, 3, 4, 5, 6]}/>
-  </svg>
+  <main class="light" on.keydown={hear_key(event)}>
+    <div class="table">
+      <Stage/>
+      <Dispatch/>
+    </div>
+  </main>
 }

@@ -1,14 +1,123 @@
-import test_tabs { css, open_tab }
-import ./rules/country { generate }
+import test_tabs { BrowserTab, css, open_blank_tab, wait }
+import ./player {
+  drawn_bearing, free_heel, headline, leagues_between, open_country_one, planted_heel, step_at,
+  turn_between, wait_for_bearing,
+}
 
 with test_tabs
 
-test "each village is drawn at its address, under its own name" {
-  tab = open_tab("/")
-  villages = generate(1).villages
-  expect tab.texts(css(".village")) == villages.map(village => village.name)
-  for village in villages {
-    transform = tab.attribute(css(".village", text: village.name), "transform")
-    expect transform == paper.spot(village.address()).translation()
+fn strides_drawn(tab: BrowserTab) -> Int { tab.count(css(".print")) - 1 }
+
+fn degrees_swung_in_a_second(tab: BrowserTab) -> F64 {
+  from = drawn_bearing(tab)
+  wait(1s)
+  turn_between(from, drawn_bearing(tab))
+}
+
+test "the boot lands where it was drawn, seven leagues off, and the other takes its turn" {
+  tab = open_country_one()
+  for (bearing, foot) in [(40, "left"), (200, "right"), (20, "left")] {
+    wait_for_bearing(tab, bearing)
+    (from, to) = (planted_heel(tab), free_heel(tab))
+    expect leagues_between(from, to).is_near(7.0, 0.01)
+    tab.click("Put the {foot} boot down")
+    expect planted_heel(tab) == to and free_heel(tab) == from
   }
+
+  expect strides_drawn(tab) == 3
+}
+
+test "the swing is half as fast on a hilltop, and each boot goes its own way round" {
+  tab = open_country_one()
+  wait(100ms)
+  expect degrees_swung_in_a_second(tab).is_near(50.0, 2.0)
+  step_at(tab, 40)
+  expect headline(tab) == "Firm ground."
+  expect degrees_swung_in_a_second(tab).is_near(-100.0, 3.0)
+}
+
+test "a lake refuses the boot, which swings on from there" {
+  tab = open_country_one()
+  home = planted_heel(tab)
+  step_at(tab, 140)
+  expect headline(tab) == "Splash!"
+  expect planted_heel(tab) == home and strides_drawn(tab) == 0
+  expect tab.is_visible("Put the left boot down") and drawn_bearing(tab).is_near(140.0, 2.0)
+}
+
+test "a boot that lingers in a marsh sinks, and the courier goes back" {
+  tab = open_country_one()
+  home = planted_heel(tab)
+  step_at(tab, 265)
+  wait(2400ms)
+  expect headline(tab) == "Marsh!" and tab.count(css(".mire")) == 1
+  wait(200ms)
+  expect tab.is_visible("You scrambled back to firm ground, which took 1 stride.")
+  expect planted_heel(tab) == home and tab.count(css(".mire")) == 0
+
+  // The press that came just too late isn't taken as a new stride.
+  tab.press("space")
+  wait(10s)
+  expect strides_drawn(tab) == 2 and tab.is_visible("Put the left boot down")
+}
+
+test "a quick foot crosses a marsh" {
+  tab = open_country_one()
+  step_at(tab, 265)
+  step_at(tab, 280)
+  wait(5s)
+  expect headline(tab) == "Delivered to Much Puddlethorpe." and strides_drawn(tab) == 2
+}
+
+test "nobody sinks while the tab is hidden" {
+  tab = open_country_one()
+  step_at(tab, 265)
+  tab.hide()
+  wait(1m)
+  tab.show()
+  wait(1s)
+  expect headline(tab) == "Marsh!"
+}
+
+test "a double press, a held key and a right click take no extra stride" {
+  tab = open_country_one()
+  wait_for_bearing(tab, 40)
+  tab.key_down("space")
+  wait(1s)
+  tab.key_repeat("space")
+  tab.key_up("space")
+  tab.right_click(css(".stage"))
+  expect strides_drawn(tab) == 1
+  tab.double_click(css(".stage"))
+  expect strides_drawn(tab) == 2
+}
+
+test "the button takes one stride, however long it's held and whichever key presses it" {
+  tab = open_country_one()
+  wait_for_bearing(tab, 40)
+  tab.hover(css(".stride"))
+  tab.pointer_down()
+  expect strides_drawn(tab) == 1
+  wait(300ms)
+  tab.pointer_up()
+  expect strides_drawn(tab) == 1
+
+  for i, key in ["enter", "space"] {
+    wait_for_bearing(tab, if i == 0 { 200 } else { 20 })
+    tab.focus(css(".stride"))
+    tab.key_down(key)
+    wait(300ms)
+    tab.key_repeat(key)
+    tab.key_up(key)
+    expect strides_drawn(tab) == 2 + i
+  }
+}
+
+test "a finger on the map takes one stride" {
+  tab = open_blank_tab()
+  tab.add_touch_screen()
+  tab.visit("/?country=1")
+  wait_for_bearing(tab, 40)
+  tab.tap(css(".stage"))
+  expect strides_drawn(tab) == 1
 }

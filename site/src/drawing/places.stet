@@ -78,7 +78,7 @@ view Village(is_waiting: Bool) {
 
 view PostOffice() {
   <path d="M-15 14v-16h30v16z" fill={inks.paper}/>
-  <path d="M-18-2l6-9h24l6 9z" fill={inks.blue}/>
+  <path d="M-18-2l6-9h24l6 9z" fill={inks.umber}/>
   <path d="M-3 14v-7a3 3 0 0 1 6 0v7zM-11 3h4v5h-4zM7 3h4v5h-4z" fill={inks.ink} stroke="none"/>
   <path d="M0-11v-14l12 3.5l-12 3.5" fill={inks.red}/>
 }

@@ -1,0 +1,48 @@
+.dispatch {
+  display: flex;
+  gap: 0.5rem 1.25rem;
+  align-items: center;
+  padding: 0.6rem 1.25rem;
+  border-top: 1px solid var(--rule);
+}
+
+/* The height is fixed so that the map doesn't jump when the words change. */
+p {
+  flex: 1;
+  align-content: center;
+  height: 2.7em;
+  margin: 0;
+  overflow-y: auto;
+  line-height: 1.35;
+}
+
+.stride {
+  min-width: 15rem;
+  height: 3rem;
+  border: 0;
+  background: var(--red);
+  color: white;
+  font-size: 1.05rem;
+  touch-action: manipulation;
+  user-select: none;
+  -webkit-user-select: none;
+}
+
+.stride.right {
+  background: var(--blue);
+}
+
+@media (max-width: 52rem) and (orientation: portrait) {
+  .dispatch {
+    flex-direction: column;
+    align-items: stretch;
+    padding: 0.4rem 0.75rem 0.75rem;
+  }
+
+  p {
+    flex: none;
+    height: 4.1em;
+    font-size: 0.92rem;
+    text-align: center;
+  }
+}

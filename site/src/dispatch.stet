@@ -1,0 +1,47 @@
+// The line under the map that says what has just happened, and the button that takes a stride.
+import ./game { News }
+import ./rules/round { Round }
+
+pub view Dispatch() {
+  live (headline, detail) = wording(game.news, game.round)
+
+  <div class="dispatch">
+    <p role="status"><strong>{@headline}</strong>" "<span>{@detail}</span></p>
+    // A click comes only as the button is let go, which is too late. So a pointer is heard as it
+    // goes down, and a click counts only if it came from a key or from assistive software.
+    <button
+      id="stride"
+      class="stride"
+      class.right={game.swing.foot == :right}
+      on.pointerdown={if event.button == 0 { game.put_down() }}
+      on.keydown.enter={if event.repeat { event.prevent_default() }}
+      on.click={if event.click_count == 0 { game.put_down() }}
+    >
+      "Put the {game.swing.foot.name} boot down"
+    </button>
+  </div>
+}
+
+fn wording(news: News, round: Round) -> (Text, Text) {
+  match news {
+    :set_out => (
+      "Every stride is exactly seven leagues.",
+      "Press Space or tap the map to put the swinging boot down. Land its heel in a red circle to deliver a letter.",
+    )
+    :landed(:splash) => (
+      "Splash!",
+      "The boots won't stand in water. That cost a stride, and the same boot swings on.",
+    )
+    :landed(:stood(:marsh)) => ("Marsh!", "Step again before the boot sinks.")
+    :landed(:stood(:hilltop)) => ("A hilltop.", "The swing is half as fast up here, so aim well.")
+    :landed(:stood(_)) => ("Firm ground.", "Take as long as you like. Only strides are counted.")
+    :landed(:delivered(village)) => (
+      "Delivered to {round.country.villages[village].name}.",
+      "{round.undelivered().size.with_noun("letter", "letters")} to go.",
+    )
+    :sank(strides) => (
+      "Sunk!",
+      "You scrambled back to firm ground, which took {strides.with_noun("stride", "strides")}.",
+    )
+  }
+}

@@ -1,0 +1,48 @@
+// Plays the page as a person does, by watching the boot and pressing when it's in the right place.
+import test_tabs { BrowserTab, css, open_tab, wait }
+import ./drawing/paper { Spot }
+
+// The post office here is on a hilltop. A stride from it, there's meadow at 40 degrees, a lake at
+// 140, a marsh at 265 and more hill at 340.
+pub fn open_country_one() -> BrowserTab { open_tab("/?country=1") }
+
+// Where something is on the map. Its transform reads "translate(X Y)".
+pub fn spot_of(tab: BrowserTab, target: Str) -> Spot {
+  transform = tab.attribute(target, "transform") else panic("{target} has no transform")
+  numbers = transform.replace("translate(", "").replace(")", "").split(' ').list()
+  [x, y] = numbers.filter_map(number => number.to_float()) else panic("can't read {transform}")
+  Spot { x, y }
+}
+
+pub fn planted_heel(tab: BrowserTab) -> Spot { spot_of(tab, css(".planted-heel")) }
+pub fn free_heel(tab: BrowserTab) -> Spot { spot_of(tab, css(".free-heel")) }
+
+pub fn leagues_between(a: Spot, b: Spot) -> F64 { (a.x - b.x).hypot(a.y - b.y) / 20.0 }
+
+// The compass bearing of the free heel, as it's drawn.
+pub fn drawn_bearing(tab: BrowserTab) -> F64 {
+  reach = free_heel(tab) - planted_heel(tab)
+  reach.x.atan2(-reach.y).to_degrees().floor_mod(360.0)
+}
+
+// How far it is clockwise from one bearing to another, from -180 to 180.
+pub fn turn_between(from: F64, to: F64) -> F64 { (to - from + 180.0).floor_mod(360.0) - 180.0 }
+
+// Waits until the boot is drawn at a bearing, to within the turn of one frame.
+pub fn wait_for_bearing(tab: BrowserTab, bearing: Int) {
+  wait(700ms)
+  for _ in 0..2000 {
+    off = turn_between(drawn_bearing(tab), F64(bearing)).abs()
+    if off < 1.5 { return }
+    wait(Duration.from_ms(max(10, (off * 8.0).to_int_clamped() - 20)))
+  }
+
+  panic("the boot never reached {bearing}")
+}
+
+pub fn step_at(tab: BrowserTab, bearing: Int) {
+  wait_for_bearing(tab, bearing)
+  tab.press("space")
+}
+
+pub fn headline(tab: BrowserTab) -> Text { tab.texts(css(".dispatch strong")).join("") }

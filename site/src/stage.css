@@ -1,0 +1,51 @@
+.stage {
+  container-type: size;
+  position: relative;
+  overflow: clip;
+  background: var(--sea);
+  cursor: pointer;
+  touch-action: manipulation;
+  user-select: none;
+  -webkit-user-select: none;
+  -webkit-tap-highlight-color: transparent;
+}
+
+/* The sheet fits the stage if it can do that legibly. Otherwise it slides to follow the planted
+   heel, which is --east and --south leagues from its corner, and it stops at its own edges. */
+.sheet {
+  --fitted: min(100cqw / 48, 100cqh / 36);
+  --league: max(var(--fitted), 15px);
+  --spare-x: calc(100cqw - 48 * var(--league));
+  --spare-y: calc(100cqh - 36 * var(--league));
+  position: absolute;
+  width: calc(48 * var(--league));
+  height: calc(36 * var(--league));
+  translate:
+    clamp(
+      min(var(--spare-x), var(--spare-x) / 2),
+      50cqw - var(--east) * var(--league),
+      max(0px, var(--spare-x) / 2)
+    )
+    clamp(
+      min(var(--spare-y), var(--spare-y) / 2),
+      50cqh - var(--south) * var(--league),
+      max(0px, var(--spare-y) / 2)
+    );
+}
+
+.sheet > svg {
+  position: absolute;
+  width: 100%;
+  height: 100%;
+  overflow: visible;
+}
+
+.moving {
+  will-change: transform;
+}
+
+@media (prefers-reduced-motion: no-preference) {
+  .sheet {
+    transition: translate 0.45s ease-out;
+  }
+}

@@ -1,0 +1,36 @@
+// The map that is played on. A press anywhere on it puts the boot down.
+import ./drawing/courier { Courier }
+import ./drawing/footprints { Footprints }
+import ./drawing/ornaments { Ornaments }
+import ./drawing/paper
+import ./drawing/places { Places }
+import ./drawing/scenery { Scenery }
+import ./game
+
+pub view Stage() {
+  live heel = paper.spot(game.round.heel())
+
+  <div class="stage" on.pointerdown={if event.button == 0 { game.put_down() }}>
+    <div class="sheet" style.--east={@heel.x / paper.scale} style.--south={@heel.y / paper.scale}>
+      // The moving parts have a picture of their own, so the scenery isn't repainted each frame.
+      <svg
+        viewBox="0 0 {paper.width} {paper.height}"
+        role="img"
+        aria-label="A map of {game.country.name}"
+      >
+        <Scenery country={game.country}/>
+        <Ornaments/>
+        <Places country={game.country} waiting={game.waiting}/>
+        <Footprints prints={game.round.trail.prints}/>
+      </svg>
+      <svg class="moving" viewBox="0 0 {paper.width} {paper.height}" aria-hidden="true">
+        <Courier
+          planted={@heel}
+          free={paper.spot(game.round.heel().stepped(game.bearing))}
+          swing={game.swing}
+          swung_ms={game.swung_ms}
+        />
+      </svg>
+    </div>
+  </div>
+}
