@@ -26,6 +26,7 @@ body {
 
 main {
   display: grid;
+  grid-template-columns: 20rem minmax(0, 1fr);
   height: 100dvh;
   background: var(--paper);
   color: var(--ink);
@@ -36,4 +37,49 @@ main {
   grid-template-rows: minmax(0, 1fr) auto;
   min-width: 0;
   min-height: 0;
+}
+
+.desk {
+  display: flex;
+  flex-direction: column;
+  gap: 0.8rem;
+  padding: 1rem 1.1rem;
+  overflow-y: auto;
+  border-right: 1px solid var(--rule);
+}
+
+h1 {
+  margin: 0;
+  font-size: 1.6rem;
+  line-height: 1.1;
+}
+
+h1 em {
+  color: var(--red);
+}
+
+.desk header p {
+  margin: 0.15rem 0 0;
+  color: var(--faded-ink);
+}
+
+@media (max-width: 52rem) and (orientation: portrait) {
+  main {
+    grid-template: auto minmax(0, 1fr) / minmax(0, 1fr);
+  }
+
+  .desk {
+    gap: 0.35rem;
+    padding: 0.5rem 0.75rem 0.2rem;
+    border-right: 0;
+  }
+
+  h1 {
+    font-size: 1.2rem;
+  }
+
+  .desk header p {
+    margin: 0;
+    font-size: 0.85rem;
+  }
 }

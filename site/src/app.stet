@@ -1,16 +1,43 @@
+import widgets/shortcuts { Command }
 import ./dispatch { Dispatch }
 import ./game
+import ./mailbag { Mailbag, Tally }
 import ./stage { Stage }
 
-// Space takes a stride wherever the focus is, since there's no time to go and find a button.
+type Shortcut = next_letter | previous_letter
+
+const commands: List<Command<Shortcut>> = [
+  Command { id: :next_letter, label: "Make for the next village in the bag", keys: "right" },
+  Command { id: :previous_letter, label: "Make for the one before", keys: "left" },
+]
+
+var listener = shortcuts.Listener()
+
 fn hear_key(event: KeyEvent) {
-  if event.key != " " or game.is_finished { return }
-  event.prevent_default()
-  if not event.repeat { game.put_down() }
+  // Space takes a stride wherever the focus is, since there's no time to go and find a button.
+  if event.key == " " and not game.is_finished {
+    event.prevent_default()
+    if not event.repeat { game.put_down() }
+    return
+  }
+
+  shortcut = @listener.press(event, commands) else return
+  match shortcut {
+    :next_letter => game.choose_along(1)
+    :previous_letter => game.choose_along(-1)
+  }
 }
 
 view Page() {
   <main class="light" on.keydown={hear_key(event)}>
+    <div class="desk">
+      <header>
+        <h1><em>"Exactly"</em>" Seven Leagues"</h1>
+        <p>{game.country.name}</p>
+      </header>
+      <Tally/>
+      <Mailbag/>
+    </div>
     <div class="table">
       <Stage/>
       <Dispatch/>

@@ -26,7 +26,7 @@ fn wording(news: News, round: Round) -> (Text, Text) {
   match news {
     :set_out => (
       "Every stride is exactly seven leagues.",
-      "Press Space or tap the map to put the swinging boot down. Land its heel in a red circle to deliver a letter.",
+      "Press Space or tap the map to put the swinging boot down. Land on the dashed red ring, and its village is one stride away.",
     )
     :landed(:splash) => (
       "Splash!",
@@ -34,7 +34,10 @@ fn wording(news: News, round: Round) -> (Text, Text) {
     )
     :landed(:stood(:marsh)) => ("Marsh!", "Step again before the boot sinks.")
     :landed(:stood(:hilltop)) => ("A hilltop.", "The swing is half as fast up here, so aim well.")
-    :landed(:stood(_)) => ("Firm ground.", "Take as long as you like. Only strides are counted.")
+    :landed(:stood(_)) => (
+      "Firm ground.",
+      "Take your time. From anywhere on the dashed red ring, its village is one stride away.",
+    )
     :landed(:delivered(village)) => (
       "Delivered to {round.country.villages[village].name}.",
       "{round.undelivered().size.with_noun("letter", "letters")} to go.",

@@ -1,6 +1,8 @@
 // The round that is being played, and the clock that swings the boot.
 import ./rules/country { generate }
+import ./rules/geometry { Point }
 import ./rules/round { Landing, Round }
+import ./rules/route
 
 // A press this soon after the last one is a bounce of the finger.
 const bounce_ms = 150.0
@@ -13,10 +15,18 @@ pub type News = set_out | landed(Landing) | sank(strides_back: Int)
 pub var round = Round(Frozen.of(generate(1)))
 pub var news = News.set_out
 
+// The village that the player is making for. Any other takes its letter just as well.
+pub var target = route.nearest_village(@round)
+
+// Where the latest press came down, even if that was in water.
+pub var last_touch: Point? = none
+
 var clock_ms = 0.0
 var accepts_presses_at = 0.0
 
 pub live country = @round.country
+pub live official_round = route.official_round(@country.value)
+pub live par = @official_round.size - 1
 pub live waiting = @round.undelivered()
 pub live is_finished = @round.is_finished()
 pub live swing = @round.swing()
@@ -42,15 +52,28 @@ task keep_swinging {
 pub fn put_down() {
   if @is_finished or @clock_ms < @accepts_presses_at { return }
   aim = @bearing
+  @last_touch = @round.heel().stepped(aim)
   landing = @round.put_down(aim)
   @news = :landed(landing)
   if landing != :splash { @clock_ms = 0.0 }
+  if landing is :delivered(_) { @target = route.nearest_village(@round) }
   @accepts_presses_at = @clock_ms + bounce_ms
+}
+
+pub fn choose(village: Int) {
+  if @waiting.has(village) { @target = village }
+}
+
+// Chooses the next or the previous letter in the bag.
+pub fn choose_along(places: Int) {
+  at = @waiting.find(@target else return) else return
+  @target = @waiting[(at + places).floor_mod(@waiting.size)]
 }
 
 fn sink() {
   strides = @round.trail.strides()
   @round.scramble_back()
+  @last_touch = none
   @news = :sank(@round.trail.strides() - strides)
   @clock_ms = 0.0
   @accepts_presses_at = recovery_ms

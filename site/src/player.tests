@@ -46,3 +46,6 @@ pub fn step_at(tab: BrowserTab, bearing: Int) {
 }
 
 pub fn headline(tab: BrowserTab) -> Text { tab.texts(css(".dispatch strong")).join("") }
+
+// Strides, par and letters delivered.
+pub fn tally(tab: BrowserTab) -> List<Text> { tab.texts(css(".tally dd")) }

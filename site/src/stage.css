@@ -44,8 +44,44 @@
   will-change: transform;
 }
 
+/* The rings are only ever seen while they spread. */
+.ripples circle {
+  --spread: 1.3;
+  fill: none;
+  stroke: var(--ink);
+  opacity: 0;
+}
+
+.splash circle {
+  --spread: 2;
+  fill: #ffffff66;
+  stroke: white;
+  stroke-width: 3;
+}
+
+.delivery circle {
+  --spread: 4;
+  stroke: var(--gold);
+  stroke-width: 4;
+}
+
+@keyframes spread {
+  from {
+    opacity: 1;
+    scale: 0.2;
+  }
+
+  to {
+    scale: var(--spread);
+  }
+}
+
 @media (prefers-reduced-motion: no-preference) {
   .sheet {
     transition: translate 0.45s ease-out;
+  }
+
+  .ripples circle {
+    animation: spread 0.8s ease-out;
   }
 }

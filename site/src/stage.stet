@@ -1,6 +1,8 @@
 // The map that is played on. A press anywhere on it puts the boot down.
 import ./drawing/courier { Courier }
 import ./drawing/footprints { Footprints }
+import ./drawing/guides { SteppingRing }
+import ./drawing/orbit { Orbit }
 import ./drawing/ornaments { Ornaments }
 import ./drawing/paper
 import ./drawing/places { Places }
@@ -20,10 +22,15 @@ pub view Stage() {
       >
         <Scenery country={game.country}/>
         <Ornaments/>
+        if game.target is some(village) {
+          <SteppingRing address={game.country.villages[village].address()}/>
+        }
         <Places country={game.country} waiting={game.waiting}/>
         <Footprints prints={game.round.trail.prints}/>
       </svg>
       <svg class="moving" viewBox="0 0 {paper.width} {paper.height}" aria-hidden="true">
+        <Orbit round={game.round}/>
+        <Ripples key={game.round.score()}/>
         <Courier
           planted={@heel}
           free={paper.spot(game.round.heel().stepped(game.bearing))}
@@ -33,4 +40,19 @@ pub view Stage() {
       </svg>
     </div>
   </div>
+}
+
+// Rings spread from where a boot has just come down.
+view Ripples() {
+  touch = game.last_touch else return
+
+  <g
+    class="ripples"
+    class.splash={game.news == :landed(:splash)}
+    class.delivery={game.news is :landed(:delivered(_))}
+    transform={paper.spot(touch).translation()}
+  >
+    <circle r="20"/>
+    <circle r="12"/>
+  </g>
 }

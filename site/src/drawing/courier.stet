@@ -18,9 +18,9 @@ pub view Courier(planted: Spot, free: Spot, swing: Swing, swung_ms: Size) {
   live sunk = if swing.ground == :marsh { F64(swung_ms) / F64(sinking_ms) } else { 0.0 }
   live hip = (planted + free) / 2.0 - Spot { x: 0.0, y: hip_height - 12.0 * @sunk }
 
-  // The courier faces the way that the boot is moving, and turns edge-on as it comes about.
+  // The courier faces the way that the boot is moving, and narrows a little on coming about.
   live drift = F64(swing.direction()) * (planted.y - free.y) / paper.stride_length
-  live facing = (4.0 * @drift).abs().clamp(0.5, 1.0).copysign(@drift)
+  live facing = (4.0 * @drift).abs().clamp(0.8, 1.0).copysign(@drift)
 
   <g class="courier" stroke={inks.ink} stroke-linejoin="round" stroke-linecap="round">
     <path d={paper.line_through([planted, free])} stroke-width="5" opacity="0.12"/>

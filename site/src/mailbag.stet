@@ -1,0 +1,48 @@
+// The score, and the letters that are to be delivered.
+import icons { Icon }
+import ./game
+
+pub view Tally() {
+  live letters = game.country.villages.size
+
+  <dl class="tally">
+    <div><dt>"Strides"</dt><dd>{game.round.score()}</dd></div>
+    <div><dt>"Par"</dt><dd>{game.par}</dd></div>
+    <div>
+      <dt>"Delivered"</dt><dd>{@letters - game.waiting.size}<small>"/{@letters}"</small></dd>
+    </div>
+  </dl>
+}
+
+pub view Mailbag() {
+  // On a phone, the letters are in a row that scrolls.
+  task show_chosen_letter {
+    restart on game.target
+
+    if game.target is some(village) { Window.scroll_into_view("letter-{village}") }
+  }
+
+  <ul class="mailbag" aria-label="Letters">
+    for i, _ in game.country.villages key i { <li id="letter-{i}"><Letter village={i}/></li> }
+  </ul>
+}
+
+view Letter(village: Int) {
+  live addressee = game.country.villages[village]
+  live delivered_on = game.round.delivered_on(village)
+  live leagues = game.round.heel().leagues_to(@addressee.address())
+
+  <button
+    class="plain letter"
+    aria-pressed={game.target == village}
+    disabled={@delivered_on is not none}
+    on.click={game.choose(village)}
+  >
+    <Icon name={if @delivered_on is none { icons.mail } else { icons.check }}/>
+    <b>{@addressee.name}</b>
+    <span class="whereabouts">
+      if @delivered_on is none { "{@leagues.to_fixed(1)} leagues" } else { "delivered" }
+    </span>
+    <i>{@addressee.letter}</i>
+  </button>
+}

@@ -1,0 +1,60 @@
+import test_tabs { BrowserTab, css, wait }
+import ./player { open_country_one, planted_heel, leagues_between, spot_of, step_at, tally }
+
+with test_tabs
+
+// The chosen letter's village, which has to be the one with the ring round it.
+fn chosen(tab: BrowserTab) -> Text {
+  name = tab.texts(css(".letter[aria-pressed=true] b")).join(" and ")
+  expect spot_of(tab, css(".stepping-ring")) == spot_of(tab, css(".village", text: name))
+  name
+}
+
+test "each letter gives its village's distance on the map" {
+  tab = open_country_one()
+  expect tab.texts(css(".whereabouts"))[..2] == ["3.9 leagues", "18.1 leagues"]
+
+  step_at(tab, 40)
+  shown = tab.texts(css(".whereabouts"))
+  expect shown.size == 7
+  for i, name in tab.texts(css(".letter b")) {
+    leagues = leagues_between(planted_heel(tab), spot_of(tab, css(".village", text: name)))
+    expect (shown[i].cut(' ').0.to_float() else -1.0).is_near(leagues, 0.06)
+  }
+}
+
+test "the tally counts strides, splashes and the way back from a marsh" {
+  tab = open_country_one()
+  expect tally(tab) == ["0", "14", "0/7"]
+  step_at(tab, 140)
+  expect tally(tab) == ["1", "14", "0/7"]
+  step_at(tab, 265)
+  wait(3s)
+  expect tally(tab) == ["3", "14", "0/7"]
+}
+
+test "a click or an arrow key chooses the village to make for, and takes no stride" {
+  tab = open_country_one()
+  expect chosen(tab) == "Short Ganderby"
+  tab.press("left")
+  expect chosen(tab) == "Less Puddlethorpe"
+  tab.click(css(".letter b", text: "Great Kettleford"))
+  tab.press("right")
+  expect chosen(tab) == "Little Kettleford" and tally(tab)[0] == "0"
+
+  // The letter that was clicked still has the focus, but Space is for the boots.
+  step_at(tab, 40)
+  expect chosen(tab) == "Little Kettleford" and tally(tab)[0] == "1"
+}
+
+test "any village takes its letter, and then the nearest one is chosen" {
+  tab = open_country_one()
+  step_at(tab, 265)
+  step_at(tab, 280)
+  expect tally(tab) == ["2", "14", "1/7"] and tab.is_visible("6 letters to go.")
+  expect tab.texts(css(".letter:disabled b")) == ["Much Puddlethorpe"]
+  expect tab.texts(css(".village:has(.tick)")) == ["Much Puddlethorpe"]
+  expect chosen(tab) == "Less Puddlethorpe"
+  tab.press("left")
+  expect chosen(tab) == "Little Kettleford"
+}
