@@ -3,12 +3,14 @@ import ./dispatch { Dispatch }
 import ./game
 import ./mailbag { Mailbag, Tally }
 import ./stage { Stage }
+import ./toolbar { Toolbar }
 
-type Shortcut = next_letter | previous_letter
+type Shortcut = next_letter | previous_letter | hints
 
 const commands: List<Command<Shortcut>> = [
   Command { id: :next_letter, label: "Make for the next village in the bag", keys: "right" },
   Command { id: :previous_letter, label: "Make for the one before", keys: "left" },
+  Command { id: :hints, label: "Show the way, or hide it", keys: "h" },
 ]
 
 var listener = shortcuts.Listener()
@@ -25,6 +27,7 @@ fn hear_key(event: KeyEvent) {
   match shortcut {
     :next_letter => game.choose_along(1)
     :previous_letter => game.choose_along(-1)
+    :hints => game.toggle_hints()
   }
 }
 
@@ -37,6 +40,7 @@ view Page() {
       </header>
       <Tally/>
       <Mailbag/>
+      <Toolbar/>
     </div>
     <div class="table">
       <Stage/>

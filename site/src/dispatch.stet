@@ -4,9 +4,20 @@ import ./rules/round { Round }
 
 pub view Dispatch() {
   live (headline, detail) = wording(game.news, game.round)
+  live is_setback = game.news is :landed(:splash) | :sank(_)
+  live advice = if game.hint is some(hint) {
+    "Press in the green wedge. This way takes about {hint.heels.size.with_noun("stride", "strides")}."
+  } else {
+    @detail
+  }
 
   <div class="dispatch">
-    <p role="status"><strong>{@headline}</strong>" "<span>{@detail}</span></p>
+    <p role="status">
+      <strong>{@headline}</strong>" "
+      <span>
+        {if @is_setback { @detail } else { @advice }}
+      </span>
+    </p>
     // A click comes only as the button is let go, which is too late. So a pointer is heard as it
     // goes down, and a click counts only if it came from a key or from assistive software.
     <button

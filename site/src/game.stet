@@ -1,5 +1,5 @@
 // The round that is being played, and the clock that swings the boot.
-import ./rules/country { generate }
+import ./rules/country { Country, generate }
 import ./rules/geometry { Point }
 import ./rules/round { Landing, Round }
 import ./rules/route
@@ -21,6 +21,11 @@ pub var target = route.nearest_village(@round)
 // Where the latest press came down, even if that was in water.
 pub var last_touch: Point? = none
 
+pub var is_hinting = false
+
+// Whether the way has been shown at any time in this round.
+pub var was_hinted = false
+
 var clock_ms = 0.0
 var accepts_presses_at = 0.0
 
@@ -29,6 +34,13 @@ pub live official_round = route.official_round(@country.value)
 pub live par = @official_round.size - 1
 pub live waiting = @round.undelivered()
 pub live is_finished = @round.is_finished()
+
+pub live hint = if @is_hinting and @target is some(village) {
+  route.hint(@round, village)
+} else {
+  none
+}
+
 pub live swing = @round.swing()
 pub live swung_ms: Size = @clock_ms.to_int_clamped(0, 1_000_000_000_000)
 pub live bearing = @swing.bearing_at(@swung_ms)
@@ -58,6 +70,25 @@ pub fn put_down() {
   if landing != :splash { @clock_ms = 0.0 }
   if landing is :delivered(_) { @target = route.nearest_village(@round) }
   @accepts_presses_at = @clock_ms + bounce_ms
+}
+
+pub fn start_again() { set_out(@country) }
+
+fn set_out(country: Frozen<Country>) {
+  @round = Round(country)
+  @news = :set_out
+  @target = route.nearest_village(@round)
+  @last_touch = none
+  @is_hinting = false
+  @was_hinted = false
+  @clock_ms = 0.0
+  @accepts_presses_at = 0.0
+}
+
+pub fn toggle_hints() {
+  if @is_finished { return }
+  @is_hinting = not @is_hinting
+  @was_hinted = true
 }
 
 pub fn choose(village: Int) {

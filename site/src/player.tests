@@ -49,3 +49,10 @@ pub fn headline(tab: BrowserTab) -> Text { tab.texts(css(".dispatch strong")).jo
 
 // Strides, par and letters delivered.
 pub fn tally(tab: BrowserTab) -> List<Text> { tab.texts(css(".tally dd")) }
+
+// Follows the first mark of the hint, and presses that many degrees clockwise of it.
+pub fn follow_hint(tab: BrowserTab, off_by: Int = 0) {
+  reach = spot_of(tab, css(".hint circle:first-of-type")) - planted_heel(tab)
+  aim = reach.x.atan2(-reach.y).to_degrees().round().to_int_clamped(-180, 180)
+  step_at(tab, aim + off_by)
+}

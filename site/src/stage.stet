@@ -1,7 +1,7 @@
 // The map that is played on. A press anywhere on it puts the boot down.
 import ./drawing/courier { Courier }
 import ./drawing/footprints { Footprints }
-import ./drawing/guides { SteppingRing }
+import ./drawing/guides { HintedRoute, SteppingRing }
 import ./drawing/orbit { Orbit }
 import ./drawing/ornaments { Ornaments }
 import ./drawing/paper
@@ -30,6 +30,7 @@ pub view Stage() {
       </svg>
       <svg class="moving" viewBox="0 0 {paper.width} {paper.height}" aria-hidden="true">
         <Orbit round={game.round}/>
+        if game.hint is some(hint) { <HintedRoute from={game.round.heel()} hint={hint}/> }
         <Ripples key={game.round.score()}/>
         <Courier
           planted={@heel}

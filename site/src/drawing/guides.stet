@@ -1,6 +1,7 @@
 // Marks that help with finding a way.
-import ../rules/chart { village_radius }
+import ../rules/chart { slack, village_radius }
 import ../rules/geometry { Point }
+import ../rules/route { Hint }
 import ./inks
 import ./paper
 
@@ -16,5 +17,22 @@ pub view SteppingRing(address: Point) {
       opacity="0.85"
     />
     <circle r={paper.length(village_radius) + 5.0} stroke={inks.red} stroke-dasharray="5 4"/>
+  </g>
+}
+
+// A wedge as wide as the verified leeway, and the strides that would follow it.
+pub view HintedRoute(from: Point, hint: Hint) {
+  live center = paper.spot(from)
+  live spots = hint.heels.map(heel => paper.spot(heel))
+  live edge = paper.arc(@center, paper.stride_length, F64(hint.aim - slack), F64(hint.aim + slack))
+
+  <g class="hint" fill="none" stroke={inks.green} stroke-linecap="round" stroke-linejoin="round">
+    <path d="{@edge}L{@center.pair()}Z" fill={inks.green} stroke="none" opacity="0.3"/>
+    <path d={paper.line_through(@spots)} stroke-width="3" stroke-dasharray="0.1 7"/>
+    <path d={@edge} stroke="white" stroke-width="11"/>
+    <path d={@edge} stroke-width="7"/>
+    for i, spot in @spots key i {
+      <circle transform={spot.translation()} r="4" fill="white" stroke-width="2"/>
+    }
   </g>
 }

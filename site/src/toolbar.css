@@ -1,0 +1,46 @@
+.toolbar {
+  display: grid;
+  grid-template-columns: 1fr 1fr;
+  gap: 0.35rem;
+  margin-top: auto;
+}
+
+button {
+  justify-content: start;
+  padding-inline: 0.6rem;
+  border-color: var(--rule);
+  background: none;
+  color: var(--ink);
+  font-size: 0.92rem;
+}
+
+button:hover:enabled {
+  background: #fffdf5;
+}
+
+button[aria-pressed="true"]:enabled {
+  border-color: var(--green);
+  background: var(--green);
+  color: white;
+}
+
+@media (max-width: 52rem) and (orientation: portrait) {
+  .toolbar {
+    grid-auto-columns: 1fr;
+    grid-auto-flow: column;
+    grid-template-columns: none;
+    gap: 0.2rem;
+    margin-bottom: 0.2rem;
+  }
+
+  button {
+    flex-direction: column;
+    gap: 0.1rem;
+    justify-content: center;
+    height: 2.8rem;
+    padding: 0;
+    border: 0;
+    box-shadow: none;
+    font-size: 0.68rem;
+  }
+}

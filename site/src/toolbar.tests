@@ -1,0 +1,32 @@
+import test_tabs { css }
+import ./player { follow_hint, headline, open_country_one, planted_heel, step_at, tally }
+
+with test_tabs
+
+test "the way that is shown leads to the chosen village, for a player who is early or late" {
+  tab = open_country_one()
+  expect tab.count(css(".hint")) == 0
+  tab.click("Show the way")
+  expect tab.is_visible("Press in the green wedge. This way takes about 2 strides.")
+  expect tab.count(css(".hint circle")) == 2
+
+  off_by = each(-4, 4)
+  follow_hint(tab, off_by: off_by)
+  follow_hint(tab, off_by: off_by)
+  expect headline(tab) == "Delivered to Short Ganderby."
+  tab.press("h")
+  expect tab.count(css(".hint")) == 0
+}
+
+test "starting again, even from a marsh, leaves nothing of the last round" {
+  tab = open_country_one()
+  (first_screen, home) = (tab.screen(), planted_heel(tab))
+  tab.press("h")
+  for bearing in [140, 265, 280, 100] { step_at(tab, bearing) }
+  expect headline(tab) == "Marsh!" and tally(tab) == ["4", "14", "1/7"]
+
+  tab.click("Start again")
+  test_tabs.wait(5s)
+  expect tab.screen() == first_screen and planted_heel(tab) == home
+  expect tab.count(css(".print")) == 1 and tab.count(css(".hint")) == 0
+}
