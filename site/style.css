@@ -16,6 +16,7 @@
   --font-sans: "Iowan Old Style", "Palatino Linotype", Palatino, Georgia, "Liberation Serif", serif;
   --font-heading: var(--font-sans);
   --font-size: 1rem;
+  --gutter: 1.1rem;
   --radius: 0.4rem;
 }
 
@@ -26,26 +27,22 @@ body {
 
 main {
   display: grid;
-  grid-template-columns: 20rem minmax(0, 1fr);
+  grid-template:
+    "heading map" auto
+    "list map" minmax(0, 1fr)
+    "tools map" auto
+    "tools bar" auto
+    / 21rem minmax(0, 1fr);
   height: 100dvh;
   background: var(--paper);
   color: var(--ink);
 }
 
-.table {
+.heading {
   display: grid;
-  grid-template-rows: minmax(0, 1fr) auto;
-  min-width: 0;
-  min-height: 0;
-}
-
-.desk {
-  display: flex;
-  flex-direction: column;
-  gap: 0.8rem;
-  padding: 1rem 1.1rem;
-  overflow-y: auto;
-  border-right: 1px solid var(--rule);
+  grid-area: heading;
+  gap: 0.7rem;
+  padding: 1rem var(--gutter) 0.8rem;
 }
 
 h1 {
@@ -58,27 +55,32 @@ h1 em {
   color: var(--red);
 }
 
-.desk header p {
+.heading p {
   margin: 0.15rem 0 0;
   color: var(--faded-ink);
 }
 
 @media (max-width: 52rem) and (orientation: portrait) {
   main {
-    grid-template: auto minmax(0, 1fr) / minmax(0, 1fr);
+    --gutter: 0.75rem;
+    grid-template: "heading" "tools" "list" "map" minmax(0, 1fr) "bar" / minmax(0, 1fr);
   }
 
-  .desk {
-    gap: 0.35rem;
-    padding: 0.5rem 0.75rem 0.2rem;
-    border-right: 0;
+  main.is-over {
+    grid-template: "heading" "tools" "map" "list" "bar" / minmax(0, 1fr);
+    height: auto;
+  }
+
+  .heading {
+    gap: 0.1rem;
+    padding-block: 0.5rem 0;
   }
 
   h1 {
     font-size: 1.2rem;
   }
 
-  .desk header p {
+  .heading p {
     margin: 0;
     font-size: 0.85rem;
   }

@@ -2,6 +2,7 @@ import widgets/shortcuts { Command }
 import ./dispatch { Dispatch }
 import ./game
 import ./mailbag { Mailbag, Tally }
+import ./report { Report }
 import ./stage { Stage }
 import ./toolbar { Toolbar }
 
@@ -17,7 +18,7 @@ var listener = shortcuts.Listener()
 
 fn hear_key(event: KeyEvent) {
   // Space takes a stride wherever the focus is, since there's no time to go and find a button.
-  if event.key == " " and not game.is_finished {
+  if event.key == " " and not game.is_reporting {
     event.prevent_default()
     if not event.repeat { game.put_down() }
     return
@@ -32,19 +33,21 @@ fn hear_key(event: KeyEvent) {
 }
 
 view Page() {
-  <main class="light" on.keydown={hear_key(event)}>
-    <div class="desk">
-      <header>
+  <main class="light" class.is-over={game.is_reporting} on.keydown={hear_key(event)}>
+    <header class="heading">
+      <div>
         <h1><em>"Exactly"</em>" Seven Leagues"</h1>
         <p>{game.country.name}</p>
-      </header>
+      </div>
       <Tally/>
-      <Mailbag/>
-      <Toolbar/>
-    </div>
-    <div class="table">
+    </header>
+    if game.is_reporting {
+      <Report/>
+    } else {
       <Stage/>
       <Dispatch/>
-    </div>
+      <Mailbag/>
+    }
+    <Toolbar/>
   </main>
 }

@@ -1,9 +1,11 @@
 .dispatch {
   display: flex;
+  grid-area: bar;
   gap: 0.5rem 1.25rem;
   align-items: center;
   padding: 0.6rem 1.25rem;
-  border-top: 1px solid var(--rule);
+  border: solid var(--rule);
+  border-width: 1px 0 0 1px;
 }
 
 /* The height is fixed so that the map doesn't jump when the words change. */
@@ -37,6 +39,7 @@ p {
     flex-direction: column;
     align-items: stretch;
     padding: 0.4rem 0.75rem 0.75rem;
+    border: 0;
   }
 
   p {

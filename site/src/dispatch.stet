@@ -23,6 +23,7 @@ pub view Dispatch() {
     <button
       id="stride"
       class="stride"
+      disabled={game.is_finished}
       class.right={game.swing.foot == :right}
       on.pointerdown={if event.button == 0 { game.put_down() }}
       on.keydown.enter={if event.repeat { event.prevent_default() }}
@@ -49,6 +50,8 @@ fn wording(news: News, round: Round) -> (Text, Text) {
       "Firm ground.",
       "Take your time. From anywhere on the dashed red ring, its village is one stride away.",
     )
+    :landed(:delivered(_)) if round.is_finished() =>
+      ("The bag is empty!", "Every letter is delivered.")
     :landed(:delivered(village)) => (
       "Delivered to {round.country.villages[village].name}.",
       "{round.undelivered().size.with_noun("letter", "letters")} to go.",

@@ -26,6 +26,8 @@ pub var is_hinting = false
 // Whether the way has been shown at any time in this round.
 pub var was_hinted = false
 
+pub var is_reporting = false
+
 var clock_ms = 0.0
 var accepts_presses_at = 0.0
 
@@ -60,6 +62,14 @@ task keep_swinging {
   }
 }
 
+// The pause lets the last delivery be seen, and keeps a stray press off the report's buttons.
+task report_when_finished {
+  run while @is_finished
+
+  await sleep(1200ms)
+  @is_reporting = true
+}
+
 // The boot lands where it was last drawn.
 pub fn put_down() {
   if @is_finished or @clock_ms < @accepts_presses_at { return }
@@ -81,6 +91,7 @@ fn set_out(country: Frozen<Country>) {
   @last_touch = none
   @is_hinting = false
   @was_hinted = false
+  @is_reporting = false
   @clock_ms = 0.0
   @accepts_presses_at = 0.0
 }

@@ -36,9 +36,12 @@ dd small {
 
 .mailbag {
   display: grid;
+  grid-area: list;
   gap: 0.3rem;
+  align-content: start;
   margin: 0;
-  padding: 0;
+  padding: 3px var(--gutter);
+  overflow-y: auto;
   list-style: none;
 }
 
@@ -111,7 +114,8 @@ li {
 
   .mailbag {
     display: flex;
-    padding-bottom: 0.3rem;
+    padding-bottom: 0.4rem;
+    scroll-padding-inline: var(--gutter);
     overflow-x: auto;
   }
 

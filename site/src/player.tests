@@ -28,16 +28,17 @@ pub fn drawn_bearing(tab: BrowserTab) -> F64 {
 // How far it is clockwise from one bearing to another, from -180 to 180.
 pub fn turn_between(from: F64, to: F64) -> F64 { (to - from + 180.0).floor_mod(360.0) - 180.0 }
 
-// Waits until the boot is drawn at a bearing, to within the turn of one frame.
+// Watches which way the boot is going and how fast, and waits until it's drawn at a bearing, to
+// within the turn of one frame.
 pub fn wait_for_bearing(tab: BrowserTab, bearing: Int) {
-  wait(700ms)
-  for _ in 0..2000 {
-    off = turn_between(drawn_bearing(tab), F64(bearing)).abs()
-    if off < 1.5 { return }
-    wait(Duration.from_ms(max(10, (off * 8.0).to_int_clamped() - 20)))
-  }
-
-  panic("the boot never reached {bearing}")
+  earlier = drawn_bearing(tab)
+  wait(200ms)
+  now = drawn_bearing(tab)
+  swept = turn_between(earlier, now)
+  ms_per_degree = if swept.abs() < 14.0 { 20.0 } else { 10.0 }
+  degrees_left = (swept.sign() * (F64(bearing) - now)).floor_mod(360.0)
+  wait(Duration.from_ms((degrees_left * ms_per_degree).to_int_clamped()))
+  expect turn_between(drawn_bearing(tab), F64(bearing)).abs() < 2.5
 }
 
 pub fn step_at(tab: BrowserTab, bearing: Int) {
@@ -55,4 +56,14 @@ pub fn follow_hint(tab: BrowserTab, off_by: Int = 0) {
   reach = spot_of(tab, css(".hint circle:first-of-type")) - planted_heel(tab)
   aim = reach.x.atan2(-reach.y).to_degrees().round().to_int_clamped(-180, 180)
   step_at(tab, aim + off_by)
+}
+
+// A round of country 1 in 14 strides, which delivers on every second one.
+pub const par_bearings: List<Int> = [
+  24, 27, 267, 315, 168, 168, 27, 24, 279, 246, 213, 168, 57, 267,
+]
+
+pub fn play_to_the_report(tab: BrowserTab) {
+  for bearing in par_bearings { step_at(tab, bearing) }
+  wait(2s)
 }

@@ -1,6 +1,7 @@
 .stage {
   container-type: size;
   position: relative;
+  grid-area: map;
   overflow: clip;
   background: var(--sea);
   cursor: pointer;

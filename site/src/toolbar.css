@@ -1,8 +1,10 @@
 .toolbar {
   display: grid;
   grid-template-columns: 1fr 1fr;
+  grid-area: tools;
   gap: 0.35rem;
-  margin-top: auto;
+  align-content: end;
+  padding: 0.6rem var(--gutter);
 }
 
 button {
@@ -30,7 +32,7 @@ button[aria-pressed="true"]:enabled {
     grid-auto-flow: column;
     grid-template-columns: none;
     gap: 0.2rem;
-    margin-bottom: 0.2rem;
+    padding-block: 0;
   }
 
   button {

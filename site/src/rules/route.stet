@@ -31,7 +31,7 @@ fn search(country: Country, so_far: List<Point>, edit best: List<Point>) {
   for village in country.villages {
     if so_far.any(heel => is_in_village(heel, village.address())) { continue }
     is_complete = false
-    search(country, so_far + follow(village.chart, so_far[so_far.size - 1]), edit best)
+    search(country, copy so_far + follow(village.chart, so_far[so_far.size - 1]), edit best)
   }
 
   if is_complete { best = so_far }

@@ -1,0 +1,75 @@
+// The end of a round: the map of the journey, and how each leg of it went.
+import browser
+import icons { Icon }
+import extra/data_table
+import extra/zoomable { Zoomable }
+import ./drawing/keepsake { Keepsake }
+import ./game
+import ./rules/itinerary
+
+live score = game.round.score()
+live standing = itinerary.against_par(@score, game.par)
+
+live caption =
+  "{@score} strides, {@standing}{if game.was_hinted { ", with the way shown" } else { "" }}"
+
+pub view Report() {
+  var is_comparing = false
+
+  <div class="journey">
+    <Zoomable label="The map of your journey" fills={true} wheel_zooms={true}>
+      <Keepsake
+        round={game.round}
+        caption={@caption}
+        comparison={if @is_comparing { game.official_round } else { [] }}
+      />
+    </Zoomable>
+  </div>
+  <div class="actions">
+    <label>
+      <input type="checkbox" checked={edit @is_comparing}/>"Show the route that sets par"
+    </label>
+    <button on.click={save_map()}><Icon name={icons.download}/>"Save the map"</button>
+  </div>
+  <Summary/>
+}
+
+view Summary() {
+  live legs = itinerary.legs(game.round)
+  live crow_leagues = @legs.sum(leg => leg.crow_leagues)
+  live table = data_table.table(
+    @legs,
+    leg => leg.village,
+    [
+      data_table.column("village", "Village", sortable: false, width: 160),
+      data_table.column("crow_leagues", "By crow", sortable: false, width: 72, numeric: true),
+      data_table.column("strides", "Strides", sortable: false, width: 64, numeric: true),
+    ],
+    is_paged: false,
+  )
+
+  <div class="summary">
+    <h2 tabindex="-1" autofocus>{itinerary.rank(@score, game.par)}</h2>
+    <p>
+      "You finished {@standing}, and walked {7 * game.round.trail.strides()} leagues where a crow would have flown {@crow_leagues.to_fixed(0)}."
+      if game.round.splashes > 0 {
+        " Your strides include {game.round.splashes.with_noun("splash", "splashes")}."
+      }
+    </p>
+    <data_table.Table table={@table} label="The legs of your journey" cards={false}>
+      view cell(leg, field) {
+        if field == "crow_leagues" {
+          {leg.crow_leagues.to_fixed(1)}
+        } else {
+          {@table.cell_text(leg, field)}
+        }
+      }
+    </data_table.Table>
+  </div>
+}
+
+fn save_map() {
+  map = document.query_selector("#keepsake") else return
+  markup = XMLSerializer().serialize_to_string(map)
+  Files.download(Files.from_bytes("seven-leagues.svg", "image/svg+xml", markup))
+}

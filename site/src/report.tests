@@ -1,0 +1,83 @@
+import test_tabs { css, wait }
+import ./drawing/paper
+import ./player {
+  headline, open_country_one, par_bearings, planted_heel, play_to_the_report, spot_of, step_at,
+  tally,
+}
+
+with test_tabs
+
+test "the report adds up a round that had a splash and a sinking" {
+  set_time_limit(120s)
+  tab = open_country_one()
+  step_at(tab, 140)
+  step_at(tab, 265)
+  wait(3s)
+  play_to_the_report(tab)
+
+  expect tally(tab) == ["17", "14", "7/7"] and tab.is_focused(css("h2", text: "First-class post"))
+  expect tab.texts(css(".summary > p")) == [
+    "You finished 3 over par, and walked 112 leagues where a crow would have flown 87. Your strides include 1 splash.",
+  ]
+  expect tab.texts(css(".caption")) == ["The Barony of Hither, 17 strides, 3 over par"]
+  expect tab.texts(css(".summary td")).chunks(3).map(row => row.join(" ")) == [
+    "Little Kettleford 14.1 4", "King's Bramblestow 12.8 2", "Short Ganderby 14.6 2",
+    "Great Kettleford 14.5 2", "Queen's Bramblestow 13.1 2", "Much Puddlethorpe 14.0 2",
+    "Less Puddlethorpe 4.2 2",
+  ]
+}
+
+test "the map shows each stride where it was taken, in its boot's color" {
+  set_time_limit(120s)
+  tab = open_country_one()
+  var heels: List<paper.Spot> = [planted_heel(tab)]
+  for bearing in par_bearings {
+    step_at(tab, bearing)
+    heels.push(planted_heel(tab))
+  }
+
+  wait(2s)
+  expect tab.count(css(".stride-line")) == 14
+  for stride in 1..=14 {
+    line = css(".stride-line:nth-of-type({stride})")
+    expect tab.attribute(line, "d") == paper.line_through(heels[stride - 1..=stride])
+    expect tab.attribute(line, "stroke") == if stride % 2 == 1 { "#b5342a" } else { "#23508c" }
+    expect spot_of(tab, css(".stride-number", text: "{stride}")) == heels[stride]
+  }
+
+  expect tab.count(css(".comparison")) == 0
+  tab.click("Show the route that sets par")
+  route = tab.attribute(css(".comparison"), "d") else ""
+  expect route.starts_with("M{heels[0].pair()}L") and route.split('L').list().size == 15
+}
+
+test "presses after the last letter do nothing, and starting again cancels the report" {
+  set_time_limit(120s)
+  tab = open_country_one()
+  for bearing in par_bearings { step_at(tab, bearing) }
+  wait(500ms)
+  tab.press("space")
+  tab.press("h")
+  tab.click(css(".stage"))
+  expect headline(tab) == "The bag is empty!" and tally(tab) == ["14", "14", "7/7"]
+
+  tab.click("Start again")
+  wait(5s)
+  expect tab.count(css("#keepsake")) == 0 and tally(tab) == ["0", "14", "0/7"]
+  play_to_the_report(tab)
+  expect tab.texts(css(".caption")) == ["The Barony of Hither, 14 strides, level with par"]
+}
+
+test "the saved map is a picture by itself, and owns up to hints" {
+  set_time_limit(120s)
+  tab = open_country_one()
+  tab.press("h")
+  tab.press("h")
+  play_to_the_report(tab)
+  tab.click("Save the map")
+  [file] = tab.downloads() else panic("there isn't one download")
+  picture = file.text()
+  expect file.name == "seven-leagues.svg" and picture.contains(`xmlns="http://www.w3.org/2000/svg"`)
+  expect picture.contains("14 strides, level with par, with the way shown")
+  expect picture.split_text("stride-line").list().size == 15
+}
