@@ -25,6 +25,16 @@ body {
   background: var(--paper);
 }
 
+/* This shows while the first country is being made. */
+body:not(:has(main))::before {
+  content: "Surveying the country…";
+  display: grid;
+  place-content: center;
+  height: 100dvh;
+  color: var(--faded-ink);
+  font-style: italic;
+}
+
 main {
   display: grid;
   grid-template:
@@ -56,8 +66,19 @@ h1 em {
 }
 
 .heading p {
+  display: flex;
+  flex-wrap: wrap;
+  gap: 0 0.5rem;
+  align-items: baseline;
   margin: 0.15rem 0 0;
+}
+
+.edition {
   color: var(--faded-ink);
+}
+
+.toasts {
+  --toasts-inset: auto 1rem 5.5rem auto;
 }
 
 @media (max-width: 52rem) and (orientation: portrait) {

@@ -1,6 +1,9 @@
 import widgets/shortcuts { Command }
+import widgets/toasts
+import ./atlas
 import ./dispatch { Dispatch }
 import ./game
+import ./logbook
 import ./mailbag { Mailbag, Tally }
 import ./report { Report }
 import ./stage { Stage }
@@ -32,15 +35,15 @@ fn hear_key(event: KeyEvent) {
   }
 }
 
+task mention_a_broken_link {
+  if atlas.is_link_broken {
+    toasts.show("That link doesn't name a country, so here is today's.")
+  }
+}
+
 view Page() {
   <main class="light" class.is-over={game.is_reporting} on.keydown={hear_key(event)}>
-    <header class="heading">
-      <div>
-        <h1><em>"Exactly"</em>" Seven Leagues"</h1>
-        <p>{game.country.name}</p>
-      </div>
-      <Tally/>
-    </header>
+    <Heading/>
     if game.is_reporting {
       <Report/>
     } else {
@@ -49,5 +52,22 @@ view Page() {
       <Mailbag/>
     }
     <Toolbar/>
+    <toasts.ToastList/>
   </main>
+}
+
+view Heading() {
+  <header class="heading">
+    <div>
+      <h1><em>"Exactly"</em>" Seven Leagues"</h1>
+      <p>
+        <span class="country">{game.country.name}</span>
+        <small class="edition">
+          if atlas.is_todays { "Today's country" } else { "No. {game.number}" }
+          if logbook.best(game.number) is some(best) { " · your best is {best}" }
+        </small>
+      </p>
+    </div>
+    <Tally/>
+  </header>
 }

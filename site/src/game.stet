@@ -1,4 +1,6 @@
 // The round that is being played, and the clock that swings the boot.
+import ./atlas
+import ./logbook
 import ./rules/country { Country, generate }
 import ./rules/geometry { Point }
 import ./rules/round { Landing, Round }
@@ -12,7 +14,8 @@ const recovery_ms = 600.0
 
 pub type News = set_out | landed(Landing) | sank(strides_back: Int)
 
-pub var round = Round(Frozen.of(generate(1)))
+pub var number = atlas.number
+pub var round = Round(Frozen.of(generate(@number)))
 pub var news = News.set_out
 
 // The village that the player is making for. Any other takes its letter just as well.
@@ -47,6 +50,14 @@ pub live swing = @round.swing()
 pub live swung_ms: Size = @clock_ms.to_int_clamped(0, 1_000_000_000_000)
 pub live bearing = @swing.bearing_at(@swung_ms)
 
+task follow_the_address {
+  restart on atlas.number
+
+  if atlas.number == @number { return }
+  @number = atlas.number
+  set_out(Frozen.of(generate(@number)))
+}
+
 task keep_swinging {
   run while not @is_finished
 
@@ -80,6 +91,7 @@ pub fn put_down() {
   if landing != :splash { @clock_ms = 0.0 }
   if landing is :delivered(_) { @target = route.nearest_village(@round) }
   @accepts_presses_at = @clock_ms + bounce_ms
+  if @is_finished and not @was_hinted { logbook.record(@number, @round.score()) }
 }
 
 pub fn start_again() { set_out(@country) }

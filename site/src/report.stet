@@ -3,6 +3,8 @@ import browser
 import icons { Icon }
 import extra/data_table
 import extra/zoomable { Zoomable }
+import widgets/toasts
+import ./atlas
 import ./drawing/keepsake { Keepsake }
 import ./game
 import ./rules/itinerary
@@ -30,6 +32,8 @@ pub view Report() {
       <input type="checkbox" checked={edit @is_comparing}/>"Show the route that sets par"
     </label>
     <button on.click={save_map()}><Icon name={icons.download}/>"Save the map"</button>
+    <button on.click={await copy_challenge()}><Icon name={icons.link}/>"Copy a challenge"</button>
+    <button class="primary" on.click={atlas.go_somewhere_new()}>"Another country"</button>
   </div>
   <Summary/>
 }
@@ -71,5 +75,14 @@ view Summary() {
 fn save_map() {
   map = document.query_selector("#keepsake") else return
   markup = XMLSerializer().serialize_to_string(map)
-  Files.download(Files.from_bytes("seven-leagues.svg", "image/svg+xml", markup))
+  Files.download(Files.from_bytes("seven-leagues-{game.number}.svg", "image/svg+xml", markup))
+}
+
+fn copy_challenge() {
+  challenge = "Exactly Seven Leagues: {game.country.name} in {@caption}. {atlas.link()}"
+  if await Clipboard.write(challenge) {
+    toasts.show("Copied, with a link to this country.", kind: :success)
+  } else {
+    toasts.show("This browser wouldn't copy it. The link is {atlas.link()}", kind: :error)
+  }
 }

@@ -77,7 +77,29 @@ test "the saved map is a picture by itself, and owns up to hints" {
   tab.click("Save the map")
   [file] = tab.downloads() else panic("there isn't one download")
   picture = file.text()
-  expect file.name == "seven-leagues.svg" and picture.contains(`xmlns="http://www.w3.org/2000/svg"`)
+  expect file.name == "seven-leagues-1.svg"
+    and picture.contains(`xmlns="http://www.w3.org/2000/svg"`)
   expect picture.contains("14 strides, level with par, with the way shown")
   expect picture.split_text("stride-line").list().size == 15
+
+  // A round with hints sets no record.
+  expect tab.texts(css(".edition")) == ["No. 1"]
+}
+
+test "a finished round is remembered, can be shared, and leads on to another" {
+  set_time_limit(120s)
+  tab = open_country_one()
+  play_to_the_report(tab)
+  expect tab.texts(css(".edition")) == ["No. 1 · your best is 14"]
+
+  tab.click("Copy a challenge")
+  challenge = tab.copied() else ""
+  expect challenge.starts_with(
+    "Exactly Seven Leagues: The Barony of Hither in 14 strides, level with par. http"
+  )
+  expect challenge.ends_with("/?country=1")
+
+  tab.click("Another country")
+  expect tab.count(css("#keepsake")) == 0 and tally(tab)[0] == "0"
+  expect not tab.has_text(css(".edition"), "your best")
 }

@@ -1,5 +1,6 @@
 // The buttons under the mailbag.
 import icons { Icon }
+import ./atlas
 import ./game
 
 pub view Toolbar() {
@@ -12,6 +13,13 @@ pub view Toolbar() {
       on.click={game.toggle_hints()}
     />
     <Tool icon={icons.rotate_ccw} label="Start again" on.click={game.start_again()}/>
+    <Tool icon={icons.dices} label="New country" on.click={atlas.go_somewhere_new()}/>
+    <Tool
+      icon={icons.calendar}
+      label="Today's"
+      disabled={atlas.is_todays}
+      on.click={atlas.go_to_todays()}
+    />
   </div>
 }
 

@@ -1,0 +1,46 @@
+import test_tabs { BrowserTab, css, open_tab, wait }
+import ./player { open_country_one, par_bearings, planted_heel, step_at, tally }
+import ./rules/country { generate }
+
+with test_tabs
+
+fn edition(tab: BrowserTab) -> Text { tab.texts(css(".edition")).join("") }
+
+test "with no link, the country is the one whose number is today's date" {
+  tab = open_tab("/")
+  expect edition(tab) == "Today's country" and tab.is_disabled("Today's")
+  date = "{time.date(Clock.now())}".replace("-", "").to_int() else 0
+  expect tab.texts(css(".village")) == generate(date).villages.map(village => village.name)
+}
+
+test "a link that names no country gets today's, and an explanation" {
+  tab = open_tab("/?country=" + each("0", "100000000", "narnia"))
+  expect edition(tab) == "Today's country"
+  expect tab.is_visible("That link doesn't name a country, so here is today's.")
+}
+
+test "a new country has a fresh round and an address of its own, and Back returns" {
+  tab = open_country_one()
+  home = planted_heel(tab)
+  step_at(tab, 265)
+  tab.click("New country")
+  wait(5s)
+  expect edition(tab) == tab.address().replace("/?country=", "No. ") and edition(tab) != "No. 1"
+  expect planted_heel(tab) != home and tally(tab)[0] == "0"
+
+  tab.back()
+  expect edition(tab) == "No. 1" and planted_heel(tab) == home and tally(tab) == ["0", "14", "0/7"]
+  tab.click("Today's")
+  expect edition(tab) == "Today's country"
+}
+
+test "a record is replaced only by a better round, whichever tab set it" {
+  (earlier, best) = each((13, 13), (15, 14))
+  tab = open_country_one()
+  tab.store(:local, "seven-leagues.logbook", "\{\"best\":\{\"1\":{earlier},\"2\":5}}")
+  for bearing in par_bearings { step_at(tab, bearing) }
+  tab.reload()
+  expect edition(tab) == "No. 1 · your best is {best}"
+  tab.visit("/?country=2")
+  expect edition(tab) == "No. 2 · your best is 5"
+}
