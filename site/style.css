@@ -106,3 +106,24 @@ h1 em {
     font-size: 0.85rem;
   }
 }
+
+/* This is a phone on its side. */
+@media (max-height: 30rem) and (orientation: landscape) {
+  main {
+    --gutter: 0.6rem;
+    grid-template-columns: 18rem minmax(0, 1fr);
+  }
+
+  .heading {
+    gap: 0.1rem;
+    padding-block: 0.4rem 0.2rem;
+  }
+
+  h1 {
+    font-size: 1.1rem;
+  }
+
+  .heading p {
+    font-size: 0.8rem;
+  }
+}

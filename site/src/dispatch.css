@@ -49,3 +49,20 @@ p {
     text-align: center;
   }
 }
+
+@media (max-height: 30rem) and (orientation: landscape) {
+  .dispatch {
+    gap: 0.5rem;
+    padding: 0.2rem 0.5rem;
+  }
+
+  p {
+    height: 4.1em;
+    font-size: 0.75rem;
+  }
+
+  .stride {
+    min-width: 0;
+    font-size: 0.85rem;
+  }
+}

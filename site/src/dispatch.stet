@@ -37,8 +37,8 @@ pub view Dispatch() {
 fn wording(news: News, round: Round) -> (Text, Text) {
   match news {
     :set_out => (
-      "Every stride is exactly seven leagues.",
-      "Press Space or tap the map to put the swinging boot down. Land on the dashed red ring, and its village is one stride away.",
+      "Seven letters to deliver, seven leagues at a stride.",
+      "Press Space or tap the map to put the boot down. Land on the dashed red ring, and its village is one stride away.",
     )
     :landed(:splash) => (
       "Splash!",

@@ -5,6 +5,7 @@ import ./rules/country { Country, generate }
 import ./rules/geometry { Point }
 import ./rules/round { Landing, Round }
 import ./rules/route
+import ./settings
 
 // A press this soon after the last one is a bounce of the finger.
 const bounce_ms = 150.0
@@ -29,6 +30,7 @@ pub var is_hinting = false
 // Whether the way has been shown at any time in this round.
 pub var was_hinted = false
 
+pub var is_paused = false
 pub var is_reporting = false
 
 var clock_ms = 0.0
@@ -59,7 +61,7 @@ task follow_the_address {
 }
 
 task keep_swinging {
-  run while not @is_finished
+  run while not @is_finished and not @is_paused
 
   var last_frame = await Window.next_frame()
   loop {
@@ -67,7 +69,7 @@ task keep_swinging {
 
     // A hidden tab gets no frames. A long gap counts as a short one, so nobody sinks while away,
     // and a slow device can't skip over the whole of a route's leeway.
-    @clock_ms += min(now - last_frame, 50.0)
+    @clock_ms += min(now - last_frame, 50.0) * (if settings.is_slow { 0.5 } else { 1.0 })
     last_frame = now
     if @swing.has_sunk_at(@swung_ms) { sink() }
   }
@@ -83,7 +85,7 @@ task report_when_finished {
 
 // The boot lands where it was last drawn.
 pub fn put_down() {
-  if @is_finished or @clock_ms < @accepts_presses_at { return }
+  if @is_finished or @is_paused or @clock_ms < @accepts_presses_at { return }
   aim = @bearing
   @last_touch = @round.heel().stepped(aim)
   landing = @round.put_down(aim)
@@ -93,6 +95,9 @@ pub fn put_down() {
   @accepts_presses_at = @clock_ms + bounce_ms
   if @is_finished and not @was_hinted { logbook.record(@number, @round.score()) }
 }
+
+pub fn pause() { @is_paused = true }
+pub fn resume() { @is_paused = false }
 
 pub fn start_again() { set_out(@country) }
 

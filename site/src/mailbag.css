@@ -95,7 +95,7 @@ li {
   color: var(--green);
 }
 
-@media (max-width: 52rem) and (orientation: portrait) {
+@media (max-width: 52rem) and (orientation: portrait), (max-height: 30rem) {
   .tally {
     padding: 0;
     border: 0;
@@ -112,18 +112,20 @@ li {
     font-size: 1.3rem;
   }
 
-  .mailbag {
-    display: flex;
-    padding-bottom: 0.4rem;
-    scroll-padding-inline: var(--gutter);
-    overflow-x: auto;
-  }
-
   .letter i {
     display: none;
   }
 
   .letter :global(svg) {
     grid-row: auto;
+  }
+}
+
+@media (max-width: 52rem) and (orientation: portrait) {
+  .mailbag {
+    display: flex;
+    padding-bottom: 0.4rem;
+    scroll-padding-inline: var(--gutter);
+    overflow-x: auto;
   }
 }

@@ -34,6 +34,25 @@
     );
 }
 
+.sheet.whole {
+  --league: var(--fitted);
+}
+
+.fit {
+  display: none;
+  position: absolute;
+  right: 0.5rem;
+  bottom: 0.5rem;
+  background: var(--paper);
+  box-shadow: 0 1px 4px #3b2f2566;
+}
+
+@container (width < 720px) or (height < 540px) {
+  .fit {
+    display: inline-flex;
+  }
+}
+
 .sheet > svg {
   position: absolute;
   width: 100%;

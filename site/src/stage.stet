@@ -1,4 +1,5 @@
 // The map that is played on. A press anywhere on it puts the boot down.
+import icons { Icon }
 import ./drawing/courier { Courier }
 import ./drawing/footprints { Footprints }
 import ./drawing/guides { HintedRoute, SteppingRing }
@@ -10,10 +11,16 @@ import ./drawing/scenery { Scenery }
 import ./game
 
 pub view Stage() {
+  var shows_whole_map = false
   live heel = paper.spot(game.round.heel())
 
   <div class="stage" on.pointerdown={if event.button == 0 { game.put_down() }}>
-    <div class="sheet" style.--east={@heel.x / paper.scale} style.--south={@heel.y / paper.scale}>
+    <div
+      class="sheet"
+      class.whole={@shows_whole_map}
+      style.--east={@heel.x / paper.scale}
+      style.--south={@heel.y / paper.scale}
+    >
       // The moving parts have a picture of their own, so the scenery isn't repainted each frame.
       <svg
         viewBox="0 0 {paper.width} {paper.height}"
@@ -40,6 +47,15 @@ pub view Stage() {
         />
       </svg>
     </div>
+    <button
+      class="icon fit"
+      aria-label="Show the whole map"
+      aria-pressed={@shows_whole_map}
+      on.pointerdown={event.stop_propagation()}
+      on.click={@shows_whole_map = not @shows_whole_map}
+    >
+      <Icon name={if @shows_whole_map { icons.zoom_in } else { icons.zoom_out }}/>
+    </button>
   </div>
 }
 

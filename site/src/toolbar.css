@@ -26,7 +26,7 @@ button[aria-pressed="true"]:enabled {
   color: white;
 }
 
-@media (max-width: 52rem) and (orientation: portrait) {
+@media (max-width: 52rem) and (orientation: portrait), (max-height: 30rem) {
   .toolbar {
     grid-auto-columns: 1fr;
     grid-auto-flow: column;
@@ -38,11 +38,13 @@ button[aria-pressed="true"]:enabled {
   button {
     flex-direction: column;
     gap: 0.1rem;
-    justify-content: center;
+    justify-content: start;
     height: 2.8rem;
-    padding: 0;
+    padding: 0.2rem 0.3rem 0;
     border: 0;
     box-shadow: none;
     font-size: 0.68rem;
+    line-height: 1;
+    white-space: normal;
   }
 }

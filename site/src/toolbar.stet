@@ -20,6 +20,7 @@ pub view Toolbar() {
       disabled={atlas.is_todays}
       on.click={atlas.go_to_todays()}
     />
+    <Tool icon={icons.book_open} label="How to play" on.click={game.pause()}/>
   </div>
 }
 

@@ -1,0 +1,39 @@
+.help {
+  width: min(38rem, 100vw - 1.5rem);
+  max-width: none;
+  background: var(--paper);
+  color: var(--ink);
+  line-height: 1.35;
+}
+
+p {
+  color: inherit;
+}
+
+h2 {
+  outline: 0;
+  font-size: 1.4rem;
+}
+
+ul {
+  display: grid;
+  grid-template-columns: repeat(auto-fit, minmax(14rem, 1fr));
+  gap: 0.5rem 1rem;
+  padding: 0;
+}
+
+li {
+  display: grid;
+  grid-template-columns: 2.4rem 1fr;
+  gap: 0.6rem;
+  align-items: center;
+  margin: 0;
+}
+
+footer {
+  display: flex;
+  flex-wrap: wrap;
+  gap: 0.75rem;
+  align-items: center;
+  justify-content: space-between;
+}

@@ -1,0 +1,49 @@
+// How to play. The boot stands still for as long as this is open.
+import widgets/dialog
+import widgets/shortcuts
+import ./drawing/scenery { Swatch }
+import ./game
+import ./keys
+import ./rules/swing { leeway_ms, sinking_ms }
+import ./rules/terrain { Ground }
+import ./settings
+
+table describe(ground: Ground) -> (Str, Text) {
+  :meadow  => ("Meadow", "Firm ground. Stand as long as you like.")
+  :hilltop => ("Hilltop", "Firm too, and the swing is half as fast.")
+  :marsh   => ("Marsh", "Sinks in {F64(sinking_ms) / 1000.0} seconds, and the way back costs strides.")
+  :water   => ("Lake or sea", "Forbidden. A splash costs a stride.")
+}
+
+pub view Help() {
+  <dialog.Dialog aria-labelledby="help-title" class="help" on.close={game.resume()}>
+    <h2 id="help-title" tabindex="-1" autofocus>"How to play"</h2>
+    <p>
+      "One boot stays planted while the other swings round it. Press Space or tap the map to put it down. A heel inside a village's red circle delivers its letter. Deliver all seven, in any order, in as few strides as you can."
+    </p>
+    <p>
+      "Next door is too close to step to, so go round by way of the "<b>"dashed red ring"</b>
+      ". From anywhere on it, the chosen village is exactly one stride away."
+    </p>
+    <h3>"Only the ground under the heel counts"</h3>
+    <ul>
+      for ground in Ground.all {
+        (name, effect) = describe(ground)
+        <li><Swatch ground={ground}/><span><b>"{name}. "</b>{effect}</span></li>
+      }
+    </ul>
+    <p>
+      "From any firm ground, every village has a route that still works if each press is {leeway_ms} ms early or late. "
+      <b>"Show the way"</b>
+      " draws it, but then the round sets no record. Par follows those careful routes, so bolder steps can often beat it."
+    </p>
+    <shortcuts.Sheet commands={keys.commands} class="wide-only"/>
+    <footer>
+      <label>
+        <input type="checkbox" checked={settings.is_slow} on.change={settings.set_slow(checked)}/>
+        "Play at half speed"
+      </label>
+      <button class="primary" on.click={game.resume()}>"Back to the map"</button>
+    </footer>
+  </dialog.Dialog>
+}

@@ -1,0 +1,41 @@
+import test_tabs { css, role, wait }
+import ./player {
+  drawn_bearing, free_heel, headline, open_country_one, step_at, tally, turn_between,
+}
+
+with test_tabs
+
+test "the help stops the swing and the marsh, and they go on from where they were" {
+  tab = open_country_one()
+  step_at(tab, 265)
+  wait(1s)
+  tab.press("p")
+  stopped_at = free_heel(tab)
+  wait(1m)
+  tab.press("space")
+  expect tab.is_visible(role(:dialog)) and free_heel(tab) == stopped_at and tally(tab)[0] == "1"
+
+  tab.press("escape")
+  wait(1s)
+  expect not tab.is_visible(role(:dialog)) and headline(tab) == "Marsh!"
+  wait(1s)
+  expect headline(tab) == "Sunk!"
+}
+
+test "half speed slows the swing and the sinking alike, and is remembered" {
+  tab = open_country_one()
+  step_at(tab, 265)
+  tab.click("How to play")
+  tab.click("Play at half speed")
+  tab.click("Back to the map")
+  wait(4800ms)
+  expect headline(tab) == "Marsh!"
+  wait(400ms)
+  expect headline(tab) == "Sunk!"
+
+  tab.reload()
+  wait(100ms)
+  from = drawn_bearing(tab)
+  wait(2s)
+  expect turn_between(from, drawn_bearing(tab)).is_near(50.0, 2.0)
+}
