@@ -121,3 +121,10 @@ test "a finger on the map takes one stride" {
   tab.tap(css(".stage"))
   expect strides_drawn(tab) == 1
 }
+
+test "no run of clicks, keys and reloads makes the page panic" {
+  set_time_limit(120s)
+  tab = open_country_one()
+  tab.run_random_steps(40)
+  expect tab.count(css(".village")) == 7
+}

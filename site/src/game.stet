@@ -6,6 +6,7 @@ import ./rules/geometry { Point }
 import ./rules/round { Landing, Round }
 import ./rules/route
 import ./settings
+import ./sound
 
 // A press this soon after the last one is a bounce of the finger.
 const bounce_ms = 150.0
@@ -40,6 +41,7 @@ pub live country = @round.country
 pub live official_round = route.official_round(@country.value)
 pub live par = @official_round.size - 1
 pub live waiting = @round.undelivered()
+pub live delivered = @country.villages.size - @waiting.size
 pub live is_finished = @round.is_finished()
 
 pub live hint = if @is_hinting and @target is some(village) {
@@ -94,6 +96,7 @@ pub fn put_down() {
   if landing is :delivered(_) { @target = route.nearest_village(@round) }
   @accepts_presses_at = @clock_ms + bounce_ms
   if @is_finished and not @was_hinted { logbook.record(@number, @round.score()) }
+  sound.play_landing(landing, @round.trail.planted().foot, @delivered)
 }
 
 pub fn pause() { @is_paused = true }
@@ -136,4 +139,5 @@ fn sink() {
   @news = :sank(@round.trail.strides() - strides)
   @clock_ms = 0.0
   @accepts_presses_at = recovery_ms
+  sound.play_sinking()
 }

@@ -3,13 +3,11 @@ import icons { Icon }
 import ./game
 
 pub view Tally() {
-  live letters = game.country.villages.size
-
   <dl class="tally">
     <div><dt>"Strides"</dt><dd>{game.round.score()}</dd></div>
     <div><dt>"Par"</dt><dd>{game.par}</dd></div>
     <div>
-      <dt>"Delivered"</dt><dd>{@letters - game.waiting.size}<small>"/{@letters}"</small></dd>
+      <dt>"Delivered"</dt><dd>{game.delivered}<small>"/{game.country.villages.size}"</small></dd>
     </div>
   </dl>
 }

@@ -2,6 +2,7 @@
 import icons { Icon }
 import ./atlas
 import ./game
+import ./settings
 
 pub view Toolbar() {
   <div class="toolbar">
@@ -21,6 +22,11 @@ pub view Toolbar() {
       on.click={atlas.go_to_todays()}
     />
     <Tool icon={icons.book_open} label="How to play" on.click={game.pause()}/>
+    <Tool
+      icon={if settings.has_sound { icons.volume_2 } else { icons.volume_x }}
+      label={if settings.has_sound { "Sound is on" } else { "Sound is off" }}
+      on.click={settings.toggle_sound()}
+    />
   </div>
 }
 

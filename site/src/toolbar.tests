@@ -1,4 +1,4 @@
-import test_tabs { css }
+import test_tabs { css, wait }
 import ./player { follow_hint, headline, open_country_one, planted_heel, step_at, tally }
 
 with test_tabs
@@ -26,7 +26,15 @@ test "starting again, even from a marsh, leaves nothing of the last round" {
   expect headline(tab) == "Marsh!" and tally(tab) == ["4", "14", "1/7"]
 
   tab.click("Start again")
-  test_tabs.wait(5s)
+  wait(5s)
   expect tab.screen() == first_screen and planted_heel(tab) == home
   expect tab.count(css(".print")) == 1 and tab.count(css(".hint")) == 0
+}
+
+test "the sound can be turned off, and stays off" {
+  tab = open_country_one()
+  tab.click("Sound is on")
+  tab.reload()
+  step_at(tab, 40)
+  expect tab.is_visible("Sound is off") and tally(tab)[0] == "1"
 }
