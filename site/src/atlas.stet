@@ -30,7 +30,9 @@ pub fn go_somewhere_new() {
   router.push("?country={next}")
 }
 
-pub fn go_to_todays() { router.push("?country={@todays_number}") }
+pub fn go_to_todays() {
+  if not @is_todays { router.push("?country={@todays_number}") }
+}
 
 // This always names the country, so that it leads to the same one tomorrow.
 pub fn link() -> Text {

@@ -84,14 +84,14 @@ li {
   box-shadow: inset 4px 0 var(--red), 0 2px 5px #3b2f2526;
 }
 
-.letter:disabled {
+.letter[aria-disabled="true"] {
   border-color: transparent;
   background: none;
   color: var(--faded-ink);
   opacity: 1;
 }
 
-.letter:disabled :global(svg) {
+.letter[aria-disabled="true"] :global(svg) {
   color: var(--green);
 }
 

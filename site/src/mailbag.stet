@@ -30,10 +30,11 @@ view Letter(village: Int) {
   live delivered_on = game.round.delivered_on(village)
   live leagues = game.round.heel().leagues_to(@addressee.address())
 
+  // This isn't made `disabled`, because a disabled button that has the focus can swallow Space.
   <button
     class="plain letter"
     aria-pressed={game.target == village}
-    disabled={@delivered_on is not none}
+    aria-disabled={@delivered_on is not none}
     on.click={game.choose(village)}
   >
     <Icon name={if @delivered_on is none { icons.mail } else { icons.check }}/>

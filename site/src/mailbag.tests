@@ -52,9 +52,20 @@ test "any village takes its letter, and then the nearest one is chosen" {
   step_at(tab, 265)
   step_at(tab, 280)
   expect tally(tab) == ["2", "14", "1/7"] and tab.is_visible("6 letters to go.")
-  expect tab.texts(css(".letter:disabled b")) == ["Much Puddlethorpe"]
+  expect tab.texts(css(".letter[aria-disabled=true] b")) == ["Much Puddlethorpe"]
   expect tab.texts(css(".village:has(.tick)")) == ["Much Puddlethorpe"]
   expect chosen(tab) == "Less Puddlethorpe"
   tab.press("left")
   expect chosen(tab) == "Little Kettleford"
+}
+
+test "Space still strides after the letter that has the focus is delivered" {
+  tab = open_country_one()
+  tab.click(css(".letter b", text: "Much Puddlethorpe"))
+  for bearing in [265, 280, 270] { step_at(tab, bearing) }
+  expect tally(tab) == ["3", "14", "1/7"]
+
+  // Nor can that letter be chosen again.
+  tab.press("enter")
+  expect chosen(tab) == "Less Puddlethorpe"
 }

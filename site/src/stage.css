@@ -47,7 +47,8 @@
   box-shadow: 0 1px 4px #3b2f2566;
 }
 
-@container (width < 720px) or (height < 540px) {
+/* These are the windows whose stage is too small for the whole sheet. */
+@media (max-width: 66rem), (max-height: 38rem) {
   .fit {
     display: inline-flex;
   }

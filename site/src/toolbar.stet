@@ -18,7 +18,7 @@ pub view Toolbar() {
     <Tool
       icon={icons.calendar}
       label="Today's"
-      disabled={atlas.is_todays}
+      aria-disabled={atlas.is_todays}
       on.click={atlas.go_to_todays()}
     />
     <Tool icon={icons.book_open} label="How to play" on.click={game.pause()}/>
