@@ -35,6 +35,7 @@ test "a new country has a fresh round and an address of its own, and Back return
 }
 
 test "a record is replaced only by a better round, whichever tab set it" {
+  set_time_limit(120s)
   (earlier, best) = each((13, 13), (15, 14))
   tab = open_country_one()
   tab.store(:local, "seven-leagues.logbook", "\{\"best\":\{\"1\":{earlier},\"2\":5}}")

@@ -1,5 +1,7 @@
-import test_tabs { css, wait }
-import ./player { follow_hint, headline, open_country_one, planted_heel, step_at, tally }
+import test_tabs { css, open_tab, wait }
+import ./player {
+  follow_hint, headline, open_country_one, par_bearings, planted_heel, step_at, tally,
+}
 
 with test_tabs
 
@@ -32,9 +34,19 @@ test "starting again, even from a marsh, leaves nothing of the last round" {
 }
 
 test "the sound can be turned off, and stays off" {
-  tab = open_country_one()
+  tab = open_tab("/?country=1")
   tab.click("Sound is on")
   tab.reload()
   step_at(tab, 40)
   expect tab.is_visible("Sound is off") and tally(tab)[0] == "1"
+}
+
+test "a round that makes every sound plays to its end" {
+  set_time_limit(120s)
+  tab = open_tab("/?country=1")
+  step_at(tab, 140)
+  step_at(tab, 265)
+  wait(3s)
+  for bearing in par_bearings { step_at(tab, bearing) }
+  expect tab.is_visible("Sound is on") and tally(tab) == ["17", "14", "7/7"]
 }
