@@ -23,7 +23,7 @@ pub view Help() {
     </p>
     <p>
       "Next door is too close to step to, so go round by way of the "<b>"dashed red ring"</b>
-      ". From anywhere on it, the chosen village is exactly one stride away."
+      ". From anywhere on it, the chosen village is one stride away. The boot's circle turns gold wherever it would deliver."
     </p>
     <h3>"Only the ground under the heel counts"</h3>
     <ul>

@@ -5,6 +5,8 @@ import ./inks
 import ./paper { Spot }
 
 const hip_height = 84.0
+const crouching_height = 30.0
+const body_height = 50.0
 const boot_height = 21.0
 
 // The free boot is drawn this far above the mark that shows where its heel would land.
@@ -14,9 +16,14 @@ pub fn color_of(foot: Foot) -> Literal {
   if foot == :left { inks.red } else { inks.blue }
 }
 
+// Near the north coast the courier ducks, so as not to go off the top of the map.
+fn hip_over(middle: Spot) -> Spot {
+  Spot { x: middle.x, y: middle.y - (middle.y - body_height).clamp(crouching_height, hip_height) }
+}
+
 pub view Courier(planted: Spot, free: Spot, swing: Swing, swung_ms: Size) {
   live sunk = if swing.ground == :marsh { F64(swung_ms) / F64(sinking_ms) } else { 0.0 }
-  live hip = (planted + free) / 2.0 - Spot { x: 0.0, y: hip_height - 12.0 * @sunk }
+  live hip = hip_over((planted + free) / 2.0) + Spot { x: 0.0, y: 12.0 * @sunk }
 
   // The courier faces the way that the boot is moving, and narrows a little on coming about.
   live drift = F64(swing.direction()) * (planted.y - free.y) / paper.stride_length
