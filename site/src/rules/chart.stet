@@ -12,6 +12,10 @@ pub const slack = 5
 pub const village_radius = 3 * league / 2
 
 pub fn is_in_village(heel: Point, address: Point) -> Bool {
+  spec across = heel.x - address.x
+  spec down = heel.y - address.y
+  claim result == (across * across + down * down <= village_radius * village_radius)
+
   is_within_radius((heel.x - address.x).abs(), (heel.y - address.y).abs())
 }
 

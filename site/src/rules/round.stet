@@ -77,6 +77,11 @@ pub fn Round.put_down(edit self, bearing: Bearing) -> Landing {
   spec target = old @heel().stepped(bearing)
   claim (result == :splash) == (@country.terrain.ground_at(target) == :water)
   claim if result == :splash { @trail == old @trail } else { @heel() == target }
+  claim if result != :splash { @trail.strides() == old @trail.strides() + 1 }
+  claim if result is :delivered(village) {
+    is_in_village(target, @country.villages[village].address())
+  }
+
   claim @score() == old @score() + 1
   claim every i, print in old @trail.prints { @trail.prints[i] == print }
 
