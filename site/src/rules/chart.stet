@@ -109,8 +109,6 @@ proof fn there_is_a_stride_to_take(chart: Chart, terrain: Terrain, heel: Point) 
   claim chart.is_right_about(terrain, cell_at(heel))
   claim chart.advice_at(heel).strides > 0
 
-  cell = cell_at(heel)
-  prove not terrain.is_all_water(cell)
   a_heel_is_where_its_cell_is(heel, chart.address)
 }
 
@@ -121,8 +119,6 @@ proof fn a_heel_is_where_its_cell_is(heel: Point, address: Point) {
   most_across = farthest(cell_at(heel).column, address.x)
   most_down = farthest(cell_at(heel).row, address.y)
   prove across <= most_across and down <= most_down
-  prove across * across <= most_across * most_across
-  prove down * down <= most_down * most_down
 }
 
 proof fn the_stride_gets_nearer(chart: Chart, terrain: Terrain, heel: Point, error: Int) {

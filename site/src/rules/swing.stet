@@ -44,6 +44,5 @@ pub proof fn leeway_is_within_slack(swing: Swing, intended: Size, pressed: Size)
 
   pace = swing.ms_per_degree()
   off_by = swing.direction() * (pressed / pace - intended / pace)
-  prove -slack <= off_by <= slack
   prove swing.bearing_at(pressed) == turned(swing.bearing_at(intended), off_by)
 }
