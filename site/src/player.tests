@@ -19,14 +19,24 @@ pub fn spot_of(tab: BrowserTab, target: Str) -> Spot {
   Spot { x, y }
 }
 
+// Where an arc begins and ends. Its path reads "M x y A … x y A … x y", and may go on with a line.
+pub fn arc_ends(tab: BrowserTab, target: Str) -> List<Spot> {
+  path = tab.attribute(target, "d") else panic("{target} has no path")
+  words = path.cut('L').0.replace("M", "").replace("A", " ").split(' ').list()
+  [x, y, .., last_x, last_y] = words.filter_map(word => word.to_float()) else panic("can't read {path}")
+  [Spot { x, y }, Spot { x: last_x, y: last_y }]
+}
+
 pub fn planted_heel(tab: BrowserTab) -> Spot { spot_of(tab, css(".planted-heel")) }
 pub fn free_heel(tab: BrowserTab) -> Spot { spot_of(tab, css(".free-heel")) }
 
 pub fn leagues_between(a: Spot, b: Spot) -> F64 { (a.x - b.x).hypot(a.y - b.y) / 20.0 }
 
 // The compass bearing of the free heel, as it's drawn.
-pub fn drawn_bearing(tab: BrowserTab) -> F64 {
-  reach = free_heel(tab) - planted_heel(tab)
+pub fn drawn_bearing(tab: BrowserTab) -> F64 { bearing_of(tab, free_heel(tab)) }
+
+pub fn bearing_of(tab: BrowserTab, spot: Spot) -> F64 {
+  reach = spot - planted_heel(tab)
   reach.x.atan2(-reach.y).to_degrees().floor_mod(360.0)
 }
 
@@ -58,9 +68,8 @@ pub fn tally(tab: BrowserTab) -> List<Text> { tab.texts(css(".tally dd")) }
 
 // Follows the first mark of the hint, and presses that many degrees clockwise of it.
 pub fn follow_hint(tab: BrowserTab, off_by: Int = 0) {
-  reach = spot_of(tab, css(".hint circle:first-of-type")) - planted_heel(tab)
-  aim = reach.x.atan2(-reach.y).to_degrees().round().to_int_clamped(-180, 180)
-  step_at(tab, aim + off_by)
+  aim = bearing_of(tab, spot_of(tab, css(".hint circle:first-of-type")))
+  step_at(tab, aim.round().to_int_clamped(0, 360) + off_by)
 }
 
 // A round of country 1 in 14 strides, which delivers on every second one.

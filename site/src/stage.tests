@@ -1,5 +1,8 @@
 import test_tabs { BoundingBox, css, wait }
-import ./player { open_country_one, step_at, tally }
+import ./player {
+  arc_ends, leagues_between, open_country_one, planted_heel, spot_of, step_at, tally,
+}
+import ./drawing/outline { outline }
 import ./rules/country { generate }
 
 with test_tabs
@@ -12,6 +15,30 @@ test "each village is drawn at its address, under its own name" {
     transform = tab.attribute(css(".village", text: village.name), "transform")
     expect transform == paper.spot(village.address()).translation()
   }
+}
+
+test "each kind of ground is drawn from its own layer, and a village at its true size" {
+  tab = open_country_one()
+  terrain = generate(1).terrain
+  expect tab.attribute(css(".land"), "d") == outline(terrain.water, :uncovered)
+  expect tab.attribute(css(".marshes"), "d") == outline(terrain.marsh, :above(0))
+  expect tab.attribute(css(".hills"), "d") == outline(terrain.hills, :above(0))
+  expect tab.count(css(".village > circle[r='30']")) == 7
+  expect tab.count(css(".stepping-ring circle[r='140']")) == 2
+}
+
+test "a stride leaves a print in its boot's color, and the circle turns gold over a village" {
+  tab = open_country_one()
+  expect tab.count(css(".orbit .delivery")) == 0
+  step_at(tab, 24)
+  print = css(".print:last-of-type")
+  expect spot_of(tab, print) == planted_heel(tab) and tab.attribute(print, "fill") == "#b5342a"
+
+  // Little Kettleford is to the north-east, and Short Ganderby to the south-west.
+  ends = arc_ends(tab, css(".orbit > :nth-child(1 of .delivery)"))
+  village = spot_of(tab, css(".village", text: "Little Kettleford"))
+  expect tab.count(css(".orbit .delivery")) == 2
+  expect ends.all(end => leagues_between(end, village).is_near(1.5, 0.15))
 }
 
 fn is_inside(inner: BoundingBox, outer: BoundingBox) -> Bool {

@@ -1,6 +1,7 @@
 import test_tabs { css, open_tab, wait }
 import ./player {
-  follow_hint, headline, open_country_one, par_bearings, planted_heel, step_at, tally,
+  arc_ends, bearing_of, follow_hint, spot_of, turn_between, headline, open_country_one,
+  par_bearings, planted_heel, step_at, tally,
 }
 
 with test_tabs
@@ -20,7 +21,16 @@ test "the way that is shown leads to the chosen village, for a player who is ear
   expect tab.count(css(".hint")) == 0
 }
 
+test "the green wedge reaches five degrees to each side of the aim" {
+  tab = open_country_one()
+  tab.press("h")
+  aim = bearing_of(tab, spot_of(tab, css(".hint circle:first-of-type")))
+  edges = arc_ends(tab, css(".hint path:first-of-type")).map(end => bearing_of(tab, end))
+  expect edges.map(edge => turn_between(aim, edge).round()) == [-5.0, 5.0]
+}
+
 test "starting again, even from a marsh, leaves nothing of the last round" {
+  set_time_limit(120s)
   tab = open_country_one()
   (first_screen, home) = (tab.screen(), planted_heel(tab))
   tab.press("h")
@@ -31,6 +41,10 @@ test "starting again, even from a marsh, leaves nothing of the last round" {
   wait(5s)
   expect tab.screen() == first_screen and planted_heel(tab) == home
   expect tab.count(css(".print")) == 1 and tab.count(css(".hint")) == 0
+
+  // The hint was in the last round, so this one can set a record.
+  for bearing in par_bearings { step_at(tab, bearing) }
+  expect tab.texts(css(".edition")) == ["No. 1 · your best is 14"]
 }
 
 test "the sound can be turned off, and stays off" {

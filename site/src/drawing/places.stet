@@ -5,7 +5,7 @@ import ../rules/geometry { Point }
 import ./inks
 import ./paper
 
-const radius = paper.length(village_radius)
+const radius = paper.length(village_radius).round_to(1)
 
 // `waiting` has the villages whose letters are still in the bag.
 pub view Places(country: Frozen<Country>, waiting: List<Int>) {
