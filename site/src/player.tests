@@ -23,7 +23,8 @@ pub fn spot_of(tab: BrowserTab, target: Str) -> Spot {
 pub fn arc_ends(tab: BrowserTab, target: Str) -> List<Spot> {
   path = tab.attribute(target, "d") else panic("{target} has no path")
   words = path.cut('L').0.replace("M", "").replace("A", " ").split(' ').list()
-  [x, y, .., last_x, last_y] = words.filter_map(word => word.to_float()) else panic("can't read {path}")
+  [x, y, .., last_x, last_y] =
+    words.filter_map(word => word.to_float()) else panic("can't read {path}")
   [Spot { x, y }, Spot { x: last_x, y: last_y }]
 }
 
