@@ -35,7 +35,7 @@ pub view Help() {
     <p>
       "From any firm ground, every village has a route that still works if each press is {leeway_ms} ms early or late. "
       <b>"Show the way"</b>
-      " draws it, but then the round sets no record. Par follows those careful routes, so bolder steps can often beat it."
+      " draws it, but then the round sets no record. Par follows those careful routes, so bolder steps may beat it."
     </p>
     <shortcuts.Sheet commands={keys.commands} class="wide-only"/>
     <footer>
