@@ -1,10 +1,8 @@
-import test_tabs { BrowserTab, css, open_tab, wait }
-import ./player { open_country_one, par_bearings, planted_heel, step_at, tally }
+import test_tabs { css, open_tab, wait }
+import ./player { edition, open_country_one, par_bearings, planted_heel, step_at, tally }
 import ./rules/country { generate }
 
 with test_tabs
-
-fn edition(tab: BrowserTab) -> Text { tab.texts(css(".edition")).join("") }
 
 test "with no link, the country is the one whose number is today's date" {
   tab = open_tab("/")

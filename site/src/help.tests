@@ -1,6 +1,6 @@
 import test_tabs { css, role, wait }
 import ./player {
-  drawn_bearing, free_heel, headline, open_country_one, step_at, tally, turn_between,
+  drawn_bearing, free_heel, headline, open_country_one, step_at, switch_speed, tally, turn_between,
 }
 
 with test_tabs
@@ -25,9 +25,7 @@ test "the help stops the swing and the marsh, and they go on from where they wer
 test "half speed slows the swing and the sinking alike, and is remembered" {
   tab = open_country_one()
   step_at(tab, 265)
-  tab.click("How to play")
-  tab.click("Play at half speed")
-  tab.click("Back to the map")
+  switch_speed(tab)
   wait(4800ms)
   expect headline(tab) == "Marsh!"
   wait(400ms)

@@ -45,22 +45,31 @@ pub fn bearing_of(tab: BrowserTab, spot: Spot) -> F64 {
 pub fn turn_between(from: F64, to: F64) -> F64 { (to - from + 180.0).floor_mod(360.0) - 180.0 }
 
 // Watches which way the boot is going and how fast, and waits until it's drawn at a bearing, to
-// within the turn of one frame.
-pub fn wait_for_bearing(tab: BrowserTab, bearing: Int) {
+// within the turn of one frame. `slowness` is 2 at half speed.
+pub fn wait_for_bearing(tab: BrowserTab, bearing: Int, slowness: Int = 1) {
   earlier = drawn_bearing(tab)
-  wait(200ms)
+  wait(200ms * slowness)
   now = drawn_bearing(tab)
   swept = turn_between(earlier, now)
   ms_per_degree = if swept.abs() < 14.0 { 20.0 } else { 10.0 }
   degrees_left = (swept.sign() * (F64(bearing) - now)).floor_mod(360.0)
-  wait(Duration.from_ms((degrees_left * ms_per_degree).to_int_clamped()))
+  wait(Duration.from_ms((degrees_left * ms_per_degree).to_int_clamped()) * slowness)
   expect turn_between(drawn_bearing(tab), F64(bearing)).abs() < 2.5
 }
 
-pub fn step_at(tab: BrowserTab, bearing: Int) {
-  wait_for_bearing(tab, bearing)
+pub fn step_at(tab: BrowserTab, bearing: Int, slowness: Int = 1) {
+  wait_for_bearing(tab, bearing, slowness: slowness)
   tab.press("space")
 }
+
+pub fn switch_speed(tab: BrowserTab) {
+  tab.click("How to play")
+  tab.click("Play at half speed")
+  tab.click("Back to the map")
+}
+
+// Which country this is, and its record if it has one.
+pub fn edition(tab: BrowserTab) -> Text { tab.texts(css(".edition")).join("") }
 
 pub fn headline(tab: BrowserTab) -> Text { tab.texts(css(".dispatch strong")).join("") }
 

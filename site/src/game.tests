@@ -1,0 +1,83 @@
+import test_tabs { BrowserTab, wait }
+import ./player {
+  drawn_bearing, edition, headline, open_country_one, par_bearings, step_at, switch_speed, tally,
+  turn_between,
+}
+
+with test_tabs
+
+// Stands in the marsh next to the post office, with everything taking `slowness` times as long.
+fn in_the_marsh(slowness: Int) -> BrowserTab {
+  tab = open_country_one()
+  step_at(tab, 265)
+  if slowness == 2 { switch_speed(tab) }
+  tab
+}
+
+test "splashing from a marsh doesn't put off the sinking" {
+  slowness = each(1, 2)
+  tab = in_the_marsh(slowness)
+
+  // The boot is over one lake at 1.1 seconds, and over another at 2.
+  for pause in [1100ms, 900ms] {
+    wait(pause * slowness)
+    tab.press("space")
+    expect headline(tab) == "Splash!"
+  }
+
+  wait(450ms * slowness)
+  expect headline(tab) == "Splash!"
+  wait(100ms * slowness)
+  expect headline(tab) == "Sunk!" and tally(tab)[0] == "4"
+}
+
+test "a press is ignored within 150 ms of a stride or a splash, and doesn't prolong that" {
+  slowness = each(1, 2)
+  tab = in_the_marsh(slowness)
+  wait(1000ms * slowness)
+
+  // These are two splashes, and then two strides.
+  for score in 2..=5 {
+    tab.press("space")
+    expect tally(tab)[0] == "{score}"
+    wait(130ms * slowness)
+    tab.press("space")
+    expect tally(tab)[0] == "{score}"
+    wait(40ms * slowness)
+  }
+}
+
+test "a press is ignored within 600 ms of sinking" {
+  slowness = each(1, 2)
+  tab = in_the_marsh(slowness)
+  wait(2450ms * slowness)
+  while headline(tab) != "Sunk!" { wait(5ms) }
+
+  wait(580ms * slowness)
+  tab.press("space")
+  expect headline(tab) == "Sunk!" and tally(tab)[0] == "2"
+  wait(40ms * slowness)
+  tab.press("space")
+  expect tally(tab)[0] == "3"
+}
+
+test "however slow the device, the boot moves only five degrees from one frame to the next" {
+  frames_a_second = each(2, 10, 20)
+  tab = open_country_one()
+  step_at(tab, 40)
+  tab.set_frame_rate(frames_a_second)
+  wait(1s)
+  from = drawn_bearing(tab)
+  wait(1s * 30 / frames_a_second)
+
+  // That's thirty frames, and the test's browser adds one if a wait ends between two.
+  expect -155.0 <= turn_between(from, drawn_bearing(tab)).round() <= -150.0
+}
+
+test "a round at half speed sets a record" {
+  set_time_limit(120s)
+  tab = open_country_one()
+  switch_speed(tab)
+  for bearing in par_bearings { step_at(tab, bearing, slowness: 2) }
+  expect tally(tab) == ["14", "14", "7/7"] and edition(tab) == "No. 1 · your best is 14"
+}
