@@ -19,6 +19,15 @@ pub fn is_in_village(heel: Point, address: Point) -> Bool {
   is_within_radius((heel.x - address.x).abs(), (heel.y - address.y).abs())
 }
 
+// Whether two addresses are too far apart for one heel to be in both villages.
+pub fn are_apart(a: Point, b: Point) -> Bool {
+  claim if result {
+    every heel: Point { not (is_in_village(heel, a) and is_in_village(heel, b)) }
+  }
+
+  (a.x - b.x) * (a.x - b.x) + (a.y - b.y) * (a.y - b.y) > 4 * village_radius * village_radius
+}
+
 pub fn is_all_in_village(cell: Cell, address: Point) -> Bool {
   is_within_radius(farthest(cell.column, address.x), farthest(cell.row, address.y))
 }

@@ -1,6 +1,6 @@
 // A country is made from its number alone, so everyone who has the number plays the same one.
 import random
-import ./chart { Chart }
+import ./chart { Chart, are_apart, is_in_village }
 import ./geometry { Point }
 import ./landscape
 import ./names
@@ -23,6 +23,15 @@ pub type Country {
 }
   claim @terrain.ground_at(@post_office).is_firm()
   claim every village in @villages { village.chart.is_sound(@terrain) }
+  claim have_their_own_ground(@post_office, @villages)
+
+// No village overlaps another or takes in the post office, so each letter needs its own stride.
+fn have_their_own_ground(post_office: Point, villages: [Village]) -> Bool {
+  every i, village in villages {
+    not is_in_village(post_office, village.address())
+      and every j, other in villages { i == j or are_apart(village.address(), other.address()) }
+  }
+}
 
 // This is the only way to make a Country, so none is played until its routes have been verified.
 pub fn Country.verified(
@@ -33,6 +42,7 @@ pub fn Country.verified(
 ) -> Country? {
   if not terrain.ground_at(post_office).is_firm() { return none }
   if not villages.all(village => village.chart.is_sound(terrain)) { return none }
+  if not have_their_own_ground(post_office, villages) { return none }
   Country { name, terrain, post_office, villages }
 }
 
@@ -41,6 +51,8 @@ pub fn Country.sites(self) -> List<Point> {
 }
 
 pub fn generate(number: CountryNumber) -> Country {
+  claim result.villages.size == 7
+
   var rng = random.new(number)
   loop {
     if attempt(edit rng) is some(country) { return country }

@@ -55,3 +55,13 @@ test "a country is refused if a route is flooded, or its post office is" {
   flooded = Terrain { ..park(), water: disc(9.0, 18.0, 1.0) }
   expect Country.verified("Park", flooded, at_leagues(20.0, 18.0), villages) is none
 }
+
+test "a country is refused if one heel could deliver two letters, or one needs no stride" {
+  (east, is_fair) = each((12.9, true), (13.1, false), (16.0, false), (19.1, true), (23.0, false))
+  villages = [16.0, east].map(x => {
+    chart = survey(park(), at_leagues(x, 18.0)) else panic("the park has no chart")
+    Village { name: "Aby", letter: "A bill", chart }
+  })
+
+  expect (Country.verified("Park", park(), at_leagues(22.0, 18.0), villages) is not none) == is_fair
+}

@@ -14,6 +14,9 @@ pub type Round {
   claim @trail.prints[0].heel == @country.post_office
   // No boot ever stands in water.
   claim every print in @trail.prints { @country.terrain.ground_at(print.heel) != :water }
+  // Nothing changes the country, rubs out a print or takes back a splash.
+  claim every method { @country == old @country and @splashes >= old @splashes }
+  claim every method { @trail.prints.starts_with(old @trail.prints) }
 
 pub fn Round.new(country: Frozen<Country>) -> Round {
   Round { country, trail: Trail(country.post_office) }
@@ -30,13 +33,31 @@ pub fn Round.swing(self) -> Swing {
   Swing { foot: @trail.planted().foot.other(), from, ground: @ground() }
 }
 
+// Whether a heel has ever landed in a village. Every claim about letters is in terms of this.
+pub spec fn Round.has_reached(self, village: Int) -> Bool {
+  0 <= village < @country.villages.size and any print in @trail.prints {
+    is_in_village(print.heel, @country.villages[village].address())
+  }
+}
+
 // The stride that delivered a village's letter, which is the first to have landed there.
 pub fn Round.delivered_on(self, village: Int) -> Int? {
+  spec there = @country.villages[village].address()
+  claim (result is not none) == @has_reached(village)
+  claim if result is some(stride) {
+    is_in_village(@trail.prints[stride].heel, there)
+      and every earlier in 0..stride { not is_in_village(@trail.prints[earlier].heel, there) }
+  }
+
   address = @country.villages[village].address()
   @trail.prints.find_where(print => is_in_village(print.heel, address))
 }
 
+// The villages whose letters are still in the bag, in order and once each.
 pub fn Round.undelivered(self) -> List<Int> {
+  claim result == range_list(0, @country.villages.size).filter(village => not @has_reached(village))
+  claim result.is_empty() == @is_finished()
+
   var waiting = List<Int>()
   for village, _ in @country.villages {
     if @delivered_on(village) is none { waiting.push(village) }
@@ -46,9 +67,7 @@ pub fn Round.undelivered(self) -> List<Int> {
 }
 
 pub fn Round.is_finished(self) -> Bool {
-  claim result == every village in @country.villages {
-    any print in @trail.prints { is_in_village(print.heel, village.address()) }
-  }
+  claim result == every village in 0..@country.villages.size { @has_reached(village) }
 
   @country.villages.all(village => {
     @trail.prints.any(print => is_in_village(print.heel, village.address()))
@@ -56,12 +75,25 @@ pub fn Round.is_finished(self) -> Bool {
 }
 
 // A splash counts as a stride, or it would cost nothing to press at random near a lake.
-pub fn Round.score(self) -> Int { @trail.strides() + @splashes }
+pub fn Round.score(self) -> Int {
+  claim result == @trail.prints.size - 1 + @splashes
+
+  @trail.strides() + @splashes
+}
 
 pub type Landing = splash | stood(Ground) | delivered(village: Int)
 
 // What would come of putting the free boot down now.
 pub fn Round.landing(self, bearing: Bearing) -> Landing {
+  spec target = @heel().stepped(bearing)
+  claim (result == :splash) == (@country.terrain.ground_at(target) == :water)
+  claim if result is :stood(under) { under == @country.terrain.ground_at(target) }
+  claim if result is :delivered(village) { 0 <= village < @country.villages.size }
+  claim every i, village in @country.villages {
+    (result == :delivered(i))
+      == (result != :splash and is_in_village(target, village.address()) and not @has_reached(i))
+  }
+
   heel = @heel().stepped(bearing)
   ground = @country.terrain.ground_at(heel)
   if ground == :water { return :splash }
@@ -78,10 +110,18 @@ pub fn Round.put_down(edit self, bearing: Bearing) -> Landing {
   claim (result == :splash) == (@country.terrain.ground_at(target) == :water)
   claim if result == :splash { @trail == old @trail } else { @heel() == target }
   claim if result != :splash { @trail.strides() == old @trail.strides() + 1 }
+  claim if result is :stood(under) { under == @ground() }
   claim if result is :delivered(village) {
     is_in_village(target, @country.villages[village].address())
   }
 
+  // The first heel in a village is announced as its delivery, and no other is.
+  claim every village in 0..@country.villages.size {
+    (result == :delivered(village)) == (@has_reached(village) and not old @has_reached(village))
+  }
+
+  // The marks on the boot's circle, which come from `landing`, tell the truth.
+  claim result == old @landing(bearing)
   claim @score() == old @score() + 1
   claim every i, print in old @trail.prints { @trail.prints[i] == print }
 
