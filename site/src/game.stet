@@ -133,10 +133,8 @@ pub fn choose_along(places: Int) {
 }
 
 fn sink() {
-  strides = @round.trail.strides()
-  @round.scramble_back()
+  @news = :sank(@round.scramble_back())
   @last_touch = none
-  @news = :sank(@round.trail.strides() - strides)
   @clock_ms = 0.0
   @accepts_presses_at = recovery_ms
   sound.play_sinking()

@@ -130,12 +130,33 @@ pub fn Round.put_down(edit self, bearing: Bearing) -> Landing {
   landing
 }
 
-// A courier whose boot has sunk scrambles back, print by print, to the last firm ground.
-pub fn Round.scramble_back(edit self) {
+// A courier whose boot has sunk scrambles back, print by print, to the last firm ground. Returns
+// how many strides that took.
+pub fn Round.scramble_back(edit self) -> Int {
+  spec sunk_at = old @trail.strides()
   claim @ground().is_firm()
-  claim if not old @ground().is_firm() { @score() >= old @score() + 1 }
+  claim if not old @ground().is_firm() { result >= 1 }
   claim every i, print in old @trail.prints { @trail.prints[i] == print }
 
+  // The way back is the way out in reverse, and each of its strides counts once.
+  claim 0 <= result <= sunk_at and @trail.strides() == sunk_at + result
+  claim @score() == old @score() + result
+  claim every i in 0..=result {
+    @trail.prints[sunk_at + i].heel == @trail.prints[sunk_at - i].heel
+  }
+
+  // It passes no firm ground, so the firm ground that it ends on is the last.
+  claim every i in 0..result {
+    @country.terrain.ground_at(@trail.prints[sunk_at - i].heel) == :marsh
+  }
+
+  // Sinking neither delivers a letter nor puts one back in the bag.
+  claim every village in 0..@country.villages.size {
+    @has_reached(village) == old @has_reached(village)
+  }
+
+  strides = @trail.strides()
   firm = @trail.prints.find_last_where(print => @country.terrain.ground_at(print.heel).is_firm())
   @trail.retrace(firm else panic("the post office is on firm ground"))
+  @trail.strides() - strides
 }

@@ -42,7 +42,7 @@ test "sinking two strides into a marsh takes two strides back, on alternate feet
   var round = Round(parkland(Terrain { ..park(), marsh: disc(30.5, 18.0, 4.0) }))
   expect round.put_down(90) == :stood(:marsh)
   expect round.put_down(90) == :stood(:marsh)
-  round.scramble_back()
+  expect round.scramble_back() == 2
   heels = [20.0, 27.0, 34.0, 27.0, 20.0].map(east => at_leagues(east, 18.0))
   expect round.trail.prints.map(print => print.heel) == heels
   expect round.trail.prints.map(print => print.foot) == [:right, :left, :right, :left, :right]
@@ -55,6 +55,15 @@ test "sinking goes back to the latest firm ground, and not to the start" {
   expect round.put_down(90) == :stood(:meadow)
   firm = round.heel()
   expect round.put_down(300) == :stood(:marsh)
-  round.scramble_back()
+  expect round.scramble_back() == 1
   expect round.heel() == firm and round.score() == 5
+}
+
+test "a second sinking goes back only through the prints since the first" {
+  var round = Round(parkland(Terrain { ..park(), marsh: disc(30.5, 18.0, 4.0) }))
+  for bearing in [90, 90] { _ = round.put_down(bearing) }
+  expect round.scramble_back() == 2
+  expect round.put_down(80) == :stood(:marsh)
+  expect round.scramble_back() == 1
+  expect round.heel() == at_leagues(20.0, 18.0) and round.score() == 6
 }
