@@ -5,14 +5,9 @@ import ./rules/country { Country, generate }
 import ./rules/geometry { Point }
 import ./rules/round { Landing, Round }
 import ./rules/route
+import ./rules/stopwatch { Stopwatch }
 import ./settings
 import ./sound
-
-// A press this soon after the last one is a bounce of the finger.
-const bounce_ms = 150.0
-
-// A press this soon after sinking was meant for the marsh, and would now land anywhere.
-const recovery_ms = 600.0
 
 pub type News = set_out | landed(Landing) | sank(strides_back: Int)
 
@@ -34,8 +29,7 @@ pub var was_hinted = false
 pub var is_paused = false
 pub var is_reporting = false
 
-var clock_ms = 0.0
-var accepts_presses_at = 0.0
+var stopwatch = Stopwatch()
 
 pub live country = @round.country
 pub live official_round = route.official_round(@country.value)
@@ -51,8 +45,12 @@ pub live hint = if @is_hinting and @target is some(village) {
 }
 
 pub live swing = @round.swing()
-pub live swung_ms: Size = @clock_ms.to_int_clamped(0, 1_000_000_000_000)
+pub live swung_ms: Size = @stopwatch.ms()
 pub live bearing = @swing.bearing_at(@swung_ms)
+
+// No frame shows a boot that should have sunk, and no hint goes unnoted.
+tested claim not @swing.has_sunk_at(@swung_ms)
+tested claim if @hint is not none { @was_hinted }
 
 task follow_the_address {
   restart on atlas.number
@@ -68,10 +66,8 @@ task keep_swinging {
   var last_frame = await Window.next_frame()
   loop {
     now = await Window.next_frame()
-
-    // A hidden tab gets no frames. A long gap counts as a short one, so nobody sinks while away,
-    // and a slow device can't skip over the whole of a route's leeway.
-    @clock_ms += min(now - last_frame, 50.0) * (if settings.is_slow { 0.5 } else { 1.0 })
+    gap = (1000.0 * (now - last_frame)).round().to_int_clamped(0, 1_000_000_000)
+    @stopwatch.count_frame(gap, settings.is_slow)
     last_frame = now
     if @swing.has_sunk_at(@swung_ms) { sink() }
   }
@@ -87,14 +83,12 @@ task report_when_finished {
 
 // The boot lands where it was last drawn.
 pub fn put_down() {
-  if @is_finished or @is_paused or @clock_ms < @accepts_presses_at { return }
-  aim = @bearing
-  @last_touch = @round.heel().stepped(aim)
-  landing = @round.put_down(aim)
+  if @is_paused { return }
+  touch = @round.heel().stepped(@bearing)
+  landing = @stopwatch.press(edit @round) else return
+  @last_touch = touch
   @news = :landed(landing)
-  if landing != :splash { @clock_ms = 0.0 }
   if landing is :delivered(_) { @target = route.nearest_village(@round) }
-  @accepts_presses_at = @clock_ms + bounce_ms
   if @is_finished and not @was_hinted { logbook.record(@number, @round.score()) }
   sound.play_landing(landing, @round.trail.planted().foot, @delivered)
 }
@@ -112,8 +106,7 @@ fn set_out(country: Frozen<Country>) {
   @is_hinting = false
   @was_hinted = false
   @is_reporting = false
-  @clock_ms = 0.0
-  @accepts_presses_at = 0.0
+  @stopwatch = Stopwatch()
 }
 
 pub fn toggle_hints() {
@@ -133,9 +126,7 @@ pub fn choose_along(places: Int) {
 }
 
 fn sink() {
-  @news = :sank(@round.scramble_back())
+  @news = :sank(@stopwatch.sink(edit @round))
   @last_touch = none
-  @clock_ms = 0.0
-  @accepts_presses_at = recovery_ms
   sound.play_sinking()
 }

@@ -29,11 +29,22 @@ pub fn Swing.bearing_at(self, ms: Size) -> Bearing {
 // When the boot first passes over a bearing.
 pub fn Swing.first_reaches(self, bearing: Bearing) -> Size {
   claim @bearing_at(result) == bearing
+  claim every earlier in 0..result { @bearing_at(earlier) != bearing }
 
   (@direction() * (bearing - @from)).floor_mod(360) * @ms_per_degree()
 }
 
 pub fn Swing.has_sunk_at(self, ms: Size) -> Bool { @ground == :marsh and ms >= sinking_ms }
+
+pub proof fn a_turn_takes_its_time(swing: Swing, ms: u32) {
+  spec turn_ms = if swing.ground == :hilltop { 7200 } else { 3600 }
+  claim swing.bearing_at(0) == swing.from
+  claim swing.bearing_at(ms + turn_ms) == swing.bearing_at(ms)
+
+  // After a quarter of that time, the left boot is a quarter turn clockwise.
+  claim swing.bearing_at(ms + turn_ms / 4)
+    == turned(swing.bearing_at(ms), if swing.foot == :left { 90 } else { -90 })
+}
 
 // This turns the charts' slack, which is in degrees, into time.
 pub proof fn leeway_is_within_slack(swing: Swing, intended: Size, pressed: Size) {

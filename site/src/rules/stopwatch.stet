@@ -1,0 +1,69 @@
+// The game's clock, which says where the boot is, whether a press is heard, and when a marsh gives
+// way. It's kept apart from the Round, since it changes with every frame. The claims spell out
+// README.md's figures, so that changing a constant alone is noticed.
+import ./round { Landing, Round }
+import ./swing { leeway_ms }
+
+// A press this soon after the last one is a bounce of the finger.
+pub const bounce_ms = 150
+
+// A press this soon after sinking was meant for the marsh, and would now land anywhere.
+const recovery_ms = 600
+
+// Both are microseconds since the boot was planted. No press is heard before `ready_at`.
+pub type Stopwatch { pub readonly elapsed: Size = 0, pub readonly ready_at: Size = 0 }
+
+pub fn Stopwatch.new() -> Stopwatch { Stopwatch {} }
+
+pub fn Stopwatch.ms(self) -> Size { @elapsed / 1000 }
+
+// Counts a frame that came `gap` microseconds after the last. A hidden tab gets no frames. A long
+// gap counts as a short one, so nobody sinks while away.
+pub fn Stopwatch.count_frame(edit self, gap: Size, is_slow: Bool) {
+  claim @elapsed - old @elapsed == min(gap, 50_000) / (if is_slow { 2 } else { 1 })
+  claim @ready_at == old @ready_at
+
+  // However slow the device, a frame is drawn in the first half of a route's leeway.
+  claim every due: Size {
+    if old @ms() < due - leeway_ms { @ms() < due }
+  }
+
+  counted = min(gap, 1000 * leeway_ms)
+  @elapsed += if is_slow { counted / 2 } else { counted }
+}
+
+// Puts the boot down where the clock has it. Returns none if the press is ignored.
+pub fn Stopwatch.press(edit self, edit round: Round) -> Landing? {
+  spec aim = old round.swing().bearing_at(old @ms())
+  spec has_sunk = old round.ground() == :marsh and old @ms() >= 2500
+  claim (result is none) == (old @elapsed < old @ready_at or has_sunk or old round.is_finished())
+  claim if result is none { identical(self, old self) and identical(round, old round) }
+  claim if result is some(landing) {
+    landing == old round.landing(aim)
+      and round.score() == old round.score() + 1
+      and @ready_at == @elapsed + 150_000
+  }
+
+  // A splash leaves the boot swinging and the marsh sinking. Only a stride starts them afresh.
+  claim if result == :splash { @elapsed == old @elapsed and round.trail == old round.trail }
+  claim if result is not none and result != :splash {
+    @elapsed == 0 and round.heel() == old round.heel().stepped(aim)
+  }
+
+  swing = round.swing()
+  if @elapsed < @ready_at or swing.has_sunk_at(@ms()) or round.is_finished() { return none }
+  landing = round.put_down(swing.bearing_at(@ms()))
+  if landing != :splash { @elapsed = 0 }
+  @ready_at = @elapsed + 1000 * bounce_ms
+  landing
+}
+
+// Takes the courier back from a marsh that has given way, and returns how many strides that took.
+pub fn Stopwatch.sink(edit self, edit round: Round) -> Int {
+  require round.swing().has_sunk_at(@ms())
+  claim round.ground().is_firm() and result >= 1 and round.score() == old round.score() + result
+  claim @elapsed == 0 and @ready_at == 600_000
+
+  self = Stopwatch { ready_at: 1000 * recovery_ms }
+  round.scramble_back()
+}
