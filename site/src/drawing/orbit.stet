@@ -1,15 +1,16 @@
 // The circle that the free heel travels on, marked with what it would land in along the way.
 import ../rules/round { Round }
+import ../rules/stopwatch { is_within_reach }
 import ./inks
 import ./paper
 
-// A bearing is too late if the planted boot would have sunk before the free one got there.
+// From a marsh, a bearing is out of reach if it passes before a press is heard, or comes too late.
 table Prospect | color: Literal | width: F64 | dashes: Literal {
   firm         | inks.ink       | 1.6        | "none"
   marsh        | inks.reed      | 2.5        | "4 4"
   water        | inks.deep_blue | 1.6        | "0.1 5"
   delivery     | inks.gold      | 5.0        | "none"
-  too_late     | "none"         | 0.0        | "none"
+  out_of_reach | "none"         | 0.0        | "none"
 }
 
 // Both ends are included.
@@ -31,7 +32,7 @@ fn stretches(round: Round) -> List<Stretch> {
 
 fn prospect_at(round: Round, bearing: Int) -> Prospect {
   swing = round.swing()
-  if swing.has_sunk_at(swing.first_reaches(bearing)) { return :too_late }
+  if not is_within_reach(swing, swing.first_reaches(bearing)) { return :out_of_reach }
   match round.landing(bearing) {
     :splash => :water
     :stood(:marsh) => :marsh

@@ -9,11 +9,12 @@ test "the circle is marked with the lake, the marsh and the village that it cros
   ]
 }
 
-test "in a marsh, the circle stops where the boot would sink" {
+test "in a marsh, the circle starts where a press is first heard, and stops where the boot would sink" {
   var round = Round(parkland())
   _ = round.put_down(90)
 
-  // The right boot sets off from 270, and has 250 degrees to go counterclockwise.
-  out_of_reach = stretches(round).filter(each => each.prospect == :too_late)
-  expect out_of_reach.map(each => (each.first, each.last)) == [(0, 20), (271, 359)]
+  // The right boot sets off from 270, and has 250 degrees to go counterclockwise. The first
+  // 15 of them pass in the bounce.
+  out_of_reach = stretches(round).filter(each => each.prospect == :out_of_reach)
+  expect out_of_reach.map(each => (each.first, each.last)) == [(0, 20), (256, 359)]
 }

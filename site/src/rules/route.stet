@@ -3,6 +3,7 @@ import ./chart { Chart, is_in_village }
 import ./country { Country }
 import ./geometry { Bearing, Point }
 import ./round { Round }
+import ./stopwatch { is_within_reach }
 import ./swing { leeway_ms }
 
 // Where each stride lands if its timing is perfect. It's empty if `from` is in the village.
@@ -46,11 +47,19 @@ pub fn nearest_village(round: Round) -> Int? {
 
 pub data Hint { aim: Bearing, heels: List<Point> }
 
-// There's no hint in a marsh if the boot would sink before it had swung that far.
+// There's always a hint on firm ground. In a marsh there's one only if the whole of its leeway
+// comes after the bounce, and before the boot sinks.
 pub fn hint(round: Round, village: Int) -> Hint? {
+  spec charted = round.country.villages[village].chart.advice_at(round.heel()).aim
+  spec on_time = round.swing().first_reaches(charted)
+  claim (result is not none) == (round.ground().is_firm() or 150 + 50 <= on_time < 2500 - 50)
+  claim if result is some(way) { way.aim == charted }
+
   chart = round.country.villages[village].chart
   aim = chart.advice_at(round.heel()).aim
   swing = round.swing()
-  if swing.has_sunk_at(swing.first_reaches(aim) + leeway_ms) { return none }
+  due = swing.first_reaches(aim)
+  if not is_within_reach(swing, due - leeway_ms) { return none }
+  if not is_within_reach(swing, due + leeway_ms) { return none }
   Hint { aim, heels: follow(chart, round.heel()) }
 }

@@ -1,6 +1,7 @@
 import ./country { generate }
 import ./geometry { at_leagues }
 import ./samples { parkland }
+import ./stopwatch { Stopwatch }
 
 test "the official round takes the villages in the shorter order" {
   heels = [at_leagues(20.0, 18.0), at_leagues(13.0, 18.0), at_leagues(13.0, 25.0)]
@@ -37,10 +38,43 @@ test "a hint in a marsh is given only if there's time to follow it" {
   var round = Round(parkland())
   expect round.put_down(90) == :stood(:marsh)
 
-  // The right boot sets off from the west and swings through the south, so it has soon passed the
-  // way to Beeham. From a little farther north, the way to Aby is nearly a whole turn off.
-  expect hint(round, 1) is not none
+  // The right boot sets off from the west and swings through the south, so it has passed the way to
+  // Beeham before a press is heard. From a little farther north, the way to Aby is nearly a whole
+  // turn off.
+  expect hint(round, 1) is none
   var northerly = Round(parkland())
   expect northerly.put_down(78) == :stood(:marsh)
   expect hint(northerly, 0) is none
+
+  // Coming from the far side, both ways are less than half a turn off.
+  var easterly = Round(parkland())
+  for bearing in [180, 45, 90] { _ = easterly.put_down(bearing) }
+  expect easterly.put_down(300) == :stood(:marsh)
+  expect hint(easterly, 0) is not none and hint(easterly, 1) is not none
+}
+
+// Whether a press is heard, and lands on firm ground, when the clock reads `ms`.
+fn can_step_at(take round: Round, take watch: Stopwatch, ms: Int) -> Bool {
+  while watch.ms() < ms { watch.count_frame(10_000, false) }
+  watch.press(edit round) is not none and round.ground().is_firm()
+}
+
+test "a marsh gets a hint just when presses 50 ms early and late would both be heard" {
+  var too_soon = 0, in_time = 0, too_late = 0
+  for country in [Frozen.of(generate(2)), Frozen.of(generate(3)), parkland()] {
+    for bearing in 0..360 {
+      var round = Round(country), watch = Stopwatch()
+      while round.swing().bearing_at(watch.ms()) != bearing { watch.count_frame(10_000, false) }
+      if watch.press(edit round) != :stood(:marsh) { continue }
+
+      for i, village in country.villages {
+        due = round.swing().first_reaches(village.chart.advice_at(round.heel()).aim)
+        can_follow = [due - 50, due + 50].all(ms => can_step_at(round, watch, ms))
+        expect (due, hint(round, i) is not none) == (due, can_follow)
+        if can_follow { in_time += 1 } else if due < 1000 { too_soon += 1 } else { too_late += 1 }
+      }
+    }
+  }
+
+  expect too_soon > 0 and in_time > 0 and too_late > 0
 }

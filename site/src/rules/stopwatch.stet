@@ -2,13 +2,21 @@
 // way. It's kept apart from the Round, since it changes with every frame. The claims spell out
 // README.md's figures, so that changing a constant alone is noticed.
 import ./round { Landing, Round }
-import ./swing { leeway_ms }
+import ./swing { Swing, leeway_ms }
 
 // A press this soon after the last one is a bounce of the finger.
-pub const bounce_ms = 150
+const bounce_ms = 150
 
 // A press this soon after sinking was meant for the marsh, and would now land anywhere.
 const recovery_ms = 600
+
+// Whether the boot can be put down where it is after `ms`, on this turn or a later one. A marsh
+// allows no later one, so there it can't during the bounce, or once the other boot has sunk.
+pub fn is_within_reach(swing: Swing, ms: Int) -> Bool {
+  claim result == (swing.ground != :marsh or 150 <= ms < 2500)
+
+  swing.ground != :marsh or (ms >= bounce_ms and not swing.has_sunk_at(ms))
+}
 
 // Both are microseconds since the boot was planted. No press is heard before `ready_at`.
 pub type Stopwatch { pub readonly elapsed: Size = 0, pub readonly ready_at: Size = 0 }
