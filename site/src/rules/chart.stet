@@ -112,6 +112,18 @@ pub proof fn a_sound_chart_leads_there(chart: Chart, terrain: Terrain, heel: Poi
   }
 }
 
+pub proof fn a_charted_stride_gets_nearer(chart: Chart, terrain: Terrain, heel: Point, error: Int) {
+  require chart.is_sound(terrain), terrain.ground_at(heel) != :water
+  require not is_in_village(heel, chart.address), -slack <= error <= slack
+
+  spec next = heel.stepped(turned(chart.advice_at(heel).aim, error))
+  claim terrain.ground_at(next).is_firm()
+  claim chart.advice_at(next).strides < chart.advice_at(heel).strides
+
+  there_is_a_stride_to_take(chart, terrain, heel)
+  the_stride_gets_nearer(chart, terrain, heel, error)
+}
+
 proof fn there_is_a_stride_to_take(chart: Chart, terrain: Terrain, heel: Point) {
   require chart.is_sound(terrain), terrain.ground_at(heel) != :water
   require not is_in_village(heel, chart.address)

@@ -21,6 +21,30 @@ test "par can be played, on firm ground all the way" {
   expect round.is_finished() and round.score() == heels.size - 1
 }
 
+// The fewest strides over every order of the letters that are left, with nothing cut short.
+fn fewest_strides(country: Country, from: Point, left: [Int]) -> Int {
+  totals = left.map(village => {
+    chart = country.villages[village].chart
+    var heel = from, strides = 0, rest = List<Int>()
+    rest.extend(left)
+    while rest.has(village) {
+      heel = heel.stepped(chart.advice_at(heel).aim)
+      strides += 1
+      rest.retain(other => heel.leagues_to(country.villages[other].address()) > 1.5)
+    }
+
+    strides + fewest_strides(country, heel, rest)
+  })
+
+  totals.min() else 0
+}
+
+test "par is the least of all the orders that the letters could be taken in" {
+  country = generate(each(1, 4, 5, 6))
+  least = fewest_strides(country, country.post_office, [0, 1, 2, 3, 4, 5, 6])
+  expect official_round(country).size - 1 == least
+}
+
 test "the nearest village is one that still has a letter coming" {
   var round = Round(parkland())
   expect nearest_village(round) == 0
