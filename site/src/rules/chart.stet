@@ -124,7 +124,7 @@ pub proof fn a_charted_stride_gets_nearer(chart: Chart, terrain: Terrain, heel: 
   the_stride_gets_nearer(chart, terrain, heel, error)
 }
 
-proof fn there_is_a_stride_to_take(chart: Chart, terrain: Terrain, heel: Point) {
+pub proof fn there_is_a_stride_to_take(chart: Chart, terrain: Terrain, heel: Point) {
   require chart.is_sound(terrain), terrain.ground_at(heel) != :water
   require not is_in_village(heel, chart.address)
   claim chart.is_right_about(terrain, cell_at(heel))

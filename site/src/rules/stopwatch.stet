@@ -55,7 +55,9 @@ pub fn Stopwatch.press(edit self, edit round: Round) -> Landing? {
   // A splash leaves the boot swinging and the marsh sinking. Only a stride starts them afresh.
   claim if result == :splash { @elapsed == old @elapsed and round.trail == old round.trail }
   claim if result is not none and result != :splash {
-    @elapsed == 0 and round.heel() == old round.heel().stepped(aim)
+    @elapsed == 0
+      and round.heel() == old round.heel().stepped(aim)
+      and round.splashes == old round.splashes
   }
 
   swing = round.swing()
