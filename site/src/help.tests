@@ -37,3 +37,14 @@ test "half speed slows the swing and the sinking alike, and is remembered" {
   wait(2s)
   expect turn_between(from, drawn_bearing(tab)).is_near(50.0, 2.0)
 }
+
+test "Space ticks half speed while the help is open, and takes no stride" {
+  tab = open_country_one()
+  tab.press("p")
+  tab.press_in("Play at half speed", "space")
+  expect tab.is_checked("Play at half speed") and tally(tab)[0] == "0"
+
+  // Nor does the Space that closes the help.
+  tab.press_in("Back to the map", "space")
+  expect not tab.is_visible(role(:dialog)) and tally(tab)[0] == "0"
+}
