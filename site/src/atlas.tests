@@ -1,4 +1,4 @@
-import test_tabs { css, open_tab, wait }
+import test_tabs { css, open_blank_tab, open_tab, wait }
 import ./player { edition, open_country_one, par_bearings, planted_heel, step_at, tally }
 import ./rules/country { generate }
 
@@ -9,6 +9,22 @@ test "with no link, the country is the one whose number is today's date" {
   expect edition(tab) == "Today's country" and tab.is_disabled("Today's")
   date = "{time.date(Clock.now())}".replace("-", "").to_int() else 0
   expect tab.texts(css(".village")) == generate(date).villages.map(village => village.name)
+}
+
+test "today is the player's own date, and midnight doesn't change the country" {
+  tab = open_blank_tab()
+
+  // The tests' clock starts at 09:00 UTC on the first of March, which is 23:00 the day before here.
+  tab.set_time_zone("Pacific/Honolulu")
+  tab.visit("/")
+  names = generate(20270228).villages.map(village => village.name)
+  expect tab.texts(css(".village")) == names
+  tab.press("p")
+  wait(2h)
+  tab.press("escape")
+  expect tab.texts(css(".village")) == names
+  tab.reload()
+  expect tab.texts(css(".village")) == generate(20270301).villages.map(village => village.name)
 }
 
 test "a link that names no country gets today's, and an explanation" {

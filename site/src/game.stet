@@ -48,9 +48,11 @@ pub live swing = @round.swing()
 pub live swung_ms: Size = @stopwatch.ms()
 pub live bearing = @swing.bearing_at(@swung_ms)
 
-// No frame shows a boot that should have sunk, and no hint goes unnoted.
+// No frame shows a boot that should have sunk, and no hint goes unnoted. The chosen village still
+// has its letter to come, which the proof of the hints takes for granted.
 tested claim not @swing.has_sunk_at(@swung_ms)
 tested claim if @hint is not none { @was_hinted }
+tested claim if @target is some(village) { @waiting.has(village) } else { @is_finished }
 
 task follow_the_address {
   restart on atlas.number

@@ -81,3 +81,13 @@ test "a round at half speed sets a record" {
   for bearing in par_bearings { step_at(tab, bearing, slowness: 2) }
   expect tally(tab) == ["14", "14", "7/7"] and edition(tab) == "No. 1 · your best is 14"
 }
+
+test "starting again starts the swing from the south, and hears a press at once" {
+  tab = in_the_marsh(1)
+  wait(2600ms)
+  expect headline(tab) == "Sunk!"
+  tab.click("Start again")
+  expect drawn_bearing(tab).is_near(180.0, 0.5)
+  tab.press("space")
+  expect tally(tab)[0] == "1"
+}

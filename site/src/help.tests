@@ -22,6 +22,13 @@ test "the help stops the swing and the marsh, and they go on from where they wer
   expect headline(tab) == "Sunk!"
 }
 
+test "the help gives the marsh's time and the routes' leeway" {
+  tab = open_country_one()
+  tab.press("p")
+  expect tab.has_text(role(:dialog), "Sinks in 2.5 seconds")
+  expect tab.has_text(role(:dialog), "if each press is 50 ms early or late")
+}
+
 test "half speed slows the swing and the sinking alike, and is remembered" {
   tab = open_country_one()
   step_at(tab, 265)

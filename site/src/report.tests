@@ -20,6 +20,7 @@ test "the report adds up a round that had a splash and a sinking" {
     "You finished 3 over par, and walked 112 leagues where a crow would have flown 87. Your strides include 1 splash.",
   ]
   expect tab.texts(css(".caption")) == ["The Barony of Hither, 17 strides, 3 over par"]
+  expect tab.texts(css(".edition")) == ["No. 1 · your best is 17"]
   expect tab.texts(css(".summary td")).chunks(3).map(row => row.join(" ")) == [
     "Little Kettleford 14.1 4", "King's Bramblestow 12.8 2", "Short Ganderby 14.6 2",
     "Great Kettleford 14.5 2", "Queen's Bramblestow 13.1 2", "Much Puddlethorpe 14.0 2",

@@ -1,6 +1,7 @@
 import test_tabs { BoundingBox, css, wait }
 import ./player {
-  arc_ends, leagues_between, open_country_one, planted_heel, spot_of, step_at, tally,
+  arc_ends, bearing_of, free_heel, wait_for_bearing, leagues_between, open_country_one,
+  planted_heel, spot_of, step_at, tally,
 }
 import ./drawing/outline { outline }
 import ./rules/country { generate }
@@ -39,6 +40,41 @@ test "a stride leaves a print in its boot's color, and the circle turns gold ove
   village = spot_of(tab, css(".village", text: "Little Kettleford"))
   expect tab.count(css(".orbit .delivery")) == 2
   expect ends.all(end => leagues_between(end, village).is_near(1.5, 0.15))
+}
+
+test "the boot's circle is drawn, degree by degree, as the ground that a heel would find" {
+  tab = open_country_one()
+  country = generate(1)
+  var drawn = List<Text>()
+  for place in 1..=tab.count(css(".orbit > path")) {
+    arc = css(".orbit > path:nth-child({place})")
+    ends = arc_ends(tab, arc).map(end => bearing_of(tab, end))
+    expect ends[0].is_near(F64(drawn.size), 0.1)
+    while F64(drawn.size) < ends[1] { drawn.push(tab.attribute(arc, "class") else "") }
+  }
+
+  expect drawn == List.filled_by(360, bearing => {
+    ground = country.terrain.ground_at(country.post_office.stepped(bearing))
+    Text(if ground.is_firm() { "firm" } else { ground.name })
+  })
+}
+
+test "a splash is shown where the heel was" {
+  tab = open_country_one()
+  wait_for_bearing(tab, 140)
+  heel = free_heel(tab)
+  tab.press("space")
+  expect spot_of(tab, css(".ripples.splash")) == heel
+}
+
+test "the ring round a sinking boot runs out as its time does" {
+  tab = open_country_one()
+  step_at(tab, 265)
+  for degrees_gone in [90.0, 180.0, 270.0] {
+    wait(625ms)
+    start = arc_ends(tab, css(".mire path"))[0]
+    expect bearing_of(tab, planted_heel(tab) + start).is_near(degrees_gone, 3.0)
+  }
 }
 
 fn is_inside(inner: BoundingBox, outer: BoundingBox) -> Bool {

@@ -1,7 +1,7 @@
 import test_tabs { css, open_tab, wait }
 import ./player {
-  arc_ends, bearing_of, follow_hint, spot_of, turn_between, headline, open_country_one,
-  par_bearings, planted_heel, step_at, tally,
+  arc_ends, bearing_of, follow_hint, leagues_between, spot_of, turn_between, headline,
+  open_country_one, par_bearings, planted_heel, step_at, tally,
 }
 
 with test_tabs
@@ -19,6 +19,22 @@ test "the way that is shown leads to the chosen village, for a player who is ear
   expect headline(tab) == "Delivered to Short Ganderby."
   tab.press("h")
   expect tab.count(css(".hint")) == 0
+}
+
+test "the way is to whichever village is chosen, in marks that are a stride apart" {
+  tab = open_country_one()
+  tab.press("h")
+  for name in tab.texts(css(".letter b")) {
+    tab.click(css(".letter b", text: name))
+    var from = planted_heel(tab)
+    for place in 1..=tab.count(css(".hint circle")) {
+      mark = spot_of(tab, css(".hint circle:nth-of-type({place})"))
+      expect leagues_between(from, mark).is_near(7.0, 0.01)
+      from = mark
+    }
+
+    expect leagues_between(from, spot_of(tab, css(".village", text: name))) < 1.5
+  }
 }
 
 test "the green wedge reaches five degrees to each side of the aim" {
