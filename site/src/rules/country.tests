@@ -8,6 +8,19 @@ test "a number always gives the same country, and the next number gives another"
   expect generate(7).post_office != generate(8).post_office
 }
 
+// Links and records name a country by its number, so a change to the generator would spoil them.
+test "a number gives the country that it always has" {
+  (number, name, x, y, firm_cells) = each(
+    (2, "The Kingdom of Hither", 108_421_515, 57_851_245, 7812),
+    (20270108, "The Duchy of Meander", 127_783_408, 98_247_035, 7969),
+    (99_999_999, "The Free State of Overshoot", 45_556_608, 88_285_100, 8036),
+  )
+
+  country = generate(number)
+  expect country.name == name and country.post_office == Point { x, y }
+  expect all_cells().count(cell => country.terrain.is_all_firm(cell)) == firm_cells
+}
+
 test "a country has seven villages, on firm ground, and each has a neighbor next door" {
   country = generate(each(1, 2, 3, 20270108, 99_999_999))
   expect Set.of(country.villages.map(village => village.name)).size == 7
