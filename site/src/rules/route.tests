@@ -83,22 +83,41 @@ fn can_step_at(take round: Round, take watch: Stopwatch, ms: Int) -> Bool {
   watch.press(edit round) is not none and round.ground().is_firm()
 }
 
-test "a marsh gets a hint just when presses 50 ms early and late would both be heard" {
-  var too_soon = 0, in_time = 0, too_late = 0
-  for country in [Frozen.of(generate(2)), Frozen.of(generate(3)), parkland()] {
-    for bearing in 0..360 {
-      var round = Round(country), watch = Stopwatch()
-      while round.swing().bearing_at(watch.ms()) != bearing { watch.count_frame(10_000, false) }
-      if watch.press(edit round) != :stood(:marsh) { continue }
+// Each way of stepping into a marsh from the post office, or from a spread of spots a stride away.
+fn marsh_landings(country: Frozen<Country>) -> List<(Round, Stopwatch)> {
+  var starts: List<Round> = [Round(country)], landings = List<(Round, Stopwatch)>()
+  for bearing in 0..360 by 30 {
+    var round = Round(country)
+    if round.put_down(bearing) != :splash and round.ground().is_firm() { starts.push(round) }
+  }
 
+  for start in starts {
+    for degrees in 0..360 {
+      var round = start, watch = Stopwatch()
+      for _ in 0..degrees {
+        watch.count_frame(1000 * start.swing().ms_per_degree(), false)
+      }
+
+      if watch.press(edit round) == :stood(:marsh) { landings.push((round, watch)) }
+    }
+  }
+
+  landings
+}
+
+test "a marsh gets a hint just when presses 50 ms early and late would both be heard" {
+  var tried = Set<Int>()
+  for country in [Frozen.of(generate(2)), Frozen.of(generate(3)), parkland()] {
+    for (round, watch) in marsh_landings(country) {
       for i, village in country.villages {
         due = round.swing().first_reaches(village.chart.advice_at(round.heel()).aim)
         can_follow = [due - 50, due + 50].all(ms => can_step_at(round, watch, ms))
         expect (due, hint(round, i) is not none) == (due, can_follow)
-        if can_follow { in_time += 1 } else if due < 1000 { too_soon += 1 } else { too_late += 1 }
+        tried.add(due)
       }
     }
   }
 
-  expect too_soon > 0 and in_time > 0 and too_late > 0
+  // These are the moments on each side of the two limits.
+  expect [190, 200, 2440, 2450].all(due => tried.has(due))
 }
