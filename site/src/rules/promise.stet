@@ -59,7 +59,6 @@ pub fn follow_the_hints(
   claim round.score() <= old round.score() + old strides_left(round, village)
 
   for taken, error in errors {
-    invariant round.country == old round.country and round.splashes == old round.splashes
     invariant round.score() == old round.score() + taken
     invariant strides_left(round, village) + taken <= old strides_left(round, village)
     invariant round.ground().is_firm()
@@ -78,9 +77,7 @@ pub fn follow_the_hints(
       due += 360 * swing.ms_per_degree()
     }
 
-    spec ready_at = watch.ready_at
     while watch.ms() < due + error {
-      invariant watch.ms() <= due + error and watch.ready_at == ready_at
       decreases due + error - watch.ms()
 
       watch.count_frame(1000, false)

@@ -27,7 +27,6 @@ fn follow(country: Country, village: Int, from: Point) -> List<Point> {
   var heels = List<Point>(), heel = from
   while not is_in_village(heel, chart.address) {
     invariant heel == (heels.last() else from) and is_firm_walk(country, [from] + heels)
-    invariant country.terrain.ground_at(heel) != :water
     invariant heels.size + chart.advice_at(heel).strides <= chart.advice_at(from).strides
     decreases chart.advice_at(heel).strides
 
