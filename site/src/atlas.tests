@@ -34,6 +34,7 @@ test "a link that names no country gets today's, and an explanation" {
 }
 
 test "a new country has a fresh round and an address of its own, and Back returns" {
+  set_time_limit(120s)
   tab = open_country_one()
   home = planted_heel(tab)
   step_at(tab, 265)

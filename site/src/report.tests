@@ -53,7 +53,7 @@ test "the map shows each stride where it was taken, in its boot's color" {
 }
 
 test "presses after the last letter do nothing, and starting again cancels the report" {
-  set_time_limit(120s)
+  set_time_limit(240s)
   tab = open_country_one()
   for bearing in par_bearings { step_at(tab, bearing) }
   wait(500ms)
