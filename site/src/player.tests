@@ -2,14 +2,17 @@
 import test_tabs { BrowserTab, css, open_blank_tab, wait }
 import ./drawing/paper { Spot }
 
-// The post office here is on a hilltop. A stride from it, there's meadow at 40 degrees, a lake at
-// 140, a marsh at 265 and more hill at 340. The sound is off, since it would need Chromium.
-pub fn open_country_one() -> BrowserTab {
+// The sound is off, since it would need Chromium.
+pub fn open_country(number: Int) -> BrowserTab {
   tab = open_blank_tab()
   tab.store(:local, "seven-leagues.settings", `{"has_sound":false}`)
-  tab.visit("/?country=1")
+  tab.visit("/?country={number}")
   tab
 }
+
+// The post office here is on a hilltop. A stride from it, there's meadow at 40 degrees, a lake at
+// 140, a marsh at 265 and more hill at 340.
+pub fn open_country_one() -> BrowserTab { open_country(1) }
 
 // Where something is on the map. Its transform reads "translate(X Y)".
 pub fn spot_of(tab: BrowserTab, target: Str) -> Spot {

@@ -1,6 +1,6 @@
 import test_tabs { css, open_tab, wait }
 import ./player {
-  arc_ends, bearing_of, follow_hint, leagues_between, spot_of, turn_between, headline,
+  arc_ends, bearing_of, follow_hint, leagues_between, spot_of, turn_between, headline, open_country,
   open_country_one, par_bearings, planted_heel, step_at, tally,
 }
 
@@ -35,6 +35,16 @@ test "the way is to whichever village is chosen, in marks that are a stride apar
 
     expect leagues_between(from, spot_of(tab, css(".village", text: name))) < 1.5
   }
+}
+
+test "the way goes on to the chosen village after passing through another" {
+  tab = open_country(11)
+  tab.click(css(".letter b", text: "Long Emberby"))
+  tab.press("h")
+  for _ in 0..2 { follow_hint(tab) }
+  expect headline(tab) == "Delivered to Queen's Quillwick."
+  for _ in 0..2 { follow_hint(tab) }
+  expect headline(tab) == "Delivered to Long Emberby."
 }
 
 test "the green wedge reaches five degrees to each side of the aim" {
