@@ -3,6 +3,7 @@ import ./player {
   arc_ends, bearing_of, follow_hint, leagues_between, spot_of, turn_between, headline, open_country,
   open_country_one, par_bearings, planted_heel, step_at, tally,
 }
+import ./rules/country { generate }
 
 with test_tabs
 
@@ -45,6 +46,30 @@ test "the way goes on to the chosen village after passing through another" {
   expect headline(tab) == "Delivered to Queen's Quillwick."
   for _ in 0..2 { follow_hint(tab) }
   expect headline(tab) == "Delivered to Long Emberby."
+}
+
+// Each of these countries has a route from the post office that passes through another village.
+test "following the way always ends at the village that was chosen, within the chart's strides" {
+  set_time_limit(120s)
+  number = each(12, 18, 21)
+  tab = open_country(number)
+  country = generate(number)
+  var deliveries = 0
+  for village in country.villages {
+    tab.click("Start again")
+    tab.click(css(".letter b", text: village.name))
+    tab.press("h")
+    for _ in 0..Int(village.chart.advice_at(country.post_office).strides) {
+      expect tab.texts(css(".letter[aria-pressed=true] b")) == [village.name]
+      follow_hint(tab)
+      if headline(tab) == "Delivered to {village.name}." { break }
+    }
+
+    expect headline(tab) == "Delivered to {village.name}."
+    deliveries += tab.count(css(".tick"))
+  }
+
+  expect deliveries > country.villages.size
 }
 
 test "the green wedge reaches five degrees to each side of the aim" {
