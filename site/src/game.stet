@@ -90,7 +90,11 @@ pub fn put_down() {
   landing = @stopwatch.press(edit @round) else return
   @last_touch = touch
   @news = :landed(landing)
-  if landing is :delivered(_) { @target = route.nearest_village(@round) }
+  if landing is :delivered(village) {
+    // The way that's being shown may pass through one village, and go on to the chosen one.
+    if not @is_hinting or @target == village { @target = route.nearest_village(@round) }
+  }
+
   if @is_finished and not @was_hinted { logbook.record(@number, @round.score()) }
   sound.play_landing(landing, @round.trail.planted().foot, @delivered)
 }
