@@ -80,6 +80,20 @@ test "the green wedge reaches five degrees to each side of the aim" {
   expect edges.map(edge => turn_between(aim, edge).round()) == [-5.0, 5.0]
 }
 
+test "in a marsh, the wedge and the gold arc go once the boot has passed them" {
+  tab = open_country_one()
+  tab.click(css(".letter b", text: "Much Puddlethorpe"))
+  tab.press("h")
+  step_at(tab, 265)
+
+  // The boot is over the village after about 1.6 seconds, and sinks before it comes round again.
+  wait(1600ms)
+  expect tab.count(css(".hint")) == 1 and tab.count(css(".orbit .delivery")) == 1
+  wait(300ms)
+  expect tab.count(css(".hint")) == 0 and tab.count(css(".orbit .delivery")) == 0
+  expect tab.is_visible("Step again before the boot sinks.")
+}
+
 test "starting again, even from a marsh, leaves nothing of the last round" {
   set_time_limit(120s)
   tab = open_country_one()
