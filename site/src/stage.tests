@@ -1,7 +1,7 @@
-import test_tabs { BoundingBox, css, wait }
+import test_tabs { BoundingBox, BrowserTab, css, wait }
 import ./player {
-  arc_ends, bearing_of, free_heel, wait_for_bearing, leagues_between, open_country_one,
-  planted_heel, spot_of, step_at, tally,
+  arc_ends, bearing_of, drawn_bearing, free_heel, headline, wait_for_bearing, leagues_between,
+  open_country_one, planted_heel, spot_of, step_at, tally,
 }
 import ./drawing/outline { outline }
 import ./rules/country { generate }
@@ -42,21 +42,44 @@ test "a stride leaves a print in its boot's color, and the circle turns gold ove
   expect ends.all(end => leagues_between(end, village).is_near(1.5, 0.15))
 }
 
-test "the boot's circle is drawn, degree by degree, as the ground that a heel would find" {
-  tab = open_country_one()
-  country = generate(1)
+// What the boot's circle shows at each bearing.
+fn drawn_circle(tab: BrowserTab) -> List<Text> {
   var drawn = List<Text>()
-  for place in 1..=tab.count(css(".orbit > path")) {
-    arc = css(".orbit > path:nth-child({place})")
+  for place in 1..=tab.count(css(".orbit > path[class]")) {
+    arc = css(".orbit > :nth-child({place} of [class])")
     ends = arc_ends(tab, arc).map(end => bearing_of(tab, end))
     expect ends[0].is_near(F64(drawn.size), 0.1)
     while F64(drawn.size) < ends[1] { drawn.push(tab.attribute(arc, "class") else "") }
   }
 
-  expect drawn == List.filled_by(360, bearing => {
+  drawn
+}
+
+test "the boot's circle is drawn, degree by degree, as the ground that a heel would find" {
+  tab = open_country_one()
+  country = generate(1)
+  expect drawn_circle(tab) == List.filled_by(360, bearing => {
     ground = country.terrain.ground_at(country.post_office.stepped(bearing))
     Text(if ground.is_firm() { "firm" } else { ground.name })
   })
+}
+
+test "at every moment in a marsh, the circle is just what the boot has yet to pass" {
+  tab = open_country_one()
+  step_at(tab, 265)
+
+  // The right boot swings counterclockwise. It has 250 degrees, of which 15 are in the bounce.
+  from = drawn_bearing(tab).round().to_int_clamped()
+  while headline(tab) == "Marsh!" {
+    swung = (from - drawn_bearing(tab).round().to_int_clamped()).floor_mod(360)
+    is_offered = drawn_circle(tab).map(prospect => prospect != "out_of_reach")
+    expect is_offered
+      == List.filled_by(360, bearing => { max(swung, 15) <= (from - bearing).floor_mod(360) < 250 })
+
+    wait(100ms)
+  }
+
+  expect headline(tab) == "Sunk!" and not drawn_circle(tab).has("out_of_reach")
 }
 
 test "a splash is shown where the heel was" {

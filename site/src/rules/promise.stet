@@ -42,8 +42,8 @@ pub fn press_in_the_wedge(edit round: Round, edit watch: Stopwatch, village: Int
   _ = watch.press(edit round)
 }
 
-// Follows the hints to a village, and is off by each of `errors` in turn. It may set out from firm
-// ground at any time, or from a marsh that has a hint, as soon as the boot has landed there.
+// Follows the hints to a village, and is off by each of `errors` in turn. It may set out from
+// anywhere, at any moment when a hint is showing.
 pub fn follow_the_hints(
   edit round: Round,
   edit watch: Stopwatch,
@@ -52,8 +52,7 @@ pub fn follow_the_hints(
 ) {
   proved require 0 <= village < round.country.villages.size
   proved require errors.size >= strides_left(round, village)
-  proved require round.ground().is_firm()
-    or (watch.elapsed == 0 and watch.ready_at == 150_000 and hint(round, village) is not none)
+  proved require hint(round, village) is not none
   claim terminates
   claim round.has_reached(village) and round.splashes == old round.splashes
   claim round.score() <= old round.score() + old strides_left(round, village)
@@ -68,9 +67,10 @@ pub fn follow_the_hints(
     way = hint(round, village) else return
     swing = round.swing()
 
-    // If the wedge comes too soon, this waits for another turn.
+    // If the wedge comes too soon, this waits for another turn. A marsh has none, so there it
+    // presses at once.
     var due = swing.first_reaches(way.aim)
-    while 1000 * (due + error) < max(watch.elapsed, watch.ready_at) {
+    while swing.ground != :marsh and 1000 * (due + error) < max(watch.elapsed, watch.ready_at) {
       invariant swing.bearing_at(due) == way.aim
       invariant swing.ground != :marsh or due == swing.first_reaches(way.aim)
 
