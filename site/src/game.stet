@@ -29,7 +29,7 @@ pub var was_hinted = false
 pub var is_paused = false
 pub var is_reporting = false
 
-var stopwatch = Stopwatch()
+pub var stopwatch = Stopwatch()
 
 pub live country = @round.country
 pub live official_round = route.official_round(@country.value)
@@ -39,7 +39,7 @@ pub live delivered = @country.villages.size - @waiting.size
 pub live is_finished = @round.is_finished()
 
 pub live hint = if @is_hinting and @target is some(village) {
-  route.hint(@round, village)
+  route.hint(@round, @stopwatch, village)
 } else {
   none
 }

@@ -36,7 +36,7 @@ pub view Stage() {
         <Footprints prints={game.round.trail.prints}/>
       </svg>
       <svg class="moving" viewBox="0 0 {paper.width} {paper.height}" aria-hidden="true">
-        <Orbit round={game.round}/>
+        <Orbit round={game.round} watch={game.stopwatch}/>
         if game.hint is some(hint) { <HintedRoute from={game.round.heel()} hint={hint}/> }
         <Ripples key={game.round.score()}/>
         <Courier

@@ -1,10 +1,12 @@
 // The circle that the free heel travels on, marked with what it would land in along the way.
 import ../rules/round { Round }
-import ../rules/stopwatch { is_within_reach }
+import ../rules/stopwatch { Stopwatch }
+import ../rules/swing { Swing }
 import ./inks
 import ./paper
 
-// From a marsh, a bearing is out of reach if it passes before a press is heard, or comes too late.
+// From a marsh, a bearing is out of reach if it has passed, will pass before a press is heard, or
+// comes too late.
 table Prospect | color: Literal | width: F64 | dashes: Literal {
   firm         | inks.ink       | 1.6        | "none"
   marsh        | inks.reed      | 2.5        | "4 4"
@@ -16,10 +18,12 @@ table Prospect | color: Literal | width: F64 | dashes: Literal {
 // Both ends are included.
 data Stretch { prospect: Prospect, first: Int, last: Int }
 
-fn stretches(round: Round) -> List<Stretch> {
+fn stretches(landings: [Prospect], swing: Swing, watch: Stopwatch) -> List<Stretch> {
   var found = List<Stretch>()
-  for bearing in 0..360 {
-    prospect = prospect_at(round, bearing)
+  for bearing, landing in landings {
+    due = swing.first_reaches(bearing)
+    is_reachable = watch.can_reach(swing, due, due + swing.ms_per_degree() - 1)
+    prospect = if is_reachable { landing } else { Prospect.out_of_reach }
     if found.last()?.prospect == prospect {
       found[found.size - 1].last = bearing
     } else {
@@ -30,22 +34,26 @@ fn stretches(round: Round) -> List<Stretch> {
   found
 }
 
-fn prospect_at(round: Round, bearing: Int) -> Prospect {
-  swing = round.swing()
-  if not is_within_reach(swing, swing.first_reaches(bearing)) { return :out_of_reach }
-  match round.landing(bearing) {
-    :splash => :water
+// What the boot would land in at each bearing.
+fn prospects(round: Round) -> List<Prospect> {
+  List.filled_by(360, bearing => match round.landing(bearing) {
+    :splash => Prospect.water
     :stood(:marsh) => :marsh
     :stood(_) => :firm
     :delivered(_) => :delivery
-  }
+  })
 }
 
-pub view Orbit(round: Round) {
+pub view Orbit(round: Round, watch: Stopwatch) {
   live center = paper.spot(round.heel())
 
+  // These change only with a press, and are too costly to work out for each frame.
+  live landings = prospects(round)
+  live swing = round.swing()
+  live marks = stretches(@landings, @swing, watch)
+
   <g class="orbit" fill="none" stroke-linecap="round">
-    for i, stretch in stretches(round) key i {
+    for i, stretch in @marks key i {
       arc = paper.arc(@center, paper.stride_length, F64(stretch.first), F64(stretch.last) + 0.5)
       if stretch.prospect == :delivery { <path d={arc} stroke={inks.ink} stroke-width="7.5"/> }
       <path

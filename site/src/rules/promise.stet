@@ -20,7 +20,8 @@ pub spec fn strides_left(round: Round, village: Int) -> Int {
 // onto firm ground, and leaves fewer to go.
 pub fn press_in_the_wedge(edit round: Round, edit watch: Stopwatch, village: Int, due: Size) {
   proved require 0 <= village < round.country.villages.size and not round.has_reached(village)
-  proved require hint(round, village) is some(way) and round.swing().bearing_at(due) == way.aim
+  proved require hint(round, watch, village) is some(way)
+    and round.swing().bearing_at(due) == way.aim
   proved require -50 <= watch.ms() - due <= 50
   proved require watch.elapsed >= watch.ready_at and not round.swing().has_sunk_at(watch.ms())
   claim round.ground().is_firm() and round.score() == old round.score() + 1
@@ -52,7 +53,7 @@ pub fn follow_the_hints(
 ) {
   proved require 0 <= village < round.country.villages.size
   proved require errors.size >= strides_left(round, village)
-  proved require hint(round, village) is not none
+  proved require hint(round, watch, village) is not none
   claim terminates
   claim round.has_reached(village) and round.splashes == old round.splashes
   claim round.score() <= old round.score() + old strides_left(round, village)
@@ -64,7 +65,7 @@ pub fn follow_the_hints(
       or (identical(round, old round) and identical(watch, old watch))
 
     if round.delivered_on(village) is not none { return }
-    way = hint(round, village) else return
+    way = hint(round, watch, village) else return
     swing = round.swing()
 
     // If the wedge comes too soon, this waits for another turn. A marsh has none, so there it

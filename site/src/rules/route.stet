@@ -3,7 +3,7 @@ import ./chart { a_charted_stride_gets_nearer, is_in_village }
 import ./country { Country }
 import ./geometry { Bearing, Point, are_a_stride_apart }
 import ./round { Round }
-import ./stopwatch { is_within_reach }
+import ./stopwatch { Stopwatch }
 import ./swing { leeway_ms }
 
 // Whether each heel after the first is on firm ground, and a stride from the one before.
@@ -87,11 +87,12 @@ pub fn nearest_village(round: Round) -> Int? {
 pub data Hint { aim: Bearing, heels: List<Point> }
 
 // There's always a hint on firm ground. In a marsh there's one only if the whole of its leeway
-// comes after the bounce, and before the boot sinks.
-pub fn hint(round: Round, village: Int) -> Hint? {
+// comes after the bounce and before the boot sinks, and only until that leeway is over.
+pub fn hint(round: Round, watch: Stopwatch, village: Int) -> Hint? {
   spec charted = round.country.villages[village].chart.advice_at(round.heel()).aim
   spec on_time = round.swing().first_reaches(charted)
-  claim (result is not none) == (round.ground().is_firm() or 150 + 50 <= on_time < 2500 - 50)
+  spec is_in_time = 1000 * (on_time - 50) >= watch.ready_at and watch.ms() <= on_time + 50 < 2500
+  claim (result is not none) == (round.ground().is_firm() or is_in_time)
   claim if result is some(way) { way.aim == charted }
 
   // The marks are real strides on firm ground. They start in the wedge, and end in the village.
@@ -105,7 +106,6 @@ pub fn hint(round: Round, village: Int) -> Hint? {
   aim = chart.advice_at(round.heel()).aim
   swing = round.swing()
   due = swing.first_reaches(aim)
-  if not is_within_reach(swing, due - leeway_ms) { return none }
-  if not is_within_reach(swing, due + leeway_ms) { return none }
+  if not watch.can_reach(swing, due - leeway_ms, due + leeway_ms) { return none }
   Hint { aim, heels: follow(round.country.value, village, round.heel()) }
 }

@@ -1,6 +1,6 @@
 import ./country { generate }
 import ./geometry { at_leagues }
-import ./samples { parkland }
+import ./samples { parkland, press_at }
 import ./stopwatch { Stopwatch }
 
 test "the official round takes the villages in the shorter order" {
@@ -55,26 +55,41 @@ test "the nearest village is one that still has a letter coming" {
 }
 
 test "a hint gives the aim and the landings" {
-  expect hint(Round(parkland()), 0) == Hint { aim: 270, heels: [at_leagues(13.0, 18.0)] }
+  expect hint(Round(parkland()), Stopwatch(), 0)
+    == Hint { aim: 270, heels: [at_leagues(13.0, 18.0)] }
+}
+
+// Walks from the park's post office into its marsh.
+fn into_the_marsh(bearings: [Int]) -> (Round, Stopwatch) {
+  var round = Round(parkland()), watch = Stopwatch()
+  for bearing in bearings { press_at(edit round, edit watch, bearing) }
+  expect round.ground() == :marsh
+  (round, watch)
 }
 
 test "a hint in a marsh is given only if there's time to follow it" {
-  var round = Round(parkland())
-  expect round.put_down(90) == :stood(:marsh)
-
   // The right boot sets off from the west and swings through the south, so it has passed the way to
   // Beeham before a press is heard. From a little farther north, the way to Aby is nearly a whole
   // turn off.
-  expect hint(round, 1) is none
-  var northerly = Round(parkland())
-  expect northerly.put_down(78) == :stood(:marsh)
-  expect hint(northerly, 0) is none
+  (round, watch) = into_the_marsh([90])
+  expect hint(round, watch, 1) is none
+  (northerly, northerly_watch) = into_the_marsh([78])
+  expect hint(northerly, northerly_watch, 0) is none
 
   // Coming from the far side, both ways are less than half a turn off.
-  var easterly = Round(parkland())
-  for bearing in [180, 45, 90] { _ = easterly.put_down(bearing) }
-  expect easterly.put_down(300) == :stood(:marsh)
-  expect hint(easterly, 0) is not none and hint(easterly, 1) is not none
+  (easterly, easterly_watch) = into_the_marsh([180, 45, 90, 300])
+  expect [0, 1].all(village => hint(easterly, easterly_watch, village) is not none)
+}
+
+test "a marsh's hint lasts until a press would be more than 50 ms late" {
+  (round, on_landing) = into_the_marsh([180, 45, 90, 300])
+  way = hint(round, on_landing, 1) else panic("there's no hint")
+  last = round.swing().first_reaches(way.aim) + 50
+  var watch = copy on_landing
+  while watch.ms() < 2500 {
+    expect (hint(round, watch, 1) == way) == (watch.ms() <= last)
+    watch.count_frame(1000, false)
+  }
 }
 
 // Whether a press is heard, and lands on firm ground, when the clock reads `ms`.
@@ -112,7 +127,7 @@ test "a marsh gets a hint just when presses 50 ms early and late would both be h
       for i, village in country.villages {
         due = round.swing().first_reaches(village.chart.advice_at(round.heel()).aim)
         can_follow = [due - 50, due + 50].all(ms => can_step_at(round, watch, ms))
-        expect (due, hint(round, i) is not none) == (due, can_follow)
+        expect (due, hint(round, watch, i) is not none) == (due, can_follow)
         tried.add(due)
       }
     }

@@ -1,6 +1,8 @@
 // Ground that is simple enough to work out answers on by hand.
 import ./country { Country, Village }
 import ./geometry { at_leagues }
+import ./round { Round }
+import ./stopwatch { Stopwatch }
 import ./survey { survey }
 import ./terrain { Layer, Terrain }
 
@@ -27,4 +29,14 @@ pub fn parkland(terrain: Terrain = park()) -> Frozen<Country> {
 fn village(terrain: Terrain, name: Str, east: F64, south: F64) -> Village {
   chart = survey(terrain, at_leagues(east, south)) else panic("{name} has no chart")
   Village { name, letter: "A bill", chart }
+}
+
+// Runs the clock until the boot is at a bearing and a press would be heard, and then presses.
+pub fn press_at(edit round: Round, edit watch: Stopwatch, bearing: Int) {
+  swing = round.swing()
+  while swing.bearing_at(watch.ms()) != bearing or watch.elapsed < watch.ready_at {
+    watch.count_frame(10_000, false)
+  }
+
+  expect watch.press(edit round) is not none
 }

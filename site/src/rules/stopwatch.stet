@@ -10,20 +10,22 @@ const bounce_ms = 150
 // A press this soon after sinking was meant for the marsh, and would now land anywhere.
 const recovery_ms = 600
 
-// Whether the boot can be put down where it is after `ms`, on this turn or a later one. A marsh
-// allows no later one, so there it can't during the bounce, or once the other boot has sunk.
-pub fn is_within_reach(swing: Swing, ms: Int) -> Bool {
-  claim result == (swing.ground != :marsh or 150 <= ms < 2500)
-
-  swing.ground != :marsh or (ms >= bounce_ms and not swing.has_sunk_at(ms))
-}
-
 // Both are microseconds since the boot was planted. No press is heard before `ready_at`.
 pub type Stopwatch { pub readonly elapsed: Size = 0, pub readonly ready_at: Size = 0 }
 
 pub fn Stopwatch.new() -> Stopwatch { Stopwatch {} }
 
 pub fn Stopwatch.ms(self) -> Size { @elapsed / 1000 }
+
+// Whether there's still a chance to put the boot down where it is from `first` to `last` ms, on
+// this turn or a later one. A marsh allows no later one, so there that time can't be over, and all
+// of it has to come after the bounce and before the sinking.
+pub fn Stopwatch.can_reach(self, swing: Swing, first: Int, last: Size) -> Bool {
+  claim result == (swing.ground != :marsh or (1000 * first >= @ready_at and @ms() <= last < 2500))
+
+  if swing.ground != :marsh { return true }
+  1000 * first >= @ready_at and last >= @ms() and not swing.has_sunk_at(last)
+}
 
 // Counts a frame that came `gap` microseconds after the last. A hidden tab gets no frames. A long
 // gap counts as a short one, so nobody sinks while away.
