@@ -27,6 +27,16 @@ test "today is the player's own date, and midnight doesn't change the country" {
   expect tab.texts(css(".village")) == generate(20270301).villages.map(village => village.name)
 }
 
+test "a tab that was left open overnight leads to the new day's country" {
+  tab = open_tab("/")
+  tab.hide()
+  wait(24h)
+  tab.show()
+  expect edition(tab) == "No. 20270301"
+  tab.click("Today's")
+  expect edition(tab) == "Today's country" and tab.address() == "/?country=20270302"
+}
+
 test "a link that names no country gets today's, and an explanation" {
   tab = open_tab("/?country=" + each("0", "100000000", "narnia"))
   expect edition(tab) == "Today's country"
