@@ -37,6 +37,29 @@ test "a tab that was left open overnight leads to the new day's country" {
   expect edition(tab) == "Today's country" and tab.address() == "/?country=20270302"
 }
 
+test "however the page was opened, today is the player's date, and only a click changes the country" {
+  set_time_limit(120s)
+  (address, opened) =
+    each(("/", 20270228), ("/?country=20270228", 20270228), ("/?country=20270301", 20270301))
+  tab = open_blank_tab()
+  tab.set_time_zone("Pacific/Honolulu")
+  tab.visit(address)
+  villages = tab.texts(css(".village"))
+
+  // It's 23:00 here, and these stop on each side of two midnights.
+  for (pause, date) in [(59m, 20270228), (2m, 20270301), (23h + 58m, 20270301), (2m, 20270302)] {
+    tab.hide()
+    wait(pause)
+    tab.show()
+    expect tab.texts(css(".village")) == villages
+    expect edition(tab) == if opened == date { "Today's country" } else { "No. {opened}" }
+    expect tab.is_disabled("Today's") == (opened == date)
+  }
+
+  tab.click("Today's")
+  expect tab.texts(css(".village")) == generate(20270302).villages.map(village => village.name)
+}
+
 test "a link that names no country gets today's, and an explanation" {
   tab = open_tab("/?country=" + each("0", "100000000", "narnia"))
   expect edition(tab) == "Today's country"
