@@ -5,12 +5,25 @@ import router
 import time
 import ./rules/country { CountryNumber }
 
-// This is read once, so that midnight doesn't change the country in the middle of a round.
-var today = locale.local_date(Clock.now()) else time.date(Clock.now())
-
 // A day's country has the date for its number, as in 20270108.
-live todays_number =
-  CountryNumber.of(10_000 * Int(@today.year) + 100 * Int(@today.month) + Int(@today.day)) else 1
+fn number_for(moment: Moment) -> CountryNumber {
+  day = locale.local_date(moment) else time.date(moment)
+  CountryNumber.of(10_000 * Int(day.year) + 100 * Int(day.month) + Int(day.day)) else 1
+}
+
+var todays_number = number_for(Clock.now())
+
+// This is played if the address names no country. It never changes, so midnight doesn't end a
+// round.
+var opening_days_number = @todays_number
+
+// One long sleep until midnight would wake late on a device that had been suspended.
+task follow_the_date {
+  loop {
+    await sleep(5s)
+    @todays_number = number_for(Clock.now())
+  }
+}
 
 live requested = router.query("country")
 
@@ -20,7 +33,7 @@ live linked_number = if @requested?.to_int() is some(number) {
   none
 }
 
-pub live number = @linked_number else @todays_number
+pub live number = @linked_number else @opening_days_number
 pub live is_todays = @number == @todays_number
 pub live is_link_broken = @requested is not none and @linked_number is none
 
