@@ -128,3 +128,12 @@ test "on a phone, the map follows the courier, and can be shown whole without ta
   expect tab.bounding_boxes(css(".village")).all(village => is_inside(village, stage))
   expect tally(tab)[0] == "2"
 }
+
+test "a narrow window shows the whole message and the whole button" {
+  tab = open_country_one()
+  tab.resize(600, 500)
+  screen = BoundingBox { x: 0.0, y: 0.0, width: 600.0, height: 500.0 }
+  expect is_inside(tab.bounding_box(css(".stride")), screen)
+  message = tab.bounding_box(css(".dispatch [role=status]"))
+  expect is_inside(tab.bounding_box(css(".dispatch [role=status] span")), message)
+}
