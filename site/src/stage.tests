@@ -137,3 +137,33 @@ test "a narrow window shows the whole message and the whole button" {
   message = tab.bounding_box(css(".dispatch [role=status]"))
   expect is_inside(tab.bounding_box(css(".dispatch [role=status] span")), message)
 }
+
+// The sizes are those of real screens, and those on each side of where the layout changes.
+test "at any size, the message, the buttons' words and the boot's circle are shown whole" {
+  set_time_limit(120s)
+  tab = open_country_one()
+  tab.set_reduced_motion(true)
+  var cut_off = List<Text>()
+  for width in [320, 375, 568, 600, 683, 832, 833, 1024, 1280] {
+    for height in [320, 480, 481, 650, 900] {
+      if width < 568 and height < 480 { continue }
+      tab.resize(width, height)
+      screen = BoundingBox { x: 0.0, y: 0.0, width: F64(width), height: F64(height) }
+      for (part, frame) in [
+        (".dispatch [role=status] span", ".dispatch [role=status]"),
+        (".dispatch button", ".dispatch"),
+        (".toolbar span", ".toolbar"),
+        (".orbit", ".stage"),
+      ] {
+        room = tab.bounding_box(css(frame))
+        boxes = tab.bounding_boxes(css(part))
+        if boxes.is_empty()
+            or not boxes.all(box => is_inside(box, room) and is_inside(box, screen)) {
+          cut_off.push("{part} at {width} by {height}")
+        }
+      }
+    }
+  }
+
+  expect cut_off.join(", ") == ""
+}
