@@ -1,5 +1,6 @@
 .dispatch {
   display: flex;
+  flex-wrap: wrap;
   grid-area: bar;
   gap: 0.5rem 1.25rem;
   align-items: center;
@@ -8,18 +9,25 @@
   border-width: 1px 0 0 1px;
 }
 
-/* The height is fixed so that the map doesn't jump when the words change. */
+/* The message takes any spare width, unless the button has had to go on a line of its own. */
+.message {
+  display: grid;
+  flex: 999 1 20rem;
+  align-items: center;
+}
+
 p {
-  flex: 1;
-  align-content: center;
-  height: 2.7em;
+  grid-area: 1 / 1;
   margin: 0;
-  overflow-y: auto;
   line-height: 1.35;
 }
 
+.longest {
+  visibility: hidden;
+}
+
 .stride {
-  min-width: 15rem;
+  flex: 1 1 15rem;
   height: 3rem;
   border: 0;
   background: var(--red);
@@ -36,15 +44,11 @@ p {
 
 @media (max-width: 52rem) and (orientation: portrait) {
   .dispatch {
-    flex-direction: column;
-    align-items: stretch;
     padding: 0.4rem 0.75rem 0.75rem;
     border: 0;
   }
 
   p {
-    flex: none;
-    height: 4.1em;
     font-size: 0.92rem;
     text-align: center;
   }
@@ -56,13 +60,18 @@ p {
     padding: 0.2rem 0.5rem;
   }
 
+  .message {
+    flex-basis: 0;
+  }
+
   p {
-    height: 4.1em;
     font-size: 0.75rem;
   }
 
   .stride {
-    min-width: 0;
+    flex-basis: 6rem;
+    padding-inline: 0.4rem;
     font-size: 0.85rem;
+    white-space: normal;
   }
 }

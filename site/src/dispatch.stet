@@ -2,6 +2,11 @@
 import ./game { News }
 import ./rules/round { Round }
 
+const welcome: (Text, Text) = (
+  "Seven letters to deliver, seven leagues at a stride.",
+  "Press Space or tap the map to put the boot down. Land on the dashed red ring, and its village is one stride away.",
+)
+
 pub view Dispatch() {
   live (headline, detail) = wording(game.news, game.round)
   live is_setback = game.news is :landed(:splash) | :sank(_)
@@ -12,12 +17,16 @@ pub view Dispatch() {
   }
 
   <div class="dispatch">
-    <p role="status">
-      <strong>{@headline}</strong>" "
-      <span>
-        {if @is_setback { @detail } else { @advice }}
-      </span>
-    </p>
+    <div class="message">
+      <p role="status">
+        <strong>{@headline}</strong>" "
+        <span>
+          {if @is_setback { @detail } else { @advice }}
+        </span>
+      </p>
+      // The longest message is always here, unseen, so the map doesn't jump when the words change.
+      <p class="longest"><b>{welcome.0}</b>" {welcome.1}"</p>
+    </div>
     // A click comes only as the button is let go, which is too late. So a pointer is heard as it
     // goes down, and a click counts only if it came from a key or from assistive software.
     <button
@@ -36,10 +45,7 @@ pub view Dispatch() {
 
 fn wording(news: News, round: Round) -> (Text, Text) {
   match news {
-    :set_out => (
-      "Seven letters to deliver, seven leagues at a stride.",
-      "Press Space or tap the map to put the boot down. Land on the dashed red ring, and its village is one stride away.",
-    )
+    :set_out => welcome
     :landed(:splash) => (
       "Splash!",
       "The boots won't stand in water. That cost a stride, and the same boot swings on.",

@@ -12,10 +12,11 @@
 }
 
 /* The sheet fits the stage if it can do that legibly. Otherwise it slides to follow the planted
-   heel, which is --east and --south leagues from its corner, and it stops at its own edges. */
+   heel, which is --east and --south leagues from its corner, and it stops at its own edges. It's
+   never so large that the boot's circle, which is 14 leagues across, wouldn't fit. */
 .sheet {
   --fitted: min(100cqw / 48, 100cqh / 36);
-  --league: max(var(--fitted), 15px);
+  --league: max(var(--fitted), min(15px, 100cqmin / 15));
   --spare-x: calc(100cqw - 48 * var(--league));
   --spare-y: calc(100cqh - 36 * var(--league));
   position: absolute;
@@ -47,8 +48,8 @@
   box-shadow: 0 1px 4px #3b2f2566;
 }
 
-/* These are the windows whose stage is too small for the whole sheet. */
-@media (max-width: 66rem), (max-height: 38rem) {
+/* These stages are too small for the whole sheet, at 15px to a league. */
+@container (width < 720px) or (height < 540px) {
   .fit {
     display: inline-flex;
   }

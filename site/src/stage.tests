@@ -167,3 +167,15 @@ test "at any size, the message, the buttons' words and the boot's circle are sho
 
   expect cut_off.join(", ") == ""
 }
+
+test "a message of several lines neither moves the map nor hides part of it for good" {
+  tab = open_country_one()
+  tab.resize(1280, 800)
+  expect not tab.is_visible("Show the whole map")
+  tab.resize(1060, 610)
+  expect tab.is_visible("Show the whole map")
+
+  stage = tab.bounding_box(css(".stage"))
+  step_at(tab, 265)
+  expect headline(tab) == "Marsh!" and tab.bounding_box(css(".stage")) == stage
+}

@@ -39,7 +39,8 @@ button[aria-pressed="true"]:enabled {
     flex-direction: column;
     gap: 0.1rem;
     justify-content: start;
-    height: 2.8rem;
+    height: auto;
+    min-height: 2.8rem;
     padding: 0.2rem 0.3rem 0;
     border: 0;
     box-shadow: none;
