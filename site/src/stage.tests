@@ -49,7 +49,8 @@ fn drawn_circle(tab: BrowserTab) -> List<Text> {
     arc = css(".orbit > :nth-child({place} of [class])")
     ends = arc_ends(tab, arc).map(end => bearing_of(tab, end))
     expect ends[0].is_near(F64(drawn.size), 0.1)
-    while F64(drawn.size) < ends[1] { drawn.push(tab.attribute(arc, "class") else "") }
+    prospect = tab.attribute(arc, "class") else ""
+    while F64(drawn.size) < ends[1] { drawn.push(prospect) }
   }
 
   drawn
