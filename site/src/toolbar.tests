@@ -94,6 +94,13 @@ test "in a marsh, the wedge and the gold arc go once the boot has passed them" {
   expect tab.is_visible("Step again before the boot sinks.")
 }
 
+test "holding H shows the way, and goes on showing it" {
+  tab = open_country_one()
+  tab.key_down("h")
+  tab.key_repeat("h")
+  expect tab.count(css(".hint")) == 1
+}
+
 test "starting again, even from a marsh, leaves nothing of the last round" {
   set_time_limit(120s)
   tab = open_country_one()
