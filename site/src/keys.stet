@@ -22,6 +22,7 @@ pub fn hear(event: KeyEvent) {
   }
 
   shortcut = @listener.press(event, commands) else return
+  if event.repeat { return }
   match shortcut {
     :next_letter => game.choose_along(1)
     :previous_letter => game.choose_along(-1)
