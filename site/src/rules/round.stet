@@ -28,6 +28,9 @@ pub fn Round.ground(self) -> Ground { @country.terrain.ground_at(@heel()) }
 
 // The free boot sets off from the print that it has just left, or from the south if there's none.
 pub fn Round.swing(self) -> Swing {
+  claim result.ground == @country.terrain.ground_at(@trail.prints[@trail.prints.size - 1].heel)
+  claim result.foot != @trail.prints[@trail.prints.size - 1].foot
+
   strides = @trail.strides()
   from = if strides == 0 { 180 } else { @heel().bearing_to(@trail.prints[strides - 1].heel) }
   Swing { foot: @trail.planted().foot.other(), from, ground: @ground() }
