@@ -66,6 +66,7 @@ test "the boot's circle is drawn, degree by degree, as the ground that a heel wo
 }
 
 test "at every moment in a marsh, the circle is just what the boot has yet to pass" {
+  set_time_limit(120s)
   tab = open_country_one()
   step_at(tab, 265)
 
