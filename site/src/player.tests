@@ -94,3 +94,11 @@ pub fn play_to_the_report(tab: BrowserTab) {
   for bearing in par_bearings { step_at(tab, bearing) }
   wait(2s)
 }
+
+// A round of country 1 in 12 strides, whose legs are 2, 2, 2, 1, 1, 2 and 2.
+pub const short_bearings: List<Int> = [246, 312, 42, 252, 60, 330, 66, 102, 180, 216, 30, 54]
+
+// The Strides column of the report.
+pub fn legs_reported(tab: BrowserTab) -> Text {
+  tab.texts(css(".summary td")).chunks(3).map(row => row[2]).join(", ")
+}

@@ -1,8 +1,8 @@
 import test_tabs { css, wait }
 import ./drawing/paper
 import ./player {
-  headline, open_country_one, par_bearings, planted_heel, play_to_the_report, spot_of, step_at,
-  tally,
+  headline, legs_reported, open_country_one, par_bearings, planted_heel, play_to_the_report,
+  short_bearings, spot_of, step_at, tally,
 }
 
 with test_tabs
@@ -22,10 +22,34 @@ test "the report adds up a round that had a splash and a sinking" {
   expect tab.texts(css(".caption")) == ["The Barony of Hither, 17 strides, 3 over par"]
   expect tab.texts(css(".edition")) == ["No. 1 · your best is 17"]
   expect tab.texts(css(".summary td")).chunks(3).map(row => row.join(" ")) == [
-    "Little Kettleford 14.1 4", "King's Bramblestow 12.8 2", "Short Ganderby 14.6 2",
+    "Little Kettleford 14.1 5", "King's Bramblestow 12.8 2", "Short Ganderby 14.6 2",
     "Great Kettleford 14.5 2", "Queen's Bramblestow 13.1 2", "Much Puddlethorpe 14.0 2",
     "Less Puddlethorpe 4.2 2",
   ]
+}
+
+test "a splash before the first stride counts in the first leg, and not in the leagues" {
+  set_time_limit(120s)
+  tab = open_country_one()
+  step_at(tab, 140)
+  for bearing in short_bearings { step_at(tab, bearing) }
+  wait(2s)
+  expect tally(tab)[0] == "13" and legs_reported(tab) == "3, 2, 2, 1, 1, 2, 2"
+  expect tab.has_text(css(".summary > p"), "walked 84 leagues")
+}
+
+test "a splash just after a delivery, or just before one, counts in the leg that it's in" {
+  set_time_limit(120s)
+  tab = open_country_one()
+  for i, bearing in short_bearings {
+    if i == 2 { step_at(tab, 200) }
+    if i == 11 { step_at(tab, 320) }
+    step_at(tab, bearing)
+  }
+
+  wait(2s)
+  expect tab.texts(css(".caption")) == ["The Barony of Hither, 14 strides, level with par"]
+  expect legs_reported(tab) == "2, 3, 2, 1, 1, 2, 3"
 }
 
 test "the map shows each stride where it was taken, in its boot's color" {
