@@ -8,6 +8,8 @@ pub Leg is fields.Fields
 
 // The legs so far, in the order that they were walked.
 pub fn legs(round: Round) -> List<Leg> {
+  claim if round.is_finished() { result.sum(leg => leg.strides) == round.score() }
+
   var deliveries = List<(Int, Int)>()
   for village, _ in round.country.villages {
     if round.delivered_on(village) is some(stride) { deliveries.push((stride, village)) }

@@ -8,7 +8,7 @@ test "legs are in the order of delivery, and the crow flies from address to addr
   for bearing in [0, 180, 270, 90, 270, 0] { _ = round.put_down(bearing) }
 
   [first, second] = legs(round) else panic("there aren't two legs")
-  expect (first.village, first.strides) == ("Beeham", 2) and first.crow_leagues.is_near(9.9, 0.01)
+  expect (first.village, first.strides) == ("Beeham", 3) and first.crow_leagues.is_near(9.9, 0.01)
   expect second == Leg { village: "Aby", crow_leagues: 7.0, strides: 3 }
 }
 
@@ -17,7 +17,7 @@ const country = parkland()
 // Claims say nothing of a call that panics, so this also looks for one anywhere on the map.
 test "a round of presses at random moments adds up to what was announced" (seed: u64) {
   var rng = random.new(seed), round = Round(country), watch = Stopwatch()
-  var announced = List<(Text, Int)>(), strides = 0, strides_this_leg = 0, splashes = 0
+  var announced = List<(Text, Int)>(), strides = 0, strides_this_leg = 0
   for _ in 0..200 {
     for _ in 0..rng.below(150) {
       watch.count_frame(rng.below(80_000), false)
@@ -25,7 +25,7 @@ test "a round of presses at random moments adds up to what was announced" (seed:
     }
 
     landing = watch.press(edit round) else continue
-    if landing == :splash { splashes += 1 } else { strides_this_leg += 1 }
+    strides_this_leg += 1
     if landing is :delivered(village) {
       announced.push((country.villages[village].name, strides_this_leg))
       strides += replace(edit strides_this_leg, 0)
@@ -33,7 +33,7 @@ test "a round of presses at random moments adds up to what was announced" (seed:
   }
 
   expect legs(round).map(leg => (leg.village, leg.strides)) == announced
-  expect round.score() == strides + strides_this_leg + splashes
+  expect round.score() == strides + strides_this_leg
   expect round.is_finished() == (announced.size == 2)
 }
 
