@@ -56,8 +56,8 @@ view Summary() {
     <h2 tabindex="-1" autofocus>{itinerary.rank(@score, game.par)}</h2>
     <p>
       "You finished {@standing}, and walked {7 * game.round.trail.strides()} leagues where a crow would have flown {@crow_leagues.to_fixed(0)}."
-      if game.round.splashes > 0 {
-        " Your strides include {game.round.splashes.with_noun("splash", "splashes")}."
+      if not game.round.splashes.is_empty() {
+        " Your strides include {game.round.splashes.size.with_noun("splash", "splashes")}."
       }
     </p>
     <data_table.Table table={@table} label="The legs of your journey" cards={false}>

@@ -2,7 +2,7 @@
 import fields
 import ./round { Round }
 
-// The part of a journey between one delivery and the next.
+// The part of a journey between one delivery and the next. Its strides include its splashes.
 pub data Leg { village: Text, crow_leagues: F64, strides: Int }
 pub Leg is fields.Fields
 
@@ -12,18 +12,35 @@ pub fn legs(round: Round) -> List<Leg> {
 
   var deliveries = List<(Int, Int)>()
   for village, _ in round.country.villages {
+    invariant every (stride, _) in deliveries { stride <= round.trail.strides() }
+    invariant every earlier in 0..village {
+      if round.delivered_on(earlier) is some(stride) { deliveries.has((stride, earlier)) }
+    }
+
     if round.delivered_on(village) is some(stride) { deliveries.push((stride, village)) }
   }
 
-  var found = List<Leg>(), from = round.country.post_office, strides_before = 0
-  for (stride, index) in deliveries.sorted() {
-    village = round.country.villages[index]
-    crow_leagues = from.leagues_to(village.address())
-    found.push(Leg { village: village.name, crow_leagues, strides: stride - strides_before })
-    from = village.address()
-    strides_before = stride
+  deliveries.sort()
+
+  // A finished round's last stride was a delivery, so the last leg leaves nothing over.
+  prove if round.is_finished() and round.trail.strides() > 0 {
+    any (stride, _) in deliveries { stride == round.trail.strides() }
   }
 
+  var found = List<Leg>(), from = round.country.post_office, score_before = 0
+  for at, (stride, index) in deliveries {
+    invariant found.sum(leg => leg.strides) == score_before
+    invariant score_before == if at == 0 { 0 } else { round.score_after(deliveries[at - 1].0) }
+
+    village = round.country.villages[index]
+    crow_leagues = from.leagues_to(village.address())
+    score = round.score_after(stride)
+    found.push(Leg { village: village.name, crow_leagues, strides: score - score_before })
+    from = village.address()
+    score_before = score
+  }
+
+  prove if round.is_finished() { score_before == round.score_after(round.trail.strides()) }
   found
 }
 

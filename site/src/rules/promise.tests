@@ -8,7 +8,7 @@ test "a whole bag is delivered by following the hints, however early or late eac
     errors: List<Lateness> = List.filled_by(12, i => if i % 2 == 0 { first } else { second })
     var round = Round(country), watch = Stopwatch()
     for village in 0..7 { follow_the_hints(edit round, edit watch, village, errors) }
-    expect round.is_finished() and round.splashes == 0
+    expect round.is_finished() and round.splashes.is_empty()
     expect round.trail.prints.all(print => country.terrain.ground_at(print.heel).is_firm())
   }
 }
@@ -20,5 +20,5 @@ test "a hint in a marsh leads out of it and on to the village" {
   expect watch.press(edit round) == :stood(:marsh)
   error: Lateness = each(-50, 50)
   follow_the_hints(edit round, edit watch, 1, List.filled(12, error))
-  expect round.delivered_on(1) == round.trail.strides() and round.splashes == 0
+  expect round.delivered_on(1) == round.trail.strides() and round.splashes.is_empty()
 }

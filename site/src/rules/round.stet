@@ -9,14 +9,30 @@ import ./trail { Trail }
 pub type Round {
   pub readonly country: Frozen<Country>,
   pub readonly trail: Trail,
-  pub readonly splashes: Int = 0,
+  // For each splash, which print the courier was standing in.
+  pub readonly splashes: List<Int> = [],
 }
   claim @trail.prints[0].heel == @country.post_office
   // No boot ever stands in water.
   claim every print in @trail.prints { @country.terrain.ground_at(print.heel) != :water }
+  // Nothing happens after the last delivery, so each stride and splash belongs to a leg.
+  claim @trail.strides() == 0 or has_letters_left(@country.value, @trail, @trail.strides() - 1)
+  claim every print in @splashes {
+    0 <= print <= @trail.strides() and has_letters_left(@country.value, @trail, print)
+  }
   // Nothing changes the country, rubs out a print or takes back a splash.
-  claim every method { @country == old @country and @splashes >= old @splashes }
+  claim every method {
+    @country == old @country and @splashes.starts_with(old @splashes)
+  }
   claim every method { @trail.prints.starts_with(old @trail.prints) }
+
+spec fn has_letters_left(country: Country, trail: Trail, stride: Int) -> Bool {
+  any village in country.villages {
+    every i, print in trail.prints {
+      i > stride or not is_in_village(print.heel, village.address())
+    }
+  }
+}
 
 pub fn Round.new(country: Frozen<Country>) -> Round {
   Round { country, trail: Trail(country.post_office) }
@@ -79,9 +95,16 @@ pub fn Round.is_finished(self) -> Bool {
 
 // A splash counts as a stride, or it would cost nothing to press at random near a lake.
 pub fn Round.score(self) -> Int {
-  claim result == @trail.prints.size - 1 + @splashes
+  claim result == @trail.prints.size - 1 + @splashes.size
 
-  @trail.strides() + @splashes
+  @trail.strides() + @splashes.size
+}
+
+// What the score was just after a stride.
+pub fn Round.score_after(self, stride: Int) -> Int {
+  claim if @is_finished() and stride == @trail.strides() { result == @score() }
+
+  stride + @splashes.count(print => print < stride)
 }
 
 pub type Landing = splash | stood(Ground) | delivered(village: Int)
@@ -109,6 +132,7 @@ pub fn Round.landing(self, bearing: Bearing) -> Landing {
 
 // Water refuses the boot, so the same one goes on swinging.
 pub fn Round.put_down(edit self, bearing: Bearing) -> Landing {
+  require not @is_finished()
   spec target = old @heel().stepped(bearing)
   claim (result == :splash) == (@country.terrain.ground_at(target) == :water)
   claim if result == :splash { @trail == old @trail } else { @heel() == target }
@@ -129,13 +153,19 @@ pub fn Round.put_down(edit self, bearing: Bearing) -> Landing {
   claim every i, print in old @trail.prints { @trail.prints[i] == print }
 
   landing = @landing(bearing)
-  if landing == :splash { @splashes += 1 } else { @trail.add(@heel().stepped(bearing)) }
+  if landing == :splash {
+    @splashes.push(@trail.strides())
+  } else {
+    @trail.add(@heel().stepped(bearing))
+  }
+
   landing
 }
 
 // A courier whose boot has sunk scrambles back, print by print, to the last firm ground. Returns
 // how many strides that took.
 pub fn Round.scramble_back(edit self) -> Int {
+  require not @is_finished()
   spec sunk_at = old @trail.strides()
   claim @ground().is_firm()
   claim if not old @ground().is_firm() { result >= 1 }

@@ -72,7 +72,7 @@ pub fn Stopwatch.press(edit self, edit round: Round) -> Landing? {
 
 // Takes the courier back from a marsh that has given way, and returns how many strides that took.
 pub fn Stopwatch.sink(edit self, edit round: Round) -> Int {
-  require round.swing().has_sunk_at(@ms())
+  require round.swing().has_sunk_at(@ms()) and not round.is_finished()
   claim round.ground().is_firm() and result >= 1 and round.score() == old round.score() + result
   claim @elapsed == 0 and @ready_at == 600_000
 
