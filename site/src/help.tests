@@ -29,6 +29,16 @@ test "the help gives the marsh's time and the routes' leeway" {
   expect tab.has_text(role(:dialog), "if each press is 50 ms early or late")
 }
 
+test "the help's times double as soon as half speed is ticked, and halve when it's unticked" {
+  tab = open_country_one()
+  tab.press("p")
+  for (seconds, ms) in [("5", "100"), ("2.5", "50")] {
+    tab.click("Play at half speed")
+    expect tab.has_text(role(:dialog), "Sinks in {seconds} seconds")
+    expect tab.has_text(role(:dialog), "if each press is {ms} ms early or late")
+  }
+}
+
 test "half speed slows the swing and the sinking alike, and is remembered" {
   tab = open_country_one()
   step_at(tab, 265)
