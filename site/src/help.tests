@@ -1,4 +1,4 @@
-import test_tabs { css, role, wait }
+import test_tabs { BrowserTab, css, role, wait }
 import ./player {
   drawn_bearing, free_heel, headline, open_country_one, step_at, switch_speed, tally, turn_between,
 }
@@ -37,6 +37,38 @@ test "the help's times double as soon as half speed is ticked, and halve when it
     expect tab.has_text(role(:dialog), "Sinks in {seconds} seconds")
     expect tab.has_text(role(:dialog), "if each press is {ms} ms early or late")
   }
+}
+
+// Every time that the help gives, in milliseconds.
+fn times_given(tab: BrowserTab) -> List<F64> {
+  words = tab.texts(role(:dialog)).join(" ").words().list()
+  var times = List<F64>()
+  for i in 1..words.size {
+    number = words[i - 1].to_float() else continue
+    if words[i].starts_with("second") { times.push(1000.0 * number) }
+    if words[i].starts_with("ms") { times.push(number) }
+  }
+
+  times
+}
+
+test "at either speed, every time in the help is what a player would measure" {
+  tab = open_country_one()
+  step_at(tab, 265)
+  tab.press("p")
+  if each(false, true) { tab.click("Play at half speed") }
+  [sinking, leeway] = times_given(tab) else panic("the help has a time that isn't measured here")
+  tab.press("escape")
+
+  // A route allows five degrees, so twenty leeways are a hundred.
+  from = drawn_bearing(tab)
+  wait(Duration.from_ms((20.0 * leeway).to_int_clamped()))
+  expect turn_between(from, drawn_bearing(tab)).abs().is_near(100.0, 4.0)
+
+  wait(Duration.from_ms((sinking - 20.0 * leeway).to_int_clamped()) - 50ms)
+  expect headline(tab) == "Marsh!"
+  wait(100ms)
+  expect headline(tab) == "Sunk!"
 }
 
 test "half speed slows the swing and the sinking alike, and is remembered" {
