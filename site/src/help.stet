@@ -4,18 +4,21 @@ import widgets/shortcuts
 import ./drawing/scenery { Swatch }
 import ./game
 import ./keys
+import ./rules/stopwatch
 import ./rules/swing { leeway_ms, sinking_ms }
 import ./rules/terrain { Ground }
 import ./settings
 
-table describe(ground: Ground) -> (Str, Text) {
-  :meadow  => ("Meadow", "Firm ground. Stand as long as you like.")
-  :hilltop => ("Hilltop", "Firm too, and the swing is half as fast.")
-  :marsh   => ("Marsh", "Sinks in {F64(sinking_ms) / 1000.0} seconds, and the way back costs strides.")
-  :water   => ("Lake or sea", "Forbidden. A splash costs a stride.")
+table describe(ground: Ground, sinking_seconds: F64) -> (Str, Text) {
+  :meadow  | _ => ("Meadow", "Firm ground. Stand as long as you like.")
+  :hilltop | _ => ("Hilltop", "Firm too, and the swing is half as fast.")
+  :marsh   | _ => ("Marsh", "Sinks in {sinking_seconds} seconds, and the way back costs strides.")
+  :water   | _ => ("Lake or sea", "Forbidden. A splash costs a stride.")
 }
 
 pub view Help() {
+  live slowness = stopwatch.slowness(settings.is_slow)
+
   <dialog.Dialog aria-labelledby="help-title" class="help" on.close={game.resume()}>
     <h2 id="help-title" tabindex="-1" autofocus>"How to play"</h2>
     <p>
@@ -28,12 +31,12 @@ pub view Help() {
     <h3>"Only the ground under the heel counts"</h3>
     <ul>
       for ground in Ground.all {
-        (name, effect) = describe(ground)
+        (name, effect) = describe(ground, F64(sinking_ms * @slowness) / 1000.0)
         <li><Swatch ground={ground}/><span><b>"{name}. "</b>{effect}</span></li>
       }
     </ul>
     <p>
-      "From any firm ground, every village has a route that still works if each press is {leeway_ms} ms early or late. "
+      "From any firm ground, every village has a route that still works if each press is {leeway_ms * @slowness} ms early or late. "
       <b>"Show the way"</b>
       " draws it, but then the round sets no record. Par follows those careful routes, so bolder steps may beat it."
     </p>

@@ -10,6 +10,11 @@ const bounce_ms = 150
 // A press this soon after sinking was meant for the marsh, and would now land anywhere.
 const recovery_ms = 600
 
+// How many times as long everything really takes as the game's clock says.
+pub fn slowness(is_slow: Bool) -> Int {
+  if is_slow { 2 } else { 1 }
+}
+
 // Both are microseconds since the boot was planted. No press is heard before `ready_at`.
 pub type Stopwatch { pub readonly elapsed: Size = 0, pub readonly ready_at: Size = 0 }
 
@@ -38,8 +43,7 @@ pub fn Stopwatch.count_frame(edit self, gap: Size, is_slow: Bool) {
     if old @ms() < due - leeway_ms { @ms() < due }
   }
 
-  counted = min(gap, 1000 * leeway_ms)
-  @elapsed += if is_slow { counted / 2 } else { counted }
+  @elapsed += min(gap, 1000 * leeway_ms) / slowness(is_slow)
 }
 
 // Puts the boot down where the clock has it. Returns none if the press is ignored.
