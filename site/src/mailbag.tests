@@ -69,3 +69,9 @@ test "Space still strides after the letter that has the focus is delivered" {
   tab.press("enter")
   expect chosen(tab) == "Less Puddlethorpe"
 }
+
+test "the bag doesn't scroll sideways in a window of 800 by 390" {
+  tab = open_country_one()
+  tab.resize(800, 390)
+  expect not tab.overflows_horizontally(css(".mailbag"))
+}
