@@ -1,5 +1,7 @@
 import test_tabs { BrowserTab, css, wait }
-import ./player { open_country_one, planted_heel, leagues_between, spot_of, step_at, tally }
+import ./player {
+  open_country, open_country_one, planted_heel, leagues_between, spot_of, step_at, tally,
+}
 
 with test_tabs
 
@@ -74,4 +76,24 @@ test "the bag doesn't scroll sideways in a window of 800 by 390" {
   tab = open_country_one()
   tab.resize(800, 390)
   expect not tab.overflows_horizontally(css(".mailbag"))
+}
+
+// Country 24 has Queen's Thistlethorpe, and no name is longer.
+test "at any size, a letter's words fit it, and only a row of letters scrolls sideways" {
+  set_time_limit(120s)
+  tab = open_country(each(1, 24))
+  var too_wide = List<Text>()
+  for width in [320, 568, 800, 832, 833, 1280] {
+    for height in [320, 390, 480, 481, 900] {
+      tab.resize(width, height)
+      letters = tab.bounding_boxes(css(".letter"))
+      is_row = letters[0].y == letters[1].y
+      for part in [".mailbag", ".letter", ".letter > *"] {
+        if is_row and part == ".mailbag" { continue }
+        if tab.overflows_horizontally(css(part)) { too_wide.push("{part} at {width} by {height}") }
+      }
+    }
+  }
+
+  expect too_wide.join(", ") == ""
 }

@@ -128,3 +128,14 @@ test "a finished round is remembered, can be shared, and leads on to another" {
   expect tab.count(css("#keepsake")) == 0 and tally(tab)[0] == "0"
   expect not tab.has_text(css(".edition"), "your best")
 }
+
+test "at any size, the table of legs fits its width" {
+  set_time_limit(120s)
+  tab = open_country_one()
+  for bearing in short_bearings { step_at(tab, bearing) }
+  wait(2s)
+  for (width, height) in [(800, 390), (568, 320), (320, 640), (833, 481), (1280, 800)] {
+    tab.resize(width, height)
+    expect not tab.overflows_horizontally(css(".summary, .summary *"))
+  }
+}
