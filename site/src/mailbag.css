@@ -61,7 +61,7 @@ li {
   background: #fffdf5;
   line-height: 1.25;
   text-align: start;
-  white-space: nowrap;
+  white-space: normal;
 }
 
 .letter :global(svg) {
@@ -73,6 +73,10 @@ li {
 .whereabouts {
   color: var(--faded-ink);
   font-size: 0.82rem;
+}
+
+.whereabouts {
+  white-space: nowrap;
 }
 
 .letter i {
@@ -127,5 +131,9 @@ li {
     padding-bottom: 0.4rem;
     scroll-padding-inline: var(--gutter);
     overflow-x: auto;
+  }
+
+  .letter {
+    white-space: nowrap;
   }
 }

@@ -45,7 +45,7 @@ view Summary() {
     @legs,
     leg => leg.village,
     [
-      data_table.column("village", "Village", sortable: false, width: 160),
+      data_table.column("village", "Village", sortable: false, cell_class: "wrap"),
       data_table.column("crow_leagues", "By crow", sortable: false, width: 72, numeric: true),
       data_table.column("strides", "Strides", sortable: false, width: 64, numeric: true),
     ],
