@@ -6,11 +6,15 @@ import ./swing { Swing }
 import ./terrain { Ground }
 import ./trail { Trail }
 
+// Something that counted: a press, whether it was a stride or a splash, or a marsh giving way.
+pub type Move = press(Bearing) | sinking
+
 pub type Round {
   pub readonly country: Frozen<Country>,
   pub readonly trail: Trail,
   // For each splash, which print the courier was standing in.
   pub readonly splashes: List<Int> = [],
+  pub readonly moves: List<Move> = [],
 }
   claim @trail.prints[0].heel == @country.post_office
   // No boot ever stands in water.
@@ -153,6 +157,7 @@ pub fn Round.put_down(edit self, bearing: Bearing) -> Landing {
   claim every i, print in old @trail.prints { @trail.prints[i] == print }
 
   landing = @landing(bearing)
+  @moves.push(:press(bearing))
   if landing == :splash {
     @splashes.push(@trail.strides())
   } else {
@@ -190,6 +195,7 @@ pub fn Round.scramble_back(edit self) -> Int {
 
   strides = @trail.strides()
   firm = @trail.prints.find_last_where(print => @country.terrain.ground_at(print.heel).is_firm())
+  @moves.push(:sinking)
   @trail.retrace(firm else panic("the post office is on firm ground"))
   @trail.strides() - strides
 }

@@ -1,8 +1,8 @@
 // The game's clock, which says where the boot is, whether a press is heard, and when a marsh gives
 // way. It's kept apart from the Round, since it changes with every frame. The claims spell out
 // README.md's figures, so that changing a constant alone is noticed.
-import ./round { Landing, Round }
-import ./swing { Swing, leeway_ms }
+import ./round { Landing, Move, Round }
+import ./swing { Swing, leeway_ms, sinking_ms }
 
 // A press this soon after the last one is a bounce of the finger.
 const bounce_ms = 150
@@ -82,4 +82,25 @@ pub fn Stopwatch.sink(edit self, edit round: Round) -> Int {
 
   self = Stopwatch { ready_at: 1000 * recovery_ms }
   round.scramble_back()
+}
+
+// Makes a move again, at the first moment that suits it. Returns false if no moment does.
+pub fn Stopwatch.repeat(edit self, edit round: Round, move: Move) -> Bool {
+  claim round.country == old round.country
+  claim if result { round.moves == old round.moves + [move] }
+
+  match move {
+    :press(bearing) => {
+      // On firm ground the boot comes round again, so no bearing is too soon.
+      if round.ground().is_firm() { @ready_at = 0 }
+      @elapsed = 1000 * round.swing().first_reaches(bearing)
+      @press(edit round) is not none
+    }
+    :sinking => {
+      if round.ground().is_firm() or round.is_finished() { return false }
+      @elapsed = 1000 * sinking_ms
+      _ = @sink(edit round)
+      true
+    }
+  }
 }
