@@ -20,7 +20,7 @@ view Page() {
   <main class="light" class.is-over={game.is_reporting} on.keydown={keys.hear(event)}>
     <Heading/>
     if game.is_reporting {
-      <Report/>
+      <Report key={game.number}/>
     } else {
       <Stage/>
       <Dispatch/>

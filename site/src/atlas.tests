@@ -78,7 +78,7 @@ test "a new country has a fresh round and an address of its own, and Back return
   expect planted_heel(tab) != home and tally(tab)[0] == "0"
 
   tab.back()
-  expect edition(tab) == "No. 1" and planted_heel(tab) == home and tally(tab) == ["0", "14", "0/7"]
+  expect edition(tab) == "No. 1" and planted_heel(tab) == home and tally(tab) == ["2", "14", "0/7"]
   tab.click("Today's")
   expect edition(tab) == "Today's country"
 }

@@ -46,6 +46,14 @@ pub view Dispatch() {
 fn wording(news: News, round: Round) -> (Text, Text) {
   match news {
     :set_out => welcome
+    :picked_up(has_sunk) => (
+      "Your round has been picked up again.",
+      if has_sunk {
+        "You left it in a marsh, so you scrambled back to firm ground. Those strides count."
+      } else {
+        "{round.undelivered().size.with_noun("letter", "letters")} to go."
+      },
+    )
     :landed(:splash) => (
       "Splash!",
       "The boots won't stand in water. That cost a stride, and the same boot swings on.",

@@ -2,14 +2,16 @@
 import ./atlas
 import ./logbook
 import ./rules/country { Country, generate }
+import ./rules/diary { Diary }
 import ./rules/geometry { Point }
 import ./rules/round { Landing, Round }
 import ./rules/route
 import ./rules/stopwatch { Stopwatch }
 import ./settings
+import ./shelf
 import ./sound
 
-pub type News = set_out | landed(Landing) | sank(strides_back: Int)
+pub type News = set_out | picked_up(has_sunk: Bool) | landed(Landing) | sank(strides_back: Int)
 
 pub var number = atlas.number
 pub var round = Round(Frozen.of(generate(@number)))
@@ -57,9 +59,9 @@ tested claim if @target is some(village) { @waiting.has(village) } else { @is_fi
 task follow_the_address {
   restart on atlas.number
 
-  if atlas.number == @number { return }
+  if atlas.number == @number { return arrive(@country) }
   @number = atlas.number
-  set_out(Frozen.of(generate(@number)))
+  arrive(Frozen.of(generate(@number)))
 }
 
 task keep_swinging {
@@ -95,6 +97,7 @@ pub fn put_down() {
     if not @is_hinting or @target == village { @target = route.nearest_village(@round) }
   }
 
+  keep()
   if @is_finished and not @was_hinted { logbook.record(@number, @round.score()) }
   sound.play_landing(landing, @round.trail.planted().foot, @delivered)
 }
@@ -102,7 +105,27 @@ pub fn put_down() {
 pub fn pause() { @is_paused = true }
 pub fn resume() { @is_paused = false }
 
-pub fn start_again() { set_out(@country) }
+pub fn start_again() {
+  shelf.throw_away(@number)
+  set_out(@country)
+}
+
+// Every change to the round is kept at once, since a tab can go without warning. Nothing else is,
+// or a tab that was only looked at would overwrite another's round.
+fn keep() {
+  shelf.keep(@number, Diary { moves: @round.moves, target: @target, was_hinted: @was_hinted })
+}
+
+// Picks up the round that was kept for this country, or else starts one.
+fn arrive(country: Frozen<Country>) {
+  set_out(country)
+  diary = shelf.find(@number) else return
+  @round = diary.pick_up(country) else return
+  @news = :picked_up(@round.moves.size > diary.moves.size)
+  @target = diary.target
+  @was_hinted = diary.was_hinted
+  @is_reporting = @is_finished
+}
 
 fn set_out(country: Frozen<Country>) {
   @round = Round(country)
@@ -118,21 +141,26 @@ fn set_out(country: Frozen<Country>) {
 pub fn toggle_hints() {
   if @is_finished { return }
   @is_hinting = not @is_hinting
+  if @was_hinted { return }
   @was_hinted = true
+  keep()
 }
 
 pub fn choose(village: Int) {
-  if @waiting.has(village) { @target = village }
+  if @target == village or not @waiting.has(village) { return }
+  @target = village
+  keep()
 }
 
 // Chooses the next or the previous letter in the bag.
 pub fn choose_along(places: Int) {
   at = @waiting.find(@target else return) else return
-  @target = @waiting[(at + places).floor_mod(@waiting.size)]
+  choose(@waiting[(at + places).floor_mod(@waiting.size)])
 }
 
 fn sink() {
   @news = :sank(@stopwatch.sink(edit @round))
   @last_touch = none
+  keep()
   sound.play_sinking()
 }

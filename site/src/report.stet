@@ -60,6 +60,7 @@ view Summary() {
         " Your strides include {game.round.splashes.size.with_noun("splash", "splashes")}."
       }
     </p>
+    if game.news is :picked_up(_) { <small>"Your round has been picked up again."</small> }
     <data_table.Table table={@table} label="The legs of your journey" cards={false}>
       view cell(leg, field) {
         if field == "crow_leagues" {

@@ -1,0 +1,121 @@
+import test_tabs { BrowserTab, css, wait }
+import ./player {
+  drawn_bearing, edition, headline, legs_reported, open_country_one, planted_heel, short_bearings,
+  step_at, tally,
+}
+
+with test_tabs
+
+const picked_up = "Your round has been picked up again."
+
+fn play(tab: BrowserTab, bearings: [Int]) {
+  for bearing in bearings { step_at(tab, bearing) }
+}
+
+// Where each element is drawn. A class of the style sheet's picks them out.
+fn places(tab: BrowserTab, class: Str) -> List<Text?> {
+  List.filled_by(tab.count(css(class)), i => {
+    tab.attribute(css(":nth-child({i + 1} of {class})"), "transform")
+  })
+}
+
+// The prints, the tally, the bag, the chosen village and the free foot.
+fn round_shown(tab: BrowserTab) -> (List<Text?>, List<Text>) {
+  words = tab.texts(css(".tally dd, .letter, .letter[aria-pressed=true] b, .stride"))
+  (places(tab, ".print"), words)
+}
+
+fn report_shown(tab: BrowserTab) -> (List<Text?>, List<Text>) {
+  (places(tab, ".stride-number"), tab.texts(css(".caption, .summary :is(h2, p, td), .edition")))
+}
+
+test "a round goes on after a reload, and once it's finished opens at the same report" {
+  set_time_limit(120s)
+  tab = open_country_one()
+  expect not tab.is_visible(picked_up)
+  play(tab, [246, 312, 200])
+  left = round_shown(tab)
+  tab.reload()
+  expect round_shown(tab) == left and headline(tab) == picked_up and tally(tab)[0] == "3"
+  expect tab.texts(css(".letter[aria-disabled=true] b")) == ["Much Puddlethorpe"]
+  expect tab.is_visible("Put the left boot down") and drawn_bearing(tab).is_near(132.0, 3.0)
+
+  play(tab, short_bearings[2..])
+  wait(2s)
+  expect tally(tab)[0] == "13" and edition(tab) == "No. 1 · your best is 13"
+  expect legs_reported(tab) == "2, 3, 2, 1, 1, 2, 2" and not tab.is_visible(picked_up)
+  report = report_shown(tab)
+  tab.reload()
+  expect report_shown(tab) == report and tab.is_visible(picked_up)
+
+  tab.click("Another country")
+  tab.back()
+  expect report_shown(tab) == report
+
+  tab.click("Start again")
+  tab.reload()
+  expect tally(tab)[0] == "0" and edition(tab) == "No. 1 · your best is 13"
+}
+
+test "a round that was left in a marsh comes back sunk, and the stride back counts once" {
+  tab = open_country_one()
+  home = planted_heel(tab)
+  step_at(tab, 265)
+  for _ in 0..2 {
+    tab.reload()
+    expect planted_heel(tab) == home and tally(tab)[0] == "2"
+    expect tab.is_visible("Put the left boot down")
+    expect tab.has_text(css(".dispatch [role=status]"), "You left it in a marsh")
+  }
+
+  step_at(tab, 340)
+  tab.reload()
+  expect tally(tab)[0] == "3" and tab.is_visible("7 letters to go.")
+}
+
+test "a round in which the way was asked for comes back with it hidden, and sets no record" {
+  set_time_limit(120s)
+  tab = open_country_one()
+  for _ in 0..each(1, 2) { tab.press("h") }
+  tab.reload()
+  expect tab.count(css(".hint")) == 0
+  play(tab, short_bearings)
+  wait(2s)
+  for _ in 0..2 {
+    expect tab.has_text(css(".caption"), "12 strides, 2 under par, with the way shown")
+    expect edition(tab) == "No. 1"
+    tab.reload()
+  }
+}
+
+test "Back picks a round up, and Start again throws away only that country's" {
+  set_time_limit(120s)
+  tab = open_country_one()
+  step_at(tab, 246)
+  tab.click("New country")
+  tab.press("right")
+  elsewhere = round_shown(tab)
+  tab.back()
+  expect tally(tab)[0] == "1"
+
+  tab.click("Start again")
+  tab.reload()
+  expect tally(tab)[0] == "0" and headline(tab) != picked_up
+  tab.forward()
+  expect round_shown(tab) == elsewhere and headline(tab) == picked_up
+}
+
+test "Today's and a link each pick a round up, with the village that was chosen" {
+  set_time_limit(120s)
+  tab = open_country_one()
+  tab.click(css(".letter b", text: "Great Kettleford"))
+  first = round_shown(tab)
+  tab.click("Today's")
+  tab.press("space")
+  todays = round_shown(tab)
+
+  tab.visit("/?country=1")
+  expect round_shown(tab) == first
+  tab.click("Today's")
+  expect round_shown(tab) == todays and tally(tab)[0] == "1"
+}
