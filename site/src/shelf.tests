@@ -1,4 +1,4 @@
-import test_tabs { BrowserTab, css, wait }
+import test_tabs { BrowserTab, css, open_tab, wait }
 import ./player {
   drawn_bearing, edition, headline, legs_reported, open_country_one, planted_heel, short_bearings,
   step_at, tally,
@@ -118,4 +118,95 @@ test "Today's and a link each pick a round up, with the village that was chosen"
   expect round_shown(tab) == first
   tab.click("Today's")
   expect round_shown(tab) == todays and tally(tab)[0] == "1"
+}
+
+test "two tabs on different countries each keep their round" {
+  (first, second) = (open_country_one(), open_tab("/?country=2"))
+  step_at(first, 246)
+  second.press("space")
+  step_at(first, 312)
+  second.press("right")
+  second_round = round_shown(second)
+  first.reload()
+  second.reload()
+  expect tally(first) == ["2", "14", "1/7"] and round_shown(second) == second_round
+}
+
+test "two tabs on one country each play their own, and the one that changed last is kept whole" {
+  set_time_limit(120s)
+  (first, second) = (open_country_one(), open_tab("/?country=1"))
+  step_at(first, 246)
+  second.press("h")
+  step_at(second, 140)
+  step_at(first, 312)
+  expect tally(first) == ["2", "14", "1/7"] and tally(second) == ["1", "14", "0/7"]
+
+  // None of these changes the second tab's round.
+  second.press("h")
+  second.click(css(".letter[aria-pressed=true]"))
+  second.press("p")
+  second.press("escape")
+  third = open_tab("/?country=1")
+  expect round_shown(third) == round_shown(first)
+
+  // Nor does closing a tab.
+  second.press("right")
+  first.close()
+  third.reload()
+  expect round_shown(third) == round_shown(second)
+}
+
+const country_ones_key = "seven-leagues.round.1"
+
+test "a finished round that's overwritten with nonsense is dropped, and its best stays" {
+  set_time_limit(120s)
+  tab = open_country_one()
+  play(tab, short_bearings)
+  tab.store(:local, country_ones_key, "nonsense")
+  tab.reload()
+  expect tally(tab)[0] == "0" and edition(tab) == "No. 1 · your best is 12"
+}
+
+test "a kept round that's unreadable or impossible is dropped, and no other is harmed" {
+  set_time_limit(120s)
+  tab = open_country_one()
+  first_screen = tab.screen()
+  readable = `{"moves":[{"press":265},"sinking"],"target":0,"was_hinted":false}`
+  tab.store(:local, "seven-leagues.round.2", `{"moves":[{"press":0}],"target":6,"was_hinted":true}`)
+  for text in [
+    "",
+    "\{}",
+    readable.replace(`,"was_hinted":false`, ""),
+    readable.replace("265", "625"),
+    readable.replace("265", "40"),
+    readable.replace(`"sinking"`, `{"press":85}`),
+    readable.replace(`"target":0`, `"target":7`),
+  ] {
+    tab.store(:local, country_ones_key, text)
+    tab.reload()
+    expect tab.screen() == first_screen
+  }
+
+  tab.store(:local, country_ones_key, readable)
+  tab.reload()
+  expect headline(tab) == picked_up and tally(tab)[0] == "2"
+  tab.visit("/?country=2")
+  expect headline(tab) == picked_up
+}
+
+test "play goes on when storage is full, and an earlier state of the round never comes back" {
+  tab = open_country_one()
+  step_at(tab, 246)
+  tab.set_storage_full(true)
+  play(tab, [312, 200])
+  expect tally(tab) == ["3", "14", "1/7"]
+  tab.reload()
+  expect tally(tab)[0] == "0" and headline(tab) != picked_up
+
+  // The whole round is kept as soon as there's room.
+  step_at(tab, 246)
+  tab.set_storage_full(false)
+  step_at(tab, 312)
+  tab.reload()
+  expect tally(tab) == ["2", "14", "1/7"]
 }
