@@ -1,4 +1,5 @@
 // The round that is being played, and the clock that swings the boot.
+import browser
 import ./atlas
 import ./logbook
 import ./rules/country { Country, generate }
@@ -62,6 +63,14 @@ task follow_the_address {
   if atlas.number == @number { return arrive(@country) }
   @number = atlas.number
   arrive(Frozen.of(generate(@number)))
+}
+
+// Back and Forward may thaw this page just as it was left, without loading it again.
+task arrive_when_thawed {
+  loop {
+    shown = await window.next_pageshow()
+    if shown.persisted { arrive(@country) }
+  }
 }
 
 task keep_swinging {

@@ -210,3 +210,16 @@ test "play goes on when storage is full, and an earlier state of the round never
   tab.reload()
   expect tally(tab) == ["2", "14", "1/7"]
 }
+
+test "a round that can't be stored still survives New country and Back, until it's started again" {
+  set_time_limit(120s)
+  tab = open_country_one()
+  tab.set_storage_full(true)
+  step_at(tab, 246)
+  for strides in ["1", "0"] {
+    tab.click("New country")
+    tab.back()
+    expect tally(tab)[0] == strides
+    tab.click("Start again")
+  }
+}
