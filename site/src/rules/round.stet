@@ -169,6 +169,7 @@ pub fn Round.put_down(edit self, bearing: Bearing) -> Landing {
 
 // A courier whose boot has sunk scrambles back, print by print, to the last firm ground. Returns
 // how many strides that took.
+// allow(slow-guard): this looks through the prints anyway.
 pub fn Round.scramble_back(edit self) -> Int {
   require not @is_finished()
   spec sunk_at = old @trail.strides()

@@ -75,6 +75,7 @@ pub fn Stopwatch.press(edit self, edit round: Round) -> Landing? {
 }
 
 // Takes the courier back from a marsh that has given way, and returns how many strides that took.
+// allow(slow-guard): the way back looks through the prints anyway.
 pub fn Stopwatch.sink(edit self, edit round: Round) -> Int {
   require round.swing().has_sunk_at(@ms()) and not round.is_finished()
   claim round.ground().is_firm() and result >= 1 and round.score() == old round.score() + result
@@ -88,6 +89,17 @@ pub fn Stopwatch.sink(edit self, edit round: Round) -> Int {
 pub fn Stopwatch.repeat(edit self, edit round: Round, move: Move) -> Bool {
   claim round.country == old round.country
   claim if result { round.moves == old round.moves + [move] }
+  claim if move == :sinking {
+    result == (old round.ground() == :marsh and not old round.is_finished())
+  }
+
+  claim if move is :press(bearing) {
+    due = old round.swing().first_reaches(bearing)
+    is_in_time = old round.ground().is_firm() or (1000 * due >= old @ready_at and due < 2500)
+    from = if old round.landing(bearing) == :splash { due } else { 0 }
+    result == (is_in_time and not old round.is_finished())
+      and (not result or @ready_at == 1000 * (from + 150))
+  }
 
   match move {
     :press(bearing) => {

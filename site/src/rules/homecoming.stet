@@ -1,0 +1,103 @@
+// The promise that a round comes back as it was left. The page never calls these functions. They
+// play by the same `count_frame`, `press`, `sink` and `pick_up` that it does.
+import json
+import ./country { Country }
+import ./diary { Diary, Rerun, can_choose, comes_back_as, replayed }
+import ./round { Move, Round }
+import ./stopwatch { Stopwatch }
+
+pub type Event = frame(gap: u32, is_slow: Bool) | press | leave_and_return(target: Int?)
+
+// Whatever has happened in a round, its diary is never refused, and brings back that round.
+pub fn play(country: Frozen<Country>, events: [Event]) -> Round {
+  claim every target: Int? {
+    every was_hinted: Bool {
+      if Diary { moves: result.moves, target, was_hinted }.pick_up(country) returns found {
+        if found is some(back) {
+          comes_back_as(result, back)
+        } else {
+          not can_choose(result, target)
+        }
+      }
+    }
+  }
+
+  var round = Round(country), watch = Stopwatch()
+  for event in events {
+    invariant identical(round.country, country) and is_replayable(round, watch)
+
+    match event {
+      :frame(gap, is_slow) => {
+        watch.count_frame(gap, is_slow)
+        if round.swing().has_sunk_at(watch.ms()) and not round.is_finished() {
+          sink(edit round, edit watch)
+        }
+      }
+      :press => press(edit round, edit watch)
+      :leave_and_return(target) => {
+        diary = Diary { moves: copy round.moves, target, was_hinted: false }
+        round = diary.pick_up(country) else continue
+        watch = Stopwatch()
+      }
+    }
+  }
+
+  round
+}
+
+pub proof fn a_diary_reads_back(diary: Diary) {
+  claim json.try_decode<Diary>(json.encode(diary)) == diary
+}
+
+// A rerun presses just as the boot reaches each degree. So in a marsh, where the time matters, it's
+// ready for the next press no later than the player was.
+spec fn is_replayable(round: Round, watch: Stopwatch) -> Bool {
+  rerun = replayed(round.country, round.moves) else return false
+  is_ready_in_time = rerun.watch.ready_at <= watch.ready_at and rerun.watch.ready_at % 10_000 == 0
+  identical(rerun.round, round)
+    and (round.ground().is_firm() or round.is_finished() or is_ready_in_time)
+}
+
+fn press(edit round: Round, edit watch: Stopwatch) {
+  proved require is_replayable(round, watch)
+  claim is_replayable(round, watch) and identical(round.country, old round.country)
+
+  spec left = round
+  spec rerun = replayed(round.country, round.moves) else Rerun { round, watch }
+  spec aim = round.swing().bearing_at(watch.ms())
+  spec due = round.swing().first_reaches(aim)
+  prove if round.ground() == :marsh and watch.ms() < 2500 { due == 10 * (watch.ms() / 10) }
+  if watch.press(edit round) is none { return }
+  prove not left.is_finished()
+  prove left.ground().is_firm() or (1000 * due >= rerun.watch.ready_at and due < 2500)
+  prove round.moves == left.moves + [Move.press(aim)]
+  prove round.moves[..round.moves.size - 1] == left.moves
+  prove identical(replayed(round.country, round.moves), rerun.after(:press(aim)))
+  prove rerun.after(:press(aim)) is some(next) and identical(next.round, round)
+  prove rerun.after(:press(aim)) is some(next)
+    and next.watch.ready_at == 150_000 + if left.landing(aim) == :splash { 1000 * due } else { 0 }
+  prove if left.landing(aim) == :splash { round.ground() == left.ground() }
+  prove watch.ready_at == 150_000 + if left.landing(aim) == :splash { old watch.elapsed } else { 0 }
+  prove 1000 * due <= old watch.elapsed
+  prove if left.landing(aim) == :splash and not round.ground().is_firm() { due % 10 == 0 }
+  spec again = replayed(round.country, round.moves) else rerun
+  prove replayed(round.country, round.moves) is not none
+  prove identical(again.round, round)
+  prove again.watch.ready_at == 150_000 + if left.landing(aim) == :splash { 1000 * due } else { 0 }
+  prove again.watch.ready_at <= watch.ready_at
+  prove round.ground().is_firm() or again.watch.ready_at % 10_000 == 0
+}
+
+fn sink(edit round: Round, edit watch: Stopwatch) {
+  proved require is_replayable(round, watch)
+  proved require round.swing().has_sunk_at(watch.ms()) and not round.is_finished()
+  claim is_replayable(round, watch) and identical(round.country, old round.country)
+
+  spec left = round
+  spec rerun = replayed(round.country, round.moves) else Rerun { round, watch }
+  _ = watch.sink(edit round)
+  prove round.moves == left.moves + [Move.sinking]
+  prove round.moves[..round.moves.size - 1] == left.moves
+  prove identical(replayed(round.country, round.moves), rerun.after(:sinking))
+  prove rerun.after(:sinking) is some(next) and identical(next.round, round)
+}
