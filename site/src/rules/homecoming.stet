@@ -68,24 +68,21 @@ fn press(edit round: Round, edit watch: Stopwatch) {
   spec due = round.swing().first_reaches(aim)
   prove if round.ground() == :marsh and watch.ms() < 2500 { due == 10 * (watch.ms() / 10) }
   if watch.press(edit round) is none { return }
+
+  // The rerun hears the same press, and it has the same outcome.
   prove not left.is_finished()
   prove left.ground().is_firm() or (1000 * due >= rerun.watch.ready_at and due < 2500)
   prove round.moves == left.moves + [Move.press(aim)]
   prove round.moves[..round.moves.size - 1] == left.moves
-  prove identical(replayed(round.country, round.moves), rerun.after(:press(aim)))
   prove rerun.after(:press(aim)) is some(next) and identical(next.round, round)
+
+  // The rerun's bounce starts no later than the player's.
   prove rerun.after(:press(aim)) is some(next)
     and next.watch.ready_at == 150_000 + if left.landing(aim) == :splash { 1000 * due } else { 0 }
   prove if left.landing(aim) == :splash { round.ground() == left.ground() }
   prove watch.ready_at == 150_000 + if left.landing(aim) == :splash { old watch.elapsed } else { 0 }
   prove 1000 * due <= old watch.elapsed
   prove if left.landing(aim) == :splash and not round.ground().is_firm() { due % 10 == 0 }
-  spec again = replayed(round.country, round.moves) else rerun
-  prove replayed(round.country, round.moves) is not none
-  prove identical(again.round, round)
-  prove again.watch.ready_at == 150_000 + if left.landing(aim) == :splash { 1000 * due } else { 0 }
-  prove again.watch.ready_at <= watch.ready_at
-  prove round.ground().is_firm() or again.watch.ready_at % 10_000 == 0
 }
 
 fn sink(edit round: Round, edit watch: Stopwatch) {
@@ -97,7 +94,5 @@ fn sink(edit round: Round, edit watch: Stopwatch) {
   spec rerun = replayed(round.country, round.moves) else Rerun { round, watch }
   _ = watch.sink(edit round)
   prove round.moves == left.moves + [Move.sinking]
-  prove round.moves[..round.moves.size - 1] == left.moves
   prove identical(replayed(round.country, round.moves), rerun.after(:sinking))
-  prove rerun.after(:sinking) is some(next) and identical(next.round, round)
 }
