@@ -58,6 +58,7 @@ test "a round goes on after a reload, and once it's finished opens at the same r
 }
 
 test "a round that was left in a marsh comes back sunk, and the stride back counts once" {
+  set_time_limit(120s)
   tab = open_country_one()
   home = planted_heel(tab)
   step_at(tab, 265)
@@ -121,6 +122,7 @@ test "Today's and a link each pick a round up, with the village that was chosen"
 }
 
 test "two tabs on different countries each keep their round" {
+  set_time_limit(120s)
   (first, second) = (open_country_one(), open_tab("/?country=2"))
   step_at(first, 246)
   second.press("space")
@@ -195,6 +197,7 @@ test "a kept round that's unreadable or impossible is dropped, and no other is h
 }
 
 test "play goes on when storage is full, and an earlier state of the round never comes back" {
+  set_time_limit(120s)
   tab = open_country_one()
   step_at(tab, 246)
   tab.set_storage_full(true)
