@@ -11,7 +11,7 @@ pub view Dispatch() {
   live (headline, detail) = wording(game.news, game.round)
   live is_setback = game.news is :landed(:splash) | :sank(_)
   live advice = if game.hint is some(hint) {
-    "Press in the green wedge. This way takes about {hint.heels.size.with_noun("stride", "strides")}."
+    "Press in the green wedge. This way takes about {hint.prints.size.with_noun("stride", "strides")}."
   } else {
     @detail
   }
@@ -51,7 +51,7 @@ fn wording(news: News, round: Round) -> (Text, Text) {
       if has_sunk {
         "You left it in a marsh, so you scrambled back to firm ground. Those strides count."
       } else {
-        "{round.undelivered().size.with_noun("letter", "letters")} to go."
+        "{round.letters_to_go().with_noun("letter", "letters")} to go."
       },
     )
     :landed(:splash) => (
@@ -66,9 +66,9 @@ fn wording(news: News, round: Round) -> (Text, Text) {
     )
     :landed(:delivered(_)) if round.is_finished() =>
       ("The bag is empty!", "Every letter is delivered.")
-    :landed(:delivered(village)) => (
-      "Delivered to {round.country.villages[village].name}.",
-      "{round.undelivered().size.with_noun("letter", "letters")} to go.",
+    :landed(:delivered(letter)) => (
+      "Delivered to {round.bag.letters[letter].addressee}.",
+      "{round.letters_to_go().with_noun("letter", "letters")} to go.",
     )
     :sank(strides) => (
       "Sunk!",

@@ -2,7 +2,8 @@
 import browser
 import ./atlas
 import ./logbook
-import ./rules/country { Country, generate }
+import ./rules/bag { Bag }
+import ./rules/country { CountryNumber, generate }
 import ./rules/diary { Diary }
 import ./rules/geometry { Point }
 import ./rules/round { Landing, Round }
@@ -15,11 +16,11 @@ import ./sound
 pub type News = set_out | picked_up(has_sunk: Bool) | landed(Landing) | sank(strides_back: Int)
 
 pub var number = atlas.number
-pub var round = Round(Frozen.of(generate(@number)))
+pub var round = Round(fill_bag(@number))
 pub var news = News.set_out
 
-// The village that the player is making for. Any other takes its letter just as well.
-pub var target = route.nearest_village(@round)
+// The letter that the player has chosen. Any other in the bag is delivered just as well.
+pub var target = route.nearest_letter(@round)
 
 // Where the latest press came down, even if that was in water.
 pub var last_touch: Point? = none
@@ -34,15 +35,16 @@ pub var is_reporting = false
 
 pub var stopwatch = Stopwatch()
 
-pub live country = @round.country
-pub live official_round = route.official_round(@country.value)
-pub live par = @official_round.size - 1
-pub live waiting = @round.undelivered()
-pub live delivered = @country.villages.size - @waiting.size
+pub live bag = @round.bag
+pub live country = @bag.country
+pub live official_round = route.official_round(@bag)
+pub live par = @official_round.score()
+pub live waiting = @round.waiting()
+pub live delivered = @bag.letters.size - @round.letters_to_go()
 pub live is_finished = @round.is_finished()
 
-pub live hint = if @is_hinting and @target is some(village) {
-  route.hint(@round, @stopwatch, village)
+pub live hint = if @is_hinting and @target is some(letter) {
+  route.hint(@round, @stopwatch, letter)
 } else {
   none
 }
@@ -51,25 +53,25 @@ pub live swing = @round.swing()
 pub live swung_ms: Size = @stopwatch.ms()
 pub live bearing = @swing.bearing_at(@swung_ms)
 
-// No frame shows a boot that should have sunk, and no hint goes unnoted. The chosen village still
-// has its letter to come, which the proof of the hints takes for granted.
+// No frame shows a boot that should have sunk, and no hint goes unnoted. The chosen letter is
+// in the bag, which the proof of the hints takes for granted.
 tested claim not @swing.has_sunk_at(@swung_ms)
 tested claim if @hint is not none { @was_hinted }
-tested claim if @target is some(village) { @waiting.has(village) } else { @is_finished }
+tested claim if @target is some(letter) { @waiting.has(letter) } else { @is_finished }
 
 task follow_the_address {
   restart on atlas.number
 
-  if atlas.number == @number { return arrive(@country) }
+  if atlas.number == @number { return arrive(@bag) }
   @number = atlas.number
-  arrive(Frozen.of(generate(@number)))
+  arrive(fill_bag(@number))
 }
 
 // Back and Forward may thaw this page just as it was left, without loading it again.
 task arrive_when_thawed {
   loop {
     shown = await window.next_pageshow()
-    if shown.persisted { arrive(@country) }
+    if shown.persisted { arrive(@bag) }
   }
 }
 
@@ -101,9 +103,9 @@ pub fn put_down() {
   landing = @stopwatch.press(edit @round) else return
   @last_touch = touch
   @news = :landed(landing)
-  if landing is :delivered(village) {
+  if landing is :delivered(letter) {
     // The way that's being shown may pass through one village, and go on to the chosen one.
-    if not @is_hinting or @target == village { @target = route.nearest_village(@round) }
+    if not @is_hinting or @target == letter { @target = route.nearest_letter(@round) }
   }
 
   keep()
@@ -116,7 +118,7 @@ pub fn resume() { @is_paused = false }
 
 pub fn start_again() {
   shelf.throw_away(@number)
-  set_out(@country)
+  set_out(@bag)
 }
 
 // Every change to the round is kept at once, since a tab can go without warning. Nothing else is,
@@ -125,21 +127,25 @@ fn keep() {
   shelf.keep(@number, Diary { moves: @round.moves, target: @target, was_hinted: @was_hinted })
 }
 
+fn fill_bag(number: CountryNumber) -> Frozen<Bag> {
+  Frozen.of(Bag.ordinary(Frozen.of(generate(number))))
+}
+
 // Picks up the round that was kept for this country, or else starts one.
-fn arrive(country: Frozen<Country>) {
-  set_out(country)
+fn arrive(bag: Frozen<Bag>) {
+  set_out(bag)
   diary = shelf.find(@number) else return
-  @round = diary.pick_up(country) else return
+  @round = diary.pick_up(bag) else return
   @news = :picked_up(@round.moves.size > diary.moves.size)
   @target = diary.target
   @was_hinted = diary.was_hinted
   @is_reporting = @is_finished
 }
 
-fn set_out(country: Frozen<Country>) {
-  @round = Round(country)
+fn set_out(bag: Frozen<Bag>) {
+  @round = Round(bag)
   @news = :set_out
-  @target = route.nearest_village(@round)
+  @target = route.nearest_letter(@round)
   @last_touch = none
   @is_hinting = false
   @was_hinted = false
@@ -155,9 +161,9 @@ pub fn toggle_hints() {
   keep()
 }
 
-pub fn choose(village: Int) {
-  if @target == village or not @waiting.has(village) { return }
-  @target = village
+pub fn choose(letter: Int) {
+  if @target == letter or not @waiting.has(letter) { return }
+  @target = letter
   keep()
 }
 

@@ -7,7 +7,7 @@ pub view Tally() {
     <div><dt>"Strides"</dt><dd>{game.round.score()}</dd></div>
     <div><dt>"Par"</dt><dd>{game.par}</dd></div>
     <div>
-      <dt>"Delivered"</dt><dd>{game.delivered}<small>"/{game.country.villages.size}"</small></dd>
+      <dt>"Delivered"</dt><dd>{game.delivered}<small>"/{game.bag.letters.size}"</small></dd>
     </div>
   </dl>
 }
@@ -17,31 +17,31 @@ pub view Mailbag() {
   task show_chosen_letter {
     restart on game.target
 
-    if game.target is some(village) { Window.scroll_into_view("letter-{village}") }
+    if game.target is some(place) { Window.scroll_into_view("letter-{place}") }
   }
 
   <ul class="mailbag" aria-label="Letters">
-    for i, _ in game.country.villages key i { <li id="letter-{i}"><Letter village={i}/></li> }
+    for i, _ in game.bag.letters key i { <li id="letter-{i}"><Letter place={i}/></li> }
   </ul>
 }
 
-view Letter(village: Int) {
-  live addressee = game.country.villages[village]
-  live delivered_on = game.round.delivered_on(village)
-  live leagues = game.round.heel().leagues_to(@addressee.address())
+view Letter(place: Int) {
+  live letter = game.bag.letters[place]
+  live is_delivered = game.round.is_delivered(place)
+  live leagues = game.round.heel().leagues_to(@letter.address())
 
   // This isn't made `disabled`, because a disabled button that has the focus can swallow Space.
   <button
     class="plain letter"
-    aria-pressed={game.target == village}
-    aria-disabled={@delivered_on is not none}
-    on.click={game.choose(village)}
+    aria-pressed={game.target == place}
+    aria-disabled={@is_delivered}
+    on.click={game.choose(place)}
   >
-    <Icon name={if @delivered_on is none { icons.mail } else { icons.check }}/>
-    <b>{@addressee.name}</b>
+    <Icon name={if @is_delivered { icons.check } else { icons.mail }}/>
+    <b>{@letter.addressee}</b>
     <span class="whereabouts">
-      if @delivered_on is none { "{@leagues.to_fixed(1)} leagues" } else { "delivered" }
+      if @is_delivered { "delivered" } else { "{@leagues.to_fixed(1)} leagues" }
     </span>
-    <i>{@addressee.letter}</i>
+    <i>{@letter.contents}</i>
   </button>
 }

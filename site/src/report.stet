@@ -23,7 +23,7 @@ pub view Report() {
       <Keepsake
         round={game.round}
         caption={@caption}
-        comparison={if @is_comparing { game.official_round } else { [] }}
+        comparison={if @is_comparing { game.official_round.trail.prints } else { [] }}
       />
     </Zoomable>
   </div>

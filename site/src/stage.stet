@@ -29,8 +29,8 @@ pub view Stage() {
       >
         <Scenery country={game.country}/>
         <Ornaments/>
-        if game.target is some(village) {
-          <SteppingRing address={game.country.villages[village].address()}/>
+        if game.target is some(letter) {
+          <SteppingRing address={game.bag.letters[letter].address()}/>
         }
         <Places country={game.country} waiting={game.waiting}/>
         <Footprints prints={game.round.trail.prints}/>

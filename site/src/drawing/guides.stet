@@ -23,7 +23,7 @@ pub view SteppingRing(address: Point) {
 // A wedge as wide as the verified leeway, and the strides that would follow it.
 pub view HintedRoute(from: Point, hint: Hint) {
   live center = paper.spot(from)
-  live spots = hint.heels.map(heel => paper.spot(heel))
+  live spots = hint.prints.map(print => paper.spot(print.heel))
   live edge = paper.arc(@center, paper.stride_length, F64(hint.aim - slack), F64(hint.aim + slack))
 
   <g class="hint" fill="none" stroke={inks.green} stroke-linecap="round" stroke-linejoin="round">

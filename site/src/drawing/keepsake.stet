@@ -1,5 +1,4 @@
 // The map of a finished journey, which stands by itself so that it can be saved as a file.
-import ../rules/geometry { Point }
 import ../rules/round { Round }
 import ../rules/trail { Print }
 import ./courier { color_of }
@@ -15,24 +14,24 @@ const full_width = paper.width + 2.0 * margin
 const full_height = paper.height + margin + caption_height
 
 // `comparison` is another route to draw beneath the player's own, and may be empty.
-pub view Keepsake(round: Round, caption: Str, comparison: List<Point>) {
+pub view Keepsake(round: Round, caption: Str, comparison: List<Print>) {
   <svg
     id="keepsake"
     viewBox="{-margin} {-margin} {full_width} {full_height}"
     role="img"
-    aria-label="Your journey across {round.country.name}"
+    aria-label="Your journey across {round.bag.country.name}"
     font-family={inks.lettering}
     text-anchor="middle"
   >
     <rect x={-margin} y={-margin} width={full_width} height={full_height} fill={inks.paper}/>
     <svg width={paper.width} height={paper.height}>
-      <Scenery country={round.country}/>
+      <Scenery country={round.bag.country}/>
       <Ornaments/>
       <rect width={paper.width} height={paper.height} fill={inks.paper} opacity="0.3"/>
       if not comparison.is_empty() {
         <path
           class="comparison"
-          d={paper.line_through(comparison.map(heel => paper.spot(heel)))}
+          d={paper.line_through(comparison.map(print => paper.spot(print.heel)))}
           fill="none"
           stroke={inks.green}
           stroke-width="3"
@@ -41,7 +40,7 @@ pub view Keepsake(round: Round, caption: Str, comparison: List<Point>) {
         />
       }
       <Zigzag prints={round.trail.prints}>
-        <Places country={round.country} waiting={[]}/>
+        <Places country={round.bag.country} waiting={[]}/>
       </Zigzag>
     </svg>
     <g fill="none" stroke={inks.ink}>
@@ -61,7 +60,7 @@ pub view Keepsake(round: Round, caption: Str, comparison: List<Point>) {
       font-size="22"
       fill={inks.ink}
     >
-      <tspan font-weight="700">{round.country.name}</tspan>
+      <tspan font-weight="700">{round.bag.country.name}</tspan>
       <tspan font-style="italic">", {caption}"</tspan>
     </text>
   </svg>

@@ -11,7 +11,7 @@ pub const letter_count = 7
 
 pub type CountryNumber = Int where 1 <= it <= 99_999_999
 
-pub data Village { name: Text, letter: Text, chart: Chart }
+pub data Village { name: Text, letter: Text, chart: Frozen<Chart> }
 
 pub fn Village.address(self) -> Point { @chart.address }
 
@@ -69,7 +69,7 @@ fn attempt(edit rng: random.Rng) -> Country? {
   var villages = List<Village>()
   for i, letter in letters {
     chart = try survey(terrain, sites[i + 1])
-    villages.push(Village { name: site_names[i + 1], letter, chart })
+    villages.push(Village { name: site_names[i + 1], letter, chart: Frozen.of(chart) })
   }
 
   Country.verified(names.for_country(edit rng), terrain, sites[0], villages)

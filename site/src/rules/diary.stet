@@ -1,24 +1,24 @@
 // What's kept of a round that has been left. It holds the moves and not the prints, so a round can
 // come back only by being played again under the rules.
 import json { Json }
-import ./country { Country }
+import ./bag { Bag }
 import ./round { Move, Round }
 import ./stopwatch { Stopwatch }
 
-// `target` is the chosen village, and a finished round has none.
+// `target` is the chosen letter, and a finished round has none.
 pub data Diary { moves: List<Move>, target: Int?, was_hinted: Bool }
 pub Diary is Json { is_saved = true }
 
 // The round as it comes back, or none if the rules couldn't have produced this diary.
-pub fn Diary.pick_up(self, country: Frozen<Country>) -> Round? {
-  spec rerun = replayed(country, @moves)
+pub fn Diary.pick_up(self, bag: Frozen<Bag>) -> Round? {
+  spec rerun = replayed(bag, @moves)
   claim (result is not none) == (rerun is some(left) and can_choose(left.round, @target))
   claim if result is some(back) and rerun is some(left) { comes_back_as(left.round, back) }
   claim if result is some(back) {
-    replayed(country, back.moves) is some(again) and identical(again.round, back)
+    replayed(bag, back.moves) is some(again) and identical(again.round, back)
   }
 
-  left = try replay(country, @moves)
+  left = try replay(bag, @moves)
   if not can_choose(left.round, @target) { return none }
 
   // Only an unfinished round in a marsh can sink.
@@ -28,7 +28,7 @@ pub fn Diary.pick_up(self, country: Frozen<Country>) -> Round? {
 }
 
 pub fn can_choose(round: Round, target: Int?) -> Bool {
-  if target is some(village) { round.undelivered().has(village) } else { round.is_finished() }
+  if target is some(letter) { round.waiting().has(letter) } else { round.is_finished() }
 }
 
 // A round is just as it was left, unless it was under way in a marsh. Then it has paid for the way
@@ -40,9 +40,7 @@ pub spec fn comes_back_as(left: Round, back: Round) -> Bool {
     and back.moves == left.moves + [Move.sinking]
     and back.splashes == left.splashes
     and back.trail.prints.starts_with(left.trail.prints)
-    and every village in 0..left.country.villages.size {
-      back.has_reached(village) == left.has_reached(village)
-    }
+    and back.delivered_on == left.delivered_on
 }
 
 // A round that's being played again.
@@ -55,14 +53,14 @@ pub fn Rerun.after(take self, move: Move) -> Rerun? {
   Rerun { round: next, watch: clock }
 }
 
-fn replay(country: Frozen<Country>, moves: [Move]) -> Rerun? {
-  claim identical(result, replayed(country, moves))
+fn replay(bag: Frozen<Bag>, moves: [Move]) -> Rerun? {
+  claim identical(result, replayed(bag, moves))
 
-  var rerun = Rerun { round: Round(country), watch: Stopwatch() }
+  var rerun = Rerun { round: Round(bag), watch: Stopwatch() }
   for at, move in moves {
-    invariant identical(replayed(country, moves[..at]), some(rerun))
+    invariant identical(replayed(bag, moves[..at]), some(rerun))
 
-    proof a_refusal_is_final(country, moves, at + 1)
+    proof a_refusal_is_final(bag, moves, at + 1)
     rerun = try rerun.after(move)
   }
 
@@ -70,18 +68,16 @@ fn replay(country: Frozen<Country>, moves: [Move]) -> Rerun? {
 }
 
 // This is `replay` in the form that an induction needs.
-pub spec fn replayed(country: Frozen<Country>, moves: [Move]) -> Rerun? {
-  claim if result is some(rerun) {
-    rerun.round.moves == moves and rerun.round.country == country
-  }
+pub spec fn replayed(bag: Frozen<Bag>, moves: [Move]) -> Rerun? {
+  claim if result is some(rerun) { rerun.round.moves == moves and rerun.round.bag == bag }
 
-  last = moves.last() else return Rerun { round: Round(country), watch: Stopwatch() }
-  (try replayed(country, moves[..moves.size - 1])).after(last)
+  last = moves.last() else return Rerun { round: Round(bag), watch: Stopwatch() }
+  (try replayed(bag, moves[..moves.size - 1])).after(last)
 }
 
-proof fn a_refusal_is_final(country: Frozen<Country>, moves: [Move], count: Size) {
+proof fn a_refusal_is_final(bag: Frozen<Bag>, moves: [Move], count: Size) {
   require count <= moves.size
-  claim if replayed(country, moves[..count]) is none { replayed(country, moves) is none }
+  claim if replayed(bag, moves[..count]) is none { replayed(bag, moves) is none }
 
-  if count < moves.size { a_refusal_is_final(country, moves[..moves.size - 1], count) }
+  if count < moves.size { a_refusal_is_final(bag, moves[..moves.size - 1], count) }
 }

@@ -19,7 +19,7 @@ test "a round comes back as it was left, from any moment of random play" (seed: 
     _ = watch.press(edit round)
     var expected = copy round
     if round.ground() == :marsh and not round.is_finished() { _ = expected.scramble_back() }
-    back = diary(round.moves, target: round.undelivered().first()).pick_up(meadows)
+    back = diary(round.moves, target: round.waiting().first()).pick_up(meadows)
       else panic("a real round was dropped")
     expect (back.trail, back.splashes, back.moves)
       == (expected.trail, expected.splashes, expected.moves)
@@ -31,7 +31,7 @@ test "the strides back from a marsh count once, however often the round is picke
   var moves: List<Move> = [:press(0), :press(90)]
   for _ in 0..3 {
     round = diary(moves).pick_up(meadows) else panic("it was dropped")
-    expect round.heel() == meadows.post_office and round.score() == 3
+    expect round.heel() == meadows.country.post_office and round.score() == 3
     moves = round.moves
   }
 }

@@ -1,7 +1,7 @@
 // The promise that a round comes back as it was left. The page never calls these functions. They
 // play by the same `count_frame`, `press`, `sink` and `pick_up` that it does.
 import json
-import ./country { Country }
+import ./bag { Bag }
 import ./diary { Diary, Rerun, can_choose, comes_back_as, replayed }
 import ./round { Move, Round }
 import ./stopwatch { Stopwatch }
@@ -9,10 +9,10 @@ import ./stopwatch { Stopwatch }
 pub type Event = frame(gap: u32, is_slow: Bool) | press | leave_and_return(target: Int?)
 
 // Whatever has happened in a round, its diary is never refused, and brings back that round.
-pub fn play(country: Frozen<Country>, events: [Event]) -> Round {
+pub fn play(bag: Frozen<Bag>, events: [Event]) -> Round {
   claim every target: Int? {
     every was_hinted: Bool {
-      if Diary { moves: result.moves, target, was_hinted }.pick_up(country) returns found {
+      if Diary { moves: result.moves, target, was_hinted }.pick_up(bag) returns found {
         if found is some(back) {
           comes_back_as(result, back)
         } else {
@@ -22,9 +22,9 @@ pub fn play(country: Frozen<Country>, events: [Event]) -> Round {
     }
   }
 
-  var round = Round(country), watch = Stopwatch()
+  var round = Round(bag), watch = Stopwatch()
   for event in events {
-    invariant identical(round.country, country) and is_replayable(round, watch)
+    invariant identical(round.bag, bag) and is_replayable(round, watch)
 
     match event {
       :frame(gap, is_slow) => {
@@ -36,7 +36,7 @@ pub fn play(country: Frozen<Country>, events: [Event]) -> Round {
       :press => press(edit round, edit watch)
       :leave_and_return(target) => {
         diary = Diary { moves: copy round.moves, target, was_hinted: false }
-        round = diary.pick_up(country) else continue
+        round = diary.pick_up(bag) else continue
         watch = Stopwatch()
       }
     }
@@ -52,7 +52,7 @@ pub proof fn a_diary_reads_back(diary: Diary) {
 // A rerun presses just as the boot reaches each degree. So in a marsh, where the time matters, it's
 // ready for the next press no later than the player was.
 spec fn is_replayable(round: Round, watch: Stopwatch) -> Bool {
-  rerun = replayed(round.country, round.moves) else return false
+  rerun = replayed(round.bag, round.moves) else return false
   is_ready_in_time = rerun.watch.ready_at <= watch.ready_at and rerun.watch.ready_at % 10_000 == 0
   identical(rerun.round, round)
     and (round.ground().is_firm() or round.is_finished() or is_ready_in_time)
@@ -60,10 +60,10 @@ spec fn is_replayable(round: Round, watch: Stopwatch) -> Bool {
 
 fn press(edit round: Round, edit watch: Stopwatch) {
   proved require is_replayable(round, watch)
-  claim is_replayable(round, watch) and identical(round.country, old round.country)
+  claim is_replayable(round, watch) and identical(round.bag, old round.bag)
 
   spec left = round
-  spec rerun = replayed(round.country, round.moves) else Rerun { round, watch }
+  spec rerun = replayed(round.bag, round.moves) else Rerun { round, watch }
   spec aim = round.swing().bearing_at(watch.ms())
   spec due = round.swing().first_reaches(aim)
   prove if round.ground() == :marsh and watch.ms() < 2500 { due == 10 * (watch.ms() / 10) }
@@ -88,11 +88,11 @@ fn press(edit round: Round, edit watch: Stopwatch) {
 fn sink(edit round: Round, edit watch: Stopwatch) {
   proved require is_replayable(round, watch)
   proved require round.swing().has_sunk_at(watch.ms()) and not round.is_finished()
-  claim is_replayable(round, watch) and identical(round.country, old round.country)
+  claim is_replayable(round, watch) and identical(round.bag, old round.bag)
 
   spec left = round
-  spec rerun = replayed(round.country, round.moves) else Rerun { round, watch }
+  spec rerun = replayed(round.bag, round.moves) else Rerun { round, watch }
   _ = watch.sink(edit round)
   prove round.moves == left.moves + [Move.sinking]
-  prove identical(replayed(round.country, round.moves), rerun.after(:sinking))
+  prove identical(replayed(round.bag, round.moves), rerun.after(:sinking))
 }

@@ -11,13 +11,13 @@ pub fn legs(round: Round) -> List<Leg> {
   claim if round.is_finished() { result.sum(leg => leg.strides) == round.score() }
 
   var deliveries = List<(Int, Int)>()
-  for village, _ in round.country.villages {
+  for letter, delivery in round.delivered_on {
     invariant every (stride, _) in deliveries { stride <= round.trail.strides() }
-    invariant every earlier in 0..village {
-      if round.delivered_on(earlier) is some(stride) { deliveries.has((stride, earlier)) }
+    invariant every earlier in 0..letter {
+      if round.delivered_on[earlier] is some(stride) { deliveries.has((stride, earlier)) }
     }
 
-    if round.delivered_on(village) is some(stride) { deliveries.push((stride, village)) }
+    if delivery is some(stride) { deliveries.push((stride, letter)) }
   }
 
   deliveries.sort()
@@ -27,16 +27,16 @@ pub fn legs(round: Round) -> List<Leg> {
     any (stride, _) in deliveries { stride == round.trail.strides() }
   }
 
-  var found = List<Leg>(), from = round.country.post_office, score_before = 0
+  var found = List<Leg>(), from = round.bag.country.post_office, score_before = 0
   for at, (stride, index) in deliveries {
     invariant found.sum(leg => leg.strides) == score_before
     invariant score_before == if at == 0 { 0 } else { round.score_after(deliveries[at - 1].0) }
 
-    village = round.country.villages[index]
-    crow_leagues = from.leagues_to(village.address())
+    letter = round.bag.letters[index]
+    crow_leagues = from.leagues_to(letter.address())
     score = round.score_after(stride)
-    found.push(Leg { village: village.name, crow_leagues, strides: score - score_before })
-    from = village.address()
+    found.push(Leg { village: letter.addressee, crow_leagues, strides: score - score_before })
+    from = letter.address()
     score_before = score
   }
 

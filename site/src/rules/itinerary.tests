@@ -12,11 +12,11 @@ test "legs are in the order of delivery, and the crow flies from address to addr
   expect second == Leg { village: "Aby", crow_leagues: 7.0, strides: 3 }
 }
 
-const country = parkland()
+const bag = parkland()
 
 // Claims say nothing of a call that panics, so this also looks for one anywhere on the map.
 test "a round of presses at random moments adds up to what was announced" (seed: u64) {
-  var rng = random.new(seed), round = Round(country), watch = Stopwatch()
+  var rng = random.new(seed), round = Round(bag), watch = Stopwatch()
   var announced = List<(Text, Int)>(), strides = 0, strides_this_leg = 0
   for _ in 0..200 {
     for _ in 0..rng.below(150) {
@@ -26,8 +26,8 @@ test "a round of presses at random moments adds up to what was announced" (seed:
 
     landing = watch.press(edit round) else continue
     strides_this_leg += 1
-    if landing is :delivered(village) {
-      announced.push((country.villages[village].name, strides_this_leg))
+    if landing is :delivered(letter) {
+      announced.push((bag.letters[letter].addressee, strides_this_leg))
       strides += replace(edit strides_this_leg, 0)
     }
   }

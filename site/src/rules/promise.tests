@@ -1,15 +1,17 @@
 // A claim says nothing of a call that panics, so these run the promise on real countries.
-import ./country { generate }
-import ./samples { parkland }
+import ./samples { ordinary_bag, parkland }
 
 test "a whole bag is delivered by following the hints, however early or late each press is" {
-  country = Frozen.of(generate(each(11, 12)))
+  bag = ordinary_bag(each(11, 12))
   for (first, second) in [(-50, -50), (50, 50), (-50, 50), (0, 7)] {
     errors: List<Lateness> = List.filled_by(12, i => if i % 2 == 0 { first } else { second })
-    var round = Round(country), watch = Stopwatch()
-    for village in 0..7 { follow_the_hints(edit round, edit watch, village, errors) }
+    var round = Round(bag), watch = Stopwatch()
+    for letter in 0..7 {
+      if round.is_in_bag(letter) { follow_the_hints(edit round, edit watch, letter, errors) }
+    }
+
     expect round.is_finished() and round.splashes.is_empty()
-    expect round.trail.prints.all(print => country.terrain.ground_at(print.heel).is_firm())
+    expect round.trail.prints.all(print => bag.ground_at(print.heel).is_firm())
   }
 }
 
@@ -20,5 +22,5 @@ test "a hint in a marsh leads out of it and on to the village" {
   expect watch.press(edit round) == :stood(:marsh)
   error: Lateness = each(-50, 50)
   follow_the_hints(edit round, edit watch, 1, List.filled(12, error))
-  expect round.delivered_on(1) == round.trail.strides() and round.splashes.is_empty()
+  expect round.delivered_on[1] == round.trail.strides() and round.splashes.is_empty()
 }

@@ -1,6 +1,6 @@
 // One delivery round: where the courier has trodden, and what comes of putting a boot down.
-import ./chart { is_in_village }
-import ./country { Country }
+import ./bag { Bag }
+import ./chart { Advice }
 import ./geometry { Bearing, Point }
 import ./swing { Swing }
 import ./terrain { Ground }
@@ -10,45 +10,62 @@ import ./trail { Trail }
 pub type Move = press(Bearing) | sinking
 
 pub type Round {
-  pub readonly country: Frozen<Country>,
+  pub readonly bag: Frozen<Bag>,
   pub readonly trail: Trail,
+  // For each letter, the stride that delivered it.
+  pub readonly delivered_on: List<Int?>,
   // For each splash, which print the courier was standing in.
   pub readonly splashes: List<Int> = [],
   pub readonly moves: List<Move> = [],
 }
-  claim @trail.prints[0].heel == @country.post_office
+  claim @trail.prints[0].heel == @bag.country.post_office
+  claim @delivered_on.size == @bag.letters.size
   // No boot ever stands in water.
-  claim every print in @trail.prints { @country.terrain.ground_at(print.heel) != :water }
-  // Nothing happens after the last delivery, so each stride and splash belongs to a leg.
-  claim @trail.strides() == 0 or has_letters_left(@country.value, @trail, @trail.strides() - 1)
-  claim every print in @splashes {
-    0 <= print <= @trail.strides() and has_letters_left(@country.value, @trail, print)
-  }
-  // Nothing changes the country, rubs out a print or takes back a splash.
-  claim every method {
-    @country == old @country and @splashes.starts_with(old @splashes)
-  }
-  claim every method { @trail.prints.starts_with(old @trail.prints) }
-
-spec fn has_letters_left(country: Country, trail: Trail, stride: Int) -> Bool {
-  any village in country.villages {
-    every i, print in trail.prints {
-      i > stride or not is_in_village(print.heel, village.address())
+  claim every print in @trail.prints { @bag.ground_at(print.heel) != :water }
+  // A letter is delivered only by a heel that suits it, and the first such heel delivers it.
+  claim every i, letter in @bag.letters {
+    if @delivered_on[i] is some(stride) {
+      1 <= stride <= @trail.strides() and letter.suits(@trail.prints[stride])
     }
+  }
+  claim every i, letter in @bag.letters {
+    every stride, print in @trail.prints {
+      if letter.suits(print) { @delivered_on[i] is some(first) and first <= stride }
+    }
+  }
+  // Nothing happens after the last delivery, so each stride and splash belongs to a leg.
+  claim @trail.strides() == 0 or has_letters_left(@delivered_on, @trail.strides() - 1)
+  claim every print in @splashes {
+    0 <= print <= @trail.strides() and has_letters_left(@delivered_on, print)
+  }
+  // Nothing changes the bag, rubs out a print, or takes back a splash or a delivery.
+  claim every method { @bag == old @bag and @splashes.starts_with(old @splashes) }
+  claim every method { @trail.prints.starts_with(old @trail.prints) }
+  claim every method {
+    every i, stride in old @delivered_on { stride is none or @delivered_on[i] == stride }
+  }
+
+spec fn has_letters_left(delivered_on: [Int?], stride: Int) -> Bool {
+  any delivery in delivered_on {
+    if delivery is some(later) { later > stride }
   }
 }
 
-pub fn Round.new(country: Frozen<Country>) -> Round {
-  Round { country, trail: Trail(country.post_office) }
+pub fn Round.new(bag: Frozen<Bag>) -> Round {
+  Round {
+    bag,
+    trail: Trail(bag.country.post_office),
+    delivered_on: List.filled(bag.letters.size, none),
+  }
 }
 
 pub fn Round.heel(self) -> Point { @trail.planted().heel }
 
-pub fn Round.ground(self) -> Ground { @country.terrain.ground_at(@heel()) }
+pub fn Round.ground(self) -> Ground { @bag.ground_at(@heel()) }
 
 // The free boot sets off from the print that it has just left, or from the south if there's none.
 pub fn Round.swing(self) -> Swing {
-  claim result.ground == @country.terrain.ground_at(@trail.prints[@trail.prints.size - 1].heel)
+  claim result.ground == @bag.ground_at(@trail.prints[@trail.prints.size - 1].heel)
   claim result.foot != @trail.prints[@trail.prints.size - 1].foot
 
   strides = @trail.strides()
@@ -56,45 +73,36 @@ pub fn Round.swing(self) -> Swing {
   Swing { foot: @trail.planted().foot.other(), from, ground: @ground() }
 }
 
-// Whether a heel has ever landed in a village. Every claim about letters is in terms of this.
-pub spec fn Round.has_reached(self, village: Int) -> Bool {
-  0 <= village < @country.villages.size and any print in @trail.prints {
-    is_in_village(print.heel, @country.villages[village].address())
-  }
+pub fn Round.is_delivered(self, letter: Int) -> Bool { @delivered_on[letter] is not none }
+
+pub fn Round.is_in_bag(self, letter: Int) -> Bool {
+  0 <= letter < @bag.letters.size and not @is_delivered(letter)
 }
 
-// The stride that delivered a village's letter, which is the first to have landed there.
-pub fn Round.delivered_on(self, village: Int) -> Int? {
-  spec there = @country.villages[village].address()
-  claim (result is not none) == @has_reached(village)
-  claim if result is some(stride) {
-    is_in_village(@trail.prints[stride].heel, there)
-      and every earlier in 0..stride { not is_in_village(@trail.prints[earlier].heel, there) }
-  }
-
-  address = @country.villages[village].address()
-  @trail.prints.find_where(print => is_in_village(print.heel, address))
-}
-
-// The villages whose letters are still in the bag, in order and once each.
-pub fn Round.undelivered(self) -> List<Int> {
-  claim result == range_list(0, @country.villages.size).filter(village => not @has_reached(village))
+// The letters that are in the bag, in order and once each.
+pub fn Round.waiting(self) -> List<Int> {
+  claim result == range_list(0, @bag.letters.size).filter(letter => @is_in_bag(letter))
   claim result.is_empty() == @is_finished()
 
   var waiting = List<Int>()
-  for village, _ in @country.villages {
-    if @delivered_on(village) is none { waiting.push(village) }
+  for letter, _ in @bag.letters {
+    if @is_in_bag(letter) { waiting.push(letter) }
   }
 
   waiting
 }
 
-pub fn Round.is_finished(self) -> Bool {
-  claim result == every village in 0..@country.villages.size { @has_reached(village) }
+pub fn Round.letters_to_go(self) -> Int { @delivered_on.count(stride => stride is none) }
 
-  @country.villages.all(village => {
-    @trail.prints.any(print => is_in_village(print.heel, village.address()))
-  })
+pub fn Round.is_finished(self) -> Bool {
+  claim result == every letter in 0..@bag.letters.size { @is_delivered(letter) }
+
+  @delivered_on.all(stride => stride is not none)
+}
+
+// What a letter's chart says to do from here.
+pub fn Round.advice(self, letter: Int) -> Advice {
+  @bag.letters[letter].advice_at(@trail.planted())
 }
 
 // A splash counts as a stride, or it would cost nothing to press at random near a lake.
@@ -111,24 +119,23 @@ pub fn Round.score_after(self, stride: Int) -> Int {
   stride + @splashes.count(print => print < stride)
 }
 
-pub type Landing = splash | stood(Ground) | delivered(village: Int)
+pub type Landing = splash | stood(Ground) | delivered(letter: Int)
 
 // What would come of putting the free boot down now.
 pub fn Round.landing(self, bearing: Bearing) -> Landing {
-  spec target = @heel().stepped(bearing)
-  claim (result == :splash) == (@country.terrain.ground_at(target) == :water)
-  claim if result is :stood(under) { under == @country.terrain.ground_at(target) }
-  claim if result is :delivered(village) { 0 <= village < @country.villages.size }
-  claim every i, village in @country.villages {
-    (result == :delivered(i))
-      == (result != :splash and is_in_village(target, village.address()) and not @has_reached(i))
+  spec target = @trail.planted().stepped(bearing)
+  claim (result == :splash) == (@bag.ground_at(target.heel) == :water)
+  claim if result is :stood(under) { under == @bag.ground_at(target.heel) }
+  claim if result is :delivered(letter) { 0 <= letter < @bag.letters.size }
+  claim every i, letter in @bag.letters {
+    (result == :delivered(i)) == (result != :splash and letter.suits(target) and @is_in_bag(i))
   }
 
-  heel = @heel().stepped(bearing)
-  ground = @country.terrain.ground_at(heel)
+  print = @trail.planted().stepped(bearing)
+  ground = @bag.ground_at(print.heel)
   if ground == :water { return :splash }
-  for i, village in @country.villages {
-    if is_in_village(heel, village.address()) and @delivered_on(i) is none { return :delivered(i) }
+  for i, letter in @bag.letters {
+    if letter.suits(print) and @is_in_bag(i) { return :delivered(i) }
   }
 
   :stood(ground)
@@ -137,18 +144,15 @@ pub fn Round.landing(self, bearing: Bearing) -> Landing {
 // Water refuses the boot, so the same one goes on swinging.
 pub fn Round.put_down(edit self, bearing: Bearing) -> Landing {
   require not @is_finished()
-  spec target = old @heel().stepped(bearing)
-  claim (result == :splash) == (@country.terrain.ground_at(target) == :water)
-  claim if result == :splash { @trail == old @trail } else { @heel() == target }
+  spec target = old @trail.planted().stepped(bearing)
+  claim (result == :splash) == (@bag.ground_at(target.heel) == :water)
+  claim if result == :splash { @trail == old @trail } else { @trail.planted() == target }
   claim if result != :splash { @trail.strides() == old @trail.strides() + 1 }
   claim if result is :stood(under) { under == @ground() }
-  claim if result is :delivered(village) {
-    is_in_village(target, @country.villages[village].address())
-  }
 
-  // The first heel in a village is announced as its delivery, and no other is.
-  claim every village in 0..@country.villages.size {
-    (result == :delivered(village)) == (@has_reached(village) and not old @has_reached(village))
+  // Each delivery is announced, and nothing else is announced as one.
+  claim every letter in 0..@bag.letters.size {
+    (result == :delivered(letter)) == (@is_delivered(letter) and not old @is_delivered(letter))
   }
 
   // The marks on the boot's circle, which come from `landing`, tell the truth.
@@ -164,6 +168,7 @@ pub fn Round.put_down(edit self, bearing: Bearing) -> Landing {
     @trail.add(@heel().stepped(bearing))
   }
 
+  if landing is :delivered(letter) { @delivered_on[letter] = @trail.strides() }
   landing
 }
 
@@ -180,22 +185,16 @@ pub fn Round.scramble_back(edit self) -> Int {
   // The way back is the way out in reverse, and each of its strides counts once.
   claim 0 <= result <= sunk_at and @trail.strides() == sunk_at + result
   claim @score() == old @score() + result
-  claim every i in 0..=result {
-    @trail.prints[sunk_at + i].heel == @trail.prints[sunk_at - i].heel
-  }
+  claim every i in 0..=result { @trail.prints[sunk_at + i] == @trail.prints[sunk_at - i] }
 
   // It passes no firm ground, so the firm ground that it ends on is the last.
-  claim every i in 0..result {
-    @country.terrain.ground_at(@trail.prints[sunk_at - i].heel) == :marsh
-  }
+  claim every i in 0..result { @bag.ground_at(@trail.prints[sunk_at - i].heel) == :marsh }
 
   // Sinking neither delivers a letter nor puts one back in the bag.
-  claim every village in 0..@country.villages.size {
-    @has_reached(village) == old @has_reached(village)
-  }
+  claim @delivered_on == old @delivered_on
 
   strides = @trail.strides()
-  firm = @trail.prints.find_last_where(print => @country.terrain.ground_at(print.heel).is_firm())
+  firm = @trail.prints.find_last_where(print => @bag.ground_at(print.heel).is_firm())
   @moves.push(:sinking)
   @trail.retrace(firm else panic("the post office is on firm ground"))
   @trail.strides() - strides

@@ -32,10 +32,10 @@ test "a letter is delivered once, and the last one finishes the round" {
   expect round.put_down(270) == :delivered(0)
   expect round.put_down(90) == :stood(:meadow)
   expect round.put_down(270) == :stood(:meadow)
-  expect round.undelivered() == [1] and not round.is_finished()
+  expect round.waiting() == [1] and not round.is_finished()
   expect round.put_down(180) == :delivered(1)
   expect round.is_finished()
-  expect (round.delivered_on(0), round.delivered_on(1)) == (some(1), some(4))
+  expect round.delivered_on == [some(1), some(4)]
 }
 
 test "sinking two strides into a marsh takes two strides back, on alternate feet" {

@@ -1,17 +1,17 @@
-import ./country { generate }
-import ./geometry { at_leagues }
-import ./samples { parkland, press_at }
+import ./country { Country }
+import ./geometry { Point, at_leagues }
+import ./samples { ordinary_bag, parkland, press_at }
 import ./stopwatch { Stopwatch }
 
 test "the official round takes the villages in the shorter order" {
   heels = [at_leagues(20.0, 18.0), at_leagues(13.0, 18.0), at_leagues(13.0, 25.0)]
-  expect official_round(parkland().value) == heels
+  expect official_round(parkland()).trail.prints.map(print => print.heel) == heels
 }
 
 test "par can be played, on firm ground all the way" {
-  country = generate(each(1, 2, 3))
-  heels = official_round(country)
-  var round = Round(Frozen.of(country))
+  bag = ordinary_bag(each(1, 2, 3))
+  heels = official_round(bag).trail.prints.map(print => print.heel)
+  var round = Round(bag)
   for heel in heels[1..] {
     expect not round.is_finished()
     _ = round.put_down(round.heel().bearing_to(heel))
@@ -40,23 +40,23 @@ fn fewest_strides(country: Country, from: Point, left: [Int]) -> Int {
 }
 
 test "par is the least of all the orders that the letters could be taken in" {
-  country = generate(each(1, 4, 5, 6))
-  least = fewest_strides(country, country.post_office, [0, 1, 2, 3, 4, 5, 6])
-  expect official_round(country).size - 1 == least
+  bag = ordinary_bag(each(1, 4, 5, 6))
+  least = fewest_strides(bag.country.value, bag.country.post_office, [0, 1, 2, 3, 4, 5, 6])
+  expect official_round(bag).score() == least
 }
 
 test "the nearest village is one that still has a letter coming" {
   var round = Round(parkland())
-  expect nearest_village(round) == 0
+  expect nearest_letter(round) == 0
   _ = round.put_down(270)
-  expect nearest_village(round) == 1
+  expect nearest_letter(round) == 1
   _ = round.put_down(180)
-  expect nearest_village(round) is none
+  expect nearest_letter(round) is none
 }
 
 test "a hint gives the aim and the landings" {
   expect hint(Round(parkland()), Stopwatch(), 0)
-    == Hint { aim: 270, heels: [at_leagues(13.0, 18.0)] }
+    == Hint { aim: 270, prints: [Print { heel: at_leagues(13.0, 18.0), foot: :left }] }
 }
 
 // Walks from the park's post office into its marsh.
@@ -99,10 +99,10 @@ fn can_step_at(take round: Round, take watch: Stopwatch, ms: Int) -> Bool {
 }
 
 // Each way of stepping into a marsh from the post office, or from a spread of spots a stride away.
-fn marsh_landings(country: Frozen<Country>) -> List<(Round, Stopwatch)> {
-  var starts: List<Round> = [Round(country)], landings = List<(Round, Stopwatch)>()
+fn marsh_landings(bag: Frozen<Bag>) -> List<(Round, Stopwatch)> {
+  var starts: List<Round> = [Round(bag)], landings = List<(Round, Stopwatch)>()
   for bearing in 0..360 by 30 {
-    var round = Round(country)
+    var round = Round(bag)
     if round.put_down(bearing) != :splash and round.ground().is_firm() { starts.push(round) }
   }
 
@@ -122,10 +122,10 @@ fn marsh_landings(country: Frozen<Country>) -> List<(Round, Stopwatch)> {
 
 test "a marsh gets a hint just when presses 50 ms early and late would both be heard" {
   var tried = Set<Int>()
-  for country in [Frozen.of(generate(2)), Frozen.of(generate(3)), parkland()] {
-    for (round, watch) in marsh_landings(country) {
-      for i, village in country.villages {
-        due = round.swing().first_reaches(village.chart.advice_at(round.heel()).aim)
+  for bag in [ordinary_bag(2), ordinary_bag(3), parkland()] {
+    for (round, watch) in marsh_landings(bag) {
+      for i in round.waiting() {
+        due = round.swing().first_reaches(round.advice(i).aim)
         can_follow = [due - 50, due + 50].all(ms => can_step_at(round, watch, ms))
         expect (due, hint(round, watch, i) is not none) == (due, can_follow)
         tried.add(due)

@@ -1,5 +1,6 @@
 // Ground that is simple enough to work out answers on by hand.
-import ./country { Country, Village }
+import ./bag { Bag }
+import ./country { Country, CountryNumber, Village, generate }
 import ./geometry { at_leagues }
 import ./round { Round }
 import ./stopwatch { Stopwatch }
@@ -20,15 +21,19 @@ pub fn park() -> Terrain {
 }
 
 // The post office is at (20, 18). Aby is a stride to its west, and Beeham is a stride south of Aby.
-pub fn parkland(terrain: Terrain = park()) -> Frozen<Country> {
+pub fn parkland(terrain: Terrain = park()) -> Frozen<Bag> {
   villages = [village(terrain, "Aby", 13.0, 18.0), village(terrain, "Beeham", 13.0, 25.0)]
   country = Country.verified("Parkland", terrain, at_leagues(20.0, 18.0), villages)
-  Frozen.of(country else panic("the park's routes weren't verified"))
+  Frozen.of(Bag.ordinary(Frozen.of(country else panic("the park's routes weren't verified"))))
+}
+
+pub fn ordinary_bag(number: CountryNumber) -> Frozen<Bag> {
+  Frozen.of(Bag.ordinary(Frozen.of(generate(number))))
 }
 
 fn village(terrain: Terrain, name: Str, east: F64, south: F64) -> Village {
   chart = survey(terrain, at_leagues(east, south)) else panic("{name} has no chart")
-  Village { name, letter: "A bill", chart }
+  Village { name, letter: "A bill", chart: Frozen.of(chart) }
 }
 
 // Runs the clock until the boot is at a bearing and a press would be heard, and then presses.

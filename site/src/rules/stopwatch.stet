@@ -87,7 +87,7 @@ pub fn Stopwatch.sink(edit self, edit round: Round) -> Int {
 
 // Makes a move again, at the first moment that suits it. Returns false if no moment does.
 pub fn Stopwatch.repeat(edit self, edit round: Round, move: Move) -> Bool {
-  claim round.country == old round.country
+  claim round.bag == old round.bag
   claim if result { round.moves == old round.moves + [move] }
   claim if move == :sinking {
     result == (old round.ground() == :marsh and not old round.is_finished())

@@ -1,6 +1,6 @@
 // The footprints of a journey. The rules of the boots are claims on this type, so no journey that
 // breaks them can be recorded.
-import ./geometry { Point, are_a_stride_apart }
+import ./geometry { Bearing, Point, are_a_stride_apart }
 
 pub type Foot = left | right
 
@@ -9,6 +9,11 @@ pub fn Foot.other(self) -> Foot {
 }
 
 pub data Print { heel: Point, foot: Foot }
+
+// The print that the other boot would make.
+pub fn Print.stepped(self, bearing: Bearing) -> Print {
+  Print { heel: @heel.stepped(bearing), foot: @foot.other() }
+}
 
 pub type Trail { pub readonly prints: List<Print> }
   claim @prints.size >= 1
@@ -37,7 +42,7 @@ pub fn Trail.retrace(edit self, to: Int) {
   claim @strides() == 2 * old @strides() - to
   claim every i, print in old @prints { @prints[i] == print }
   claim every i in old @prints.size..@prints.size {
-    @prints[i].heel == (old @prints)[2 * old @strides() - i].heel
+    @prints[i] == (old @prints)[2 * old @strides() - i]
   }
 
   for i in reverse to..@strides() { @add(@prints[i].heel) }
