@@ -61,31 +61,55 @@ pub fn landing_corner(cell: Cell, bearing: Bearing) -> Cell {
   }
 }
 
-pub fn Chart.is_sound(self, terrain: Terrain) -> Bool {
+pub fn Chart.is_sound(self, terrain: Terrain) -> Bool { @leads_on(terrain, self, true) }
+
+// Whether each stride that this advises lands on firm ground that `next` has as nearer. If the boot
+// that takes the stride can deliver, it may land in the village instead.
+pub fn Chart.leads_on(self, terrain: Terrain, next: Chart, can_deliver: Bool) -> Bool {
   every row in 0..rows {
-    every column in 0..columns { @is_right_about(terrain, Cell { column, row }) }
+    every column in 0..columns {
+      @is_right_about(terrain, next, can_deliver, Cell { column, row })
+    }
   }
 }
 
-fn Chart.is_right_about(self, terrain: Terrain, cell: Cell) -> Bool {
+// Whether it has a stride to advise even for a courier who is standing in the village.
+pub fn Chart.starts_anywhere(self, terrain: Terrain) -> Bool {
+  every row in 0..rows {
+    every column in 0..columns {
+      terrain.is_all_water(Cell { column, row }) or @advice[row * columns + column].strides > 0
+    }
+  }
+}
+
+fn Chart.is_right_about(
+  self,
+  terrain: Terrain,
+  next: Chart,
+  can_deliver: Bool,
+  cell: Cell,
+) -> Bool {
   if terrain.is_all_water(cell) { return true }
   advice = @advice[cell.index()]
   if advice.strides == 0 { return is_all_in_village(cell, @address) }
   every error in -slack..=slack {
-    @is_progress(terrain, landing_corner(cell, turned(advice.aim, error)), advice.strides)
+    corner = landing_corner(cell, turned(advice.aim, error))
+    next.is_progress(terrain, corner, advice.strides, can_deliver)
   }
 }
 
-fn Chart.is_progress(self, terrain: Terrain, corner: Cell, strides: u8) -> Bool {
+fn Chart.is_progress(self, terrain: Terrain, corner: Cell, strides: u8, can_deliver: Bool) -> Bool {
   Cell { column, row } = corner
-  @is_nearer(terrain, corner, strides)
-    and @is_nearer(terrain, Cell { column: column + 1, row }, strides)
-    and @is_nearer(terrain, Cell { column, row: row + 1 }, strides)
-    and @is_nearer(terrain, Cell { column: column + 1, row: row + 1 }, strides)
+  @is_nearer(terrain, corner, strides, can_deliver)
+    and @is_nearer(terrain, Cell { column: column + 1, row }, strides, can_deliver)
+    and @is_nearer(terrain, Cell { column, row: row + 1 }, strides, can_deliver)
+    and @is_nearer(terrain, Cell { column: column + 1, row: row + 1 }, strides, can_deliver)
 }
 
-fn Chart.is_nearer(self, terrain: Terrain, cell: Cell, strides: u8) -> Bool {
-  terrain.is_all_firm(cell) and @advice[cell.index()].strides < strides
+fn Chart.is_nearer(self, terrain: Terrain, cell: Cell, strides: u8, can_deliver: Bool) -> Bool {
+  terrain.is_all_firm(cell)
+    and (@advice[cell.index()].strides < strides
+      or (can_deliver and is_all_in_village(cell, @address)))
 }
 
 // Whether a courier who follows the chart, and is off by each of `errors` in turn, gets to the
@@ -105,30 +129,27 @@ pub proof fn a_sound_chart_leads_there(chart: Chart, terrain: Terrain, heel: Poi
   claim arrives(chart, terrain, heel, errors)
 
   if not is_in_village(heel, chart.address) {
-    there_is_a_stride_to_take(chart, terrain, heel)
-    the_stride_gets_nearer(chart, terrain, heel, errors[0])
+    there_is_a_stride_to_take(chart, terrain, chart, true, heel)
+    the_stride_gets_nearer(chart, terrain, chart, true, heel, errors[0])
     next = heel.stepped(turned(chart.advice_at(heel).aim, errors[0]))
-    a_sound_chart_leads_there(chart, terrain, next, errors[1..])
+    if not is_in_village(next, chart.address) {
+      a_sound_chart_leads_there(chart, terrain, next, errors[1..])
+    }
   }
 }
 
-pub proof fn a_charted_stride_gets_nearer(chart: Chart, terrain: Terrain, heel: Point, error: Int) {
-  require chart.is_sound(terrain), terrain.ground_at(heel) != :water
-  require not is_in_village(heel, chart.address), -slack <= error <= slack
-
-  spec next = heel.stepped(turned(chart.advice_at(heel).aim, error))
-  claim terrain.ground_at(next).is_firm()
-  claim chart.advice_at(next).strides < chart.advice_at(heel).strides
-
-  there_is_a_stride_to_take(chart, terrain, heel)
-  the_stride_gets_nearer(chart, terrain, heel, error)
-}
-
-pub proof fn there_is_a_stride_to_take(chart: Chart, terrain: Terrain, heel: Point) {
-  require chart.is_sound(terrain), terrain.ground_at(heel) != :water
-  require not is_in_village(heel, chart.address)
-  claim chart.is_right_about(terrain, cell_at(heel))
+pub proof fn there_is_a_stride_to_take(
+  chart: Chart,
+  terrain: Terrain,
+  next: Chart,
+  can_deliver: Bool,
+  heel: Point,
+) {
+  require chart.leads_on(terrain, next, can_deliver), terrain.ground_at(heel) != :water
+  require not is_in_village(heel, chart.address) or chart.starts_anywhere(terrain)
   claim chart.advice_at(heel).strides > 0
+
+  prove chart.is_right_about(terrain, next, can_deliver, cell_at(heel))
 
   a_heel_is_where_its_cell_is(heel, chart.address)
 }
@@ -142,18 +163,28 @@ proof fn a_heel_is_where_its_cell_is(heel: Point, address: Point) {
   prove across <= most_across and down <= most_down
 }
 
-proof fn the_stride_gets_nearer(chart: Chart, terrain: Terrain, heel: Point, error: Int) {
-  require terrain.ground_at(heel) != :water, -slack <= error <= slack
-  require chart.is_right_about(terrain, cell_at(heel)), chart.advice_at(heel).strides > 0
+pub proof fn the_stride_gets_nearer(
+  chart: Chart,
+  terrain: Terrain,
+  next: Chart,
+  can_deliver: Bool,
+  heel: Point,
+  error: Int,
+) {
+  require chart.leads_on(terrain, next, can_deliver), terrain.ground_at(heel) != :water
+  require chart.advice_at(heel).strides > 0, -slack <= error <= slack
 
   spec advice = chart.advice_at(heel)
-  spec next = heel.stepped(turned(advice.aim, error))
-  claim terrain.ground_at(next).is_firm()
-  claim chart.advice_at(next).strides < advice.strides
+  spec landing = heel.stepped(turned(advice.aim, error))
+  claim terrain.ground_at(landing).is_firm()
+  claim next.advice_at(landing).strides < advice.strides
+    or (can_deliver and is_in_village(landing, next.address))
 
+  prove chart.is_right_about(terrain, next, can_deliver, cell_at(heel))
   corner = landing_corner(cell_at(heel), turned(advice.aim, error))
-  prove chart.is_progress(terrain, corner, advice.strides)
-  prove corner.column <= cell_at(next).column <= corner.column + 1
-  prove corner.row <= cell_at(next).row <= corner.row + 1
-  prove chart.is_nearer(terrain, cell_at(next), advice.strides)
+  prove next.is_progress(terrain, corner, advice.strides, can_deliver)
+  prove corner.column <= cell_at(landing).column <= corner.column + 1
+  prove corner.row <= cell_at(landing).row <= corner.row + 1
+  prove next.is_nearer(terrain, cell_at(landing), advice.strides, can_deliver)
+  a_heel_is_where_its_cell_is(landing, next.address)
 }

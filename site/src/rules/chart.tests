@@ -1,6 +1,6 @@
 import ./geometry { at_leagues }
 import ./samples { disc, park }
-import ./survey { survey }
+import ./survey { survey, survey_one_boot, survey_return }
 import ./terrain { Layer }
 
 const address = at_leagues(20.0, 18.0)
@@ -50,4 +50,28 @@ test "the check refuses a route through a lake or a marsh" {
 test "no chart crosses a strait that is wider than a stride" {
   strait = Layer((east, _) => 4.0 - (east - 32.0).abs())
   expect survey(Terrain { ..park(), water: strait }, address) is none
+}
+
+test "a chart for a return visit leads out of the village and in again" {
+  chart = survey_return(park(), address) else panic("the park has no chart")
+  expect chart.is_sound(park()) and chart.starts_anywhere(park())
+  expect chart.advice_at(address).strides == 2
+  expect chart.advice_at(at_leagues(13.0, 18.0)).strides == 1
+  expect not park_chart().starts_anywhere(park())
+}
+
+test "one boot gets there in an odd number of strides if it's in the air, and else in an even one" {
+  (free, planted) = survey_one_boot(park(), address) else panic("the park has no charts")
+  expect free.leads_on(park(), planted, true) and planted.leads_on(park(), free, false)
+  expect free.starts_anywhere(park()) and planted.starts_anywhere(park())
+  expect free.advice.all(advice => advice.strides == 0 or advice.strides % 2 == 1)
+  expect planted.advice.all(advice => advice.strides % 2 == 0)
+  expect free.advice_at(at_leagues(13.0, 18.0)).strides == 1
+  expect free.advice_at(address).strides >= 3
+}
+
+test "the check refuses a chart that puts the wrong boot in the village" {
+  (free, planted) = survey_one_boot(park(), address) else panic("the park has no charts")
+  hasty = with_advice(planted, at_leagues(13.0, 18.0), Advice { strides: 1, aim: 90 })
+  expect not hasty.leads_on(park(), free, false)
 }

@@ -1,7 +1,7 @@
 // The promise that every address can be reached with slightly imperfect timing, in a player's own
 // terms. The page never calls these functions. They play by the same `hint`, `count_frame` and
 // `press` that it does, so their claims join the charts' proof, which is in degrees, to the game.
-import ./chart { a_charted_stride_gets_nearer, is_in_village, slack, there_is_a_stride_to_take }
+import ./chart { is_in_village, slack, the_stride_gets_nearer, there_is_a_stride_to_take }
 import ./geometry { turned }
 import ./round { Round }
 import ./route { hint }
@@ -35,7 +35,7 @@ pub fn press_in_the_wedge(edit round: Round, edit watch: Stopwatch, letter: Int,
         and chart.advice_at(next).strides < strides_left(round, letter)
     }
   } by {
-    a_charted_stride_gets_nearer(chart, round.bag.country.terrain, round.heel(), error)
+    the_stride_gets_nearer(chart, round.bag.country.terrain, chart, true, round.heel(), error)
   }
 
   _ = watch.press(edit round)
@@ -83,6 +83,6 @@ pub fn follow_the_hints(edit round: Round, edit watch: Stopwatch, letter: Int, e
   // A chart runs out of strides only inside its village.
   spec chart = round.bag.letters[letter].chart.value
   prove if not is_in_village(round.heel(), chart.address) { strides_left(round, letter) > 0 } by {
-    there_is_a_stride_to_take(chart, round.bag.country.terrain, round.heel())
+    there_is_a_stride_to_take(chart, round.bag.country.terrain, chart, true, round.heel())
   }
 }

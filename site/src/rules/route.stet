@@ -1,6 +1,6 @@
 // Routes that follow the charts, for the hints and for par.
 import ./bag { Bag }
-import ./chart { a_charted_stride_gets_nearer }
+import ./chart { the_stride_gets_nearer }
 import ./geometry { Bearing, are_a_stride_apart }
 import ./round { Round }
 import ./stopwatch { Stopwatch }
@@ -35,9 +35,11 @@ fn follow(round: Round, index: Int) -> List<Print> {
     invariant prints.size + letter.advice_at(planted).strides <= letter.advice_at(from).strides
     decreases letter.advice_at(planted).strides
 
-    proof a_charted_stride_gets_nearer(
+    proof the_stride_gets_nearer(
       letter.chart.value,
       round.bag.country.terrain,
+      letter.chart.value,
+      true,
       planted.heel,
       0,
     )

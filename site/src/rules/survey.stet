@@ -9,9 +9,6 @@ import ./terrain { Terrain }
 const aim_spacing = 3
 const aim_count = 360 / aim_spacing
 
-// A chart that needed more strides than this from somewhere would be no fun to follow.
-const most_strides = 12
-
 // For each aim, the cells that a slightly mistimed stride could land in, relative to its own.
 const footprints: List<List<Cell>> = List.filled_by(aim_count, i => footprint(i * aim_spacing))
 
@@ -28,27 +25,63 @@ fn footprint(aim: Bearing) -> List<Cell> {
   cells
 }
 
-// Returns none if there's any dry spot from which it finds no way to the address.
+// Each of these returns none if there's any dry spot from which it finds no way to the address.
 pub fn survey(terrain: Terrain, address: Point) -> Chart? {
-  var advice = List.filled(columns * rows, Advice { strides: 0, aim: 0 })
-  var is_foothold = List.filled(columns * rows, false)
+  (try draw_up(terrain, address, :village)).pop()
+}
+
+// This chart also leads out of the village and in again.
+pub fn survey_return(terrain: Terrain, address: Point) -> Chart? {
+  (try draw_up(terrain, address, :return_visit)).pop()
+}
+
+// These lead one boot into the village. The first is for when it's in the air, and the second for
+// when it's planted.
+pub fn survey_one_boot(terrain: Terrain, address: Point) -> (Chart, Chart)? {
+  [free, planted] = try draw_up(terrain, address, :one_boot) else return none
+  (free, planted)
+}
+
+// An ordinary chart that needed more than 12 strides from somewhere would be no fun to follow, so
+// another country is made. The others have to take the country as it is.
+table Errand | charts: Int | can_start_inside: Bool | most_strides: u8 {
+  village      | 1 | false | 12
+  return_visit | 1 | true  | 255
+  one_boot     | 2 | true  | 255
+}
+
+// A chart that's being drawn up. Its footholds are the cells that its next strides may land in.
+data Draft { advice: List<Advice>, waiting: List<Cell>, is_foothold: List<Bool> }
+
+// The charts are followed in turn, a stride from each, and the stride that delivers is the first's.
+fn draw_up(terrain: Terrain, address: Point, errand: Errand) -> List<Chart>? {
   dry = all_cells().filter(cell => not terrain.is_all_water(cell))
   var charted = dry.filter(cell => is_all_in_village(cell, address))
-  var waiting = dry.filter(cell => not is_all_in_village(cell, address))
+  var drafts = List.filled_by(errand.charts, _ => Draft {
+    advice: List.filled(columns * rows, Advice { strides: 0, aim: 0 }),
+    waiting: dry.filter(cell => errand.can_start_inside or not is_all_in_village(cell, address)),
+    is_foothold: List.filled(columns * rows, false),
+  })
 
-  for strides in 1..=most_strides {
-    for cell in charted { is_foothold[cell.index()] = terrain.is_all_firm(cell) }
+  for strides in 1..=Int(errand.most_strides) {
+    edit draft = drafts[(strides - 1) % errand.charts]
+    for cell in charted { draft.is_foothold[cell.index()] = terrain.is_all_firm(cell) }
     charted.clear()
-    for cell in replace(edit waiting, []) {
-      if find_aim(is_foothold, cell, address, strides) is some(aim) {
-        advice[cell.index()] = Advice { strides: u8(strides), aim }
+    for cell in replace(edit draft.waiting, []) {
+      if find_aim(draft.is_foothold, cell, address, strides) is some(aim) {
+        draft.advice[cell.index()] = Advice { strides: u8(strides), aim }
         charted.push(cell)
       } else {
-        waiting.push(cell)
+        draft.waiting.push(cell)
       }
     }
 
-    if waiting.is_empty() { return Chart { address, advice } }
+    if drafts.all(each => each.waiting.is_empty()) {
+      var charts = List<Chart>()
+      for done in take drafts { charts.push(Chart { address, advice: take done.advice }) }
+      return charts
+    }
+
     if charted.is_empty() { break }
   }
 
