@@ -128,7 +128,7 @@ fn keep() {
 }
 
 fn fill_bag(number: CountryNumber) -> Frozen<Bag> {
-  Frozen.of(Bag.ordinary(Frozen.of(generate(number))))
+  Frozen.of(Bag(Frozen.of(generate(number)), :ordinary))
 }
 
 // Picks up the round that was kept for this country, or else starts one.

@@ -1,28 +1,73 @@
 // The letters that a round has to deliver, and the country that they're for.
 import ./chart { are_apart, is_in_village }
-import ./country { Country }
+import ./country { Country, Village }
 import ./geometry { Point }
-import ./letter { Letter }
+import ./letter { Letter, Terms }
+import ./survey { survey_one_boot }
 import ./terrain { Ground }
+import ./trail { Foot }
 
-pub type Bag { pub readonly country: Frozen<Country>, pub readonly letters: List<Letter> }
-  claim every letter in @letters { letter.chart.is_sound(@country.terrain) }
+pub type BagKind = ordinary | special
+
+pub type Bag {
+  pub readonly country: Frozen<Country>,
+  pub readonly kind: BagKind,
+  pub readonly letters: List<Letter>,
+}
+  claim every letter in @letters { letter.is_verified(@country.terrain) }
   // Each letter needs its own stride.
   claim every letter in @letters { not is_in_village(@country.post_office, letter.address()) }
   claim every i, letter in @letters {
     every j, other in @letters { i == j or are_apart(letter.address(), other.address()) }
   }
 
-// A letter for each village.
-pub fn Bag.ordinary(country: Frozen<Country>) -> Bag {
-  claim result.country == country and result.letters.size == country.villages.size
+// A letter for each village. The special bag's own routes are surveyed only when it's asked for.
+pub fn Bag.new(country: Frozen<Country>, kind: BagKind) -> Bag {
+  claim result.country == country and result.kind == kind
+  claim result.letters.size == country.villages.size
   claim every i, village in country.villages { result.letters[i].address() == village.address() }
+  claim if kind == :ordinary {
+    every letter in result.letters { letter.terms == :ordinary }
+  }
 
-  letters = country.villages.map(village => {
-    Letter { addressee: village.name, contents: village.letter, chart: village.chart }
-  })
+  var letters = List<Letter>()
+  for place, village in country.villages {
+    special = if kind == :special { with_terms(country.value, place) } else { none }
+    letters.push(special else by_its_chart(village, :ordinary))
+  }
 
-  Bag { country, letters }
+  Bag { country, kind, letters }
+}
+
+// Returns none if the letter at this place has no terms, or no route can be verified for them.
+fn with_terms(country: Country, place: Int) -> Letter? {
+  match place {
+    0 => for_one_boot(country, place, :left)
+    5 => for_one_boot(country, place, :right)
+    else => none
+  }
+}
+
+fn by_its_chart(village: Village, terms: Terms) -> Letter {
+  Village { name, letter, chart } = village
+  Letter { addressee: name, contents: letter, terms, for_left: chart, for_right: chart }
+}
+
+fn for_one_boot(country: Country, place: Int, wanted: Foot) -> Letter? {
+  village = country.villages[place]
+  (free, planted) = try survey_one_boot(country.terrain, village.address())
+  (left, right) = if wanted == :left { (free, planted) } else { (planted, free) }
+  letter = Letter {
+    ..by_its_chart(village, :boot(wanted)),
+    for_left: Frozen.of(left),
+    for_right: Frozen.of(right),
+  }
+
+  if letter.address() != village.address() or not letter.is_verified(country.terrain) {
+    return none
+  }
+
+  letter
 }
 
 pub fn Bag.ground_at(self, heel: Point) -> Ground { @country.terrain.ground_at(heel) }

@@ -1,8 +1,9 @@
-// The promise that every address can be reached with slightly imperfect timing, in a player's own
+// The promise that every letter can be delivered with slightly imperfect timing, in a player's own
 // terms. The page never calls these functions. They play by the same `hint`, `count_frame` and
 // `press` that it does, so their claims join the charts' proof, which is in degrees, to the game.
-import ./chart { is_in_village, slack, the_stride_gets_nearer, there_is_a_stride_to_take }
+import ./chart { slack }
 import ./geometry { turned }
+import ./letter { a_charted_stride_is_progress }
 import ./round { Round }
 import ./route { hint }
 import ./stopwatch { Stopwatch }
@@ -10,9 +11,6 @@ import ./swing { leeway_is_within_slack }
 
 // How many milliseconds late a press is, or early if it's negative.
 pub type Lateness = Int where -50 <= it <= 50
-
-// The most strides that the chart allows from here to a village.
-pub spec fn strides_left(round: Round, letter: Int) -> Int { round.advice(letter).strides }
 
 // Any press that's heard within 50 ms of a moment when the boot points along the hint is a stride
 // onto firm ground, and leaves fewer to go.
@@ -24,36 +22,38 @@ pub fn press_in_the_wedge(edit round: Round, edit watch: Stopwatch, letter: Int,
   proved require watch.elapsed >= watch.ready_at and not round.swing().has_sunk_at(watch.ms())
   claim round.ground().is_firm() and round.score() == old round.score() + 1
   claim round.splashes == old round.splashes and round.bag == old round.bag
-  claim strides_left(round, letter) < old strides_left(round, letter)
+  claim round.strides_left(letter) < old round.strides_left(letter)
 
-  spec chart = round.bag.letters[letter].chart.value
-  spec next = round.heel().stepped(round.swing().bearing_at(watch.ms()))
+  spec charted = round.bag.letters[letter]
+  spec planted = round.trail.planted()
+  spec next = planted.stepped(round.swing().bearing_at(watch.ms()))
   proof leeway_is_within_slack(round.swing(), due, watch.ms())
   prove every error in -slack..=slack {
-    if next == round.heel().stepped(turned(chart.advice_at(round.heel()).aim, error)) {
-      round.bag.country.terrain.ground_at(next).is_firm()
-        and chart.advice_at(next).strides < strides_left(round, letter)
+    if next == planted.stepped(turned(round.advice(letter).aim, error)) {
+      round.bag.ground_at(next.heel).is_firm()
+        and round.strides_left(letter) > 0
+        and (charted.suits(next) or charted.advice_at(next).strides < round.strides_left(letter))
     }
   } by {
-    the_stride_gets_nearer(chart, round.bag.country.terrain, chart, true, round.heel(), error)
+    a_charted_stride_is_progress(charted, round.bag.country.terrain, planted, error)
   }
 
   _ = watch.press(edit round)
 }
 
-// Follows the hints to a village, and is off by each of `errors` in turn. It may set out from
-// anywhere, at any moment when a hint is showing.
+// Follows the hints for a letter, and is off by each of `errors` in turn. It may set out from
+// anywhere, on either foot, at any moment when a hint is showing.
 pub fn follow_the_hints(edit round: Round, edit watch: Stopwatch, letter: Int, errors: [Lateness]) {
   proved require round.is_in_bag(letter)
-  proved require errors.size >= strides_left(round, letter)
+  proved require errors.size >= round.strides_left(letter)
   proved require hint(round, watch, letter) is not none
   claim terminates
   claim round.is_delivered(letter) and round.splashes == old round.splashes
-  claim round.score() <= old round.score() + old strides_left(round, letter)
+  claim round.score() <= old round.score() + old round.strides_left(letter)
 
   for taken, error in errors {
     invariant round.score() == old round.score() + taken
-    invariant strides_left(round, letter) + taken <= old strides_left(round, letter)
+    invariant round.strides_left(letter) + taken <= old round.strides_left(letter)
     invariant round.ground().is_firm()
       or (identical(round, old round) and identical(watch, old watch))
 
@@ -80,9 +80,13 @@ pub fn follow_the_hints(edit round: Round, edit watch: Stopwatch, letter: Int, e
     press_in_the_wedge(edit round, edit watch, letter, due)
   }
 
-  // A chart runs out of strides only inside its village.
-  spec chart = round.bag.letters[letter].chart.value
-  prove if not is_in_village(round.heel(), chart.address) { strides_left(round, letter) > 0 } by {
-    there_is_a_stride_to_take(chart, round.bag.country.terrain, chart, true, round.heel())
+  // A chart runs out of strides only once its letter is delivered.
+  prove if not round.is_delivered(letter) { round.strides_left(letter) > 0 } by {
+    a_charted_stride_is_progress(
+      round.bag.letters[letter],
+      round.bag.country.terrain,
+      round.trail.planted(),
+      0,
+    )
   }
 }

@@ -1,12 +1,13 @@
 // A claim says nothing of a call that panics, so these run the promise on real countries.
-import ./samples { ordinary_bag, parkland }
+import ./samples { ordinary_bag, parkland, special_bag }
 
 test "a whole bag is delivered by following the hints, however early or late each press is" {
-  bag = ordinary_bag(each(11, 12))
+  number = each(11, 12)
+  bag = if each(false, true) { special_bag(number) } else { ordinary_bag(number) }
   for (first, second) in [(-50, -50), (50, 50), (-50, 50), (0, 7)] {
-    errors: List<Lateness> = List.filled_by(12, i => if i % 2 == 0 { first } else { second })
+    errors: List<Lateness> = List.filled_by(24, i => if i % 2 == 0 { first } else { second })
     var round = Round(bag), watch = Stopwatch()
-    for letter in 0..7 {
+    for letter in 0..bag.letters.size {
       if round.is_in_bag(letter) { follow_the_hints(edit round, edit watch, letter, errors) }
     }
 
@@ -23,4 +24,13 @@ test "a hint in a marsh leads out of it and on to the village" {
   error: Lateness = each(-50, 50)
   follow_the_hints(edit round, edit watch, 1, List.filled(12, error))
   expect round.delivered_on[1] == round.trail.strides() and round.splashes.is_empty()
+}
+
+test "the way delivers by the proper boot, even when the wrong one is standing in the village" {
+  var round = Round(special_bag(1)), watch = Stopwatch()
+  for bearing in [20, 230] { _ = round.put_down(bearing) }
+  error: Lateness = each(-50, 0, 50)
+  follow_the_hints(edit round, edit watch, 0, List.filled(24, error))
+  expect round.delivered_on[0] == round.score() and round.trail.planted().foot == :left
+  expect round.score() >= 5
 }

@@ -105,6 +105,11 @@ pub fn Round.advice(self, letter: Int) -> Advice {
   @bag.letters[letter].advice_at(@trail.planted())
 }
 
+// The most strides that it allows from here.
+pub spec fn Round.strides_left(self, letter: Int) -> Int {
+  if @is_delivered(letter) { 0 } else { @advice(letter).strides }
+}
+
 // A splash counts as a stride, or it would cost nothing to press at random near a lake.
 pub fn Round.score(self) -> Int {
   claim result == @trail.prints.size - 1 + @splashes.size

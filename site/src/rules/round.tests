@@ -1,5 +1,5 @@
 import ./geometry { at_leagues, turned }
-import ./samples { disc, park, parkland }
+import ./samples { disc, park, parkland, special_bag }
 import ./terrain { Terrain }
 
 const start = Round(parkland())
@@ -66,4 +66,14 @@ test "a second sinking goes back only through the prints since the first" {
   expect round.put_down(80) == :stood(:marsh)
   expect round.scramble_back() == 1
   expect round.heel() == at_leagues(20.0, 18.0) and round.score() == 6
+}
+
+test "the wrong heel in a village is a plain stride, and the proper one delivers" {
+  var round = Round(special_bag(1))
+  _ = round.put_down(20)
+  expect round.put_down(230) is :stood(_) and round.letters_to_go() == round.bag.letters.size
+  expect round.heel().leagues_to(round.bag.letters[0].address()) < 1.5
+  for bearing in [0, 120] { _ = round.put_down(bearing) }
+  expect round.put_down(240) == :delivered(0) and round.score() == 5
+  expect round.trail.planted().foot == :left
 }

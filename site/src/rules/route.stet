@@ -1,7 +1,7 @@
 // Routes that follow the charts, for the hints and for par.
 import ./bag { Bag }
-import ./chart { the_stride_gets_nearer }
 import ./geometry { Bearing, are_a_stride_apart }
+import ./letter { a_charted_stride_is_progress }
 import ./round { Round }
 import ./stopwatch { Stopwatch }
 import ./swing { leeway_ms }
@@ -35,14 +35,7 @@ fn follow(round: Round, index: Int) -> List<Print> {
     invariant prints.size + letter.advice_at(planted).strides <= letter.advice_at(from).strides
     decreases letter.advice_at(planted).strides
 
-    proof the_stride_gets_nearer(
-      letter.chart.value,
-      round.bag.country.terrain,
-      letter.chart.value,
-      true,
-      planted.heel,
-      0,
-    )
+    proof a_charted_stride_is_progress(letter, round.bag.country.terrain, planted, 0)
     planted = planted.stepped(letter.advice_at(planted).aim)
     prints.push(planted)
     if letter.suits(planted) { return prints }

@@ -24,11 +24,15 @@ pub fn park() -> Terrain {
 pub fn parkland(terrain: Terrain = park()) -> Frozen<Bag> {
   villages = [village(terrain, "Aby", 13.0, 18.0), village(terrain, "Beeham", 13.0, 25.0)]
   country = Country.verified("Parkland", terrain, at_leagues(20.0, 18.0), villages)
-  Frozen.of(Bag.ordinary(Frozen.of(country else panic("the park's routes weren't verified"))))
+  Frozen.of(Bag(Frozen.of(country else panic("the park's routes weren't verified")), :ordinary))
 }
 
 pub fn ordinary_bag(number: CountryNumber) -> Frozen<Bag> {
-  Frozen.of(Bag.ordinary(Frozen.of(generate(number))))
+  Frozen.of(Bag(Frozen.of(generate(number)), :ordinary))
+}
+
+pub fn special_bag(number: CountryNumber) -> Frozen<Bag> {
+  Frozen.of(Bag(Frozen.of(generate(number)), :special))
 }
 
 fn village(terrain: Terrain, name: Str, east: F64, south: F64) -> Village {
