@@ -15,6 +15,12 @@ pub type Bag {
   pub readonly letters: List<Letter>,
 }
   claim every letter in @letters { letter.is_verified(@country.terrain) }
+  // Only the third letter can be express, and its route has a stride to spare.
+  claim every place, letter in @letters {
+    if letter.terms is :express(due) {
+      place == 2 and due == 1 + letter.for_left.advice_at(@country.post_office).strides
+    }
+  }
   // Each letter needs its own stride.
   claim every letter in @letters { not is_in_village(@country.post_office, letter.address()) }
   claim every i, letter in @letters {
@@ -43,6 +49,7 @@ pub fn Bag.new(country: Frozen<Country>, kind: BagKind) -> Bag {
 fn with_terms(country: Country, place: Int) -> Letter? {
   match place {
     0 => for_one_boot(country, place, :left)
+    2 => express(country, place)
     5 => for_one_boot(country, place, :right)
     else => none
   }
@@ -51,6 +58,11 @@ fn with_terms(country: Country, place: Int) -> Letter? {
 fn by_its_chart(village: Village, terms: Terms) -> Letter {
   Village { name, letter, chart } = village
   Letter { addressee: name, contents: letter, terms, for_left: chart, for_right: chart }
+}
+
+fn express(country: Country, place: Int) -> Letter {
+  village = country.villages[place]
+  by_its_chart(village, :express(1 + Int(village.chart.advice_at(country.post_office).strides)))
 }
 
 fn for_one_boot(country: Country, place: Int, wanted: Foot) -> Letter? {

@@ -1,7 +1,7 @@
 import ./samples { ordinary_bag, special_bag }
 
 test "the special bag has the same letters, and their terms go by their place" {
-  number = each(1, 2, 3, 20270108)
+  (number, due) = each((1, 4), (2, 3), (3, 3))
   (plain, special) = (ordinary_bag(number), special_bag(number))
   for i, letter in plain.letters {
     other = special.letters[i]
@@ -10,5 +10,5 @@ test "the special bag has the same letters, and their terms go by their place" {
   }
 
   expect special.letters.map(letter => letter.terms)
-    == [:boot(:left), :ordinary, :ordinary, :ordinary, :ordinary, :boot(:right), :ordinary]
+    == [:boot(:left), :ordinary, :express(due), :ordinary, :ordinary, :boot(:right), :ordinary]
 }

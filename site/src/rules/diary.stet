@@ -41,6 +41,7 @@ pub spec fn comes_back_as(left: Round, back: Round) -> Bool {
     and back.splashes == left.splashes
     and back.trail.prints.starts_with(left.trail.prints)
     and back.delivered_on == left.delivered_on
+    and back.fined_on == left.fined_on
 }
 
 // A round that's being played again.

@@ -2,7 +2,8 @@
 import fields
 import ./round { Round }
 
-// The part of a journey between one delivery and the next. Its strides include its splashes.
+// The part of a journey between one delivery and the next. Its strides include its splashes, and
+// any fine.
 pub data Leg { village: Text, crow_leagues: F64, strides: Int }
 pub Leg is fields.Fields
 

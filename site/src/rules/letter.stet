@@ -4,7 +4,8 @@ import ./geometry { Point, turned }
 import ./terrain { Terrain }
 import ./trail { Foot, Print }
 
-pub type Terms = ordinary | boot(Foot)
+// An express is due by a score.
+pub type Terms = ordinary | boot(Foot) | express(due: Int)
 
 // It has a chart for each boot that may be in the air, which are the same unless it wants one boot.
 pub data Letter {

@@ -1,6 +1,7 @@
 // The promise that every letter can be delivered with slightly imperfect timing, in a player's own
 // terms. The page never calls these functions. They play by the same `hint`, `count_frame` and
 // `press` that it does, so their claims join the charts' proof, which is in degrees, to the game.
+import ./bag { Bag }
 import ./chart { slack }
 import ./geometry { turned }
 import ./letter { a_charted_stride_is_progress }
@@ -20,7 +21,7 @@ pub fn press_in_the_wedge(edit round: Round, edit watch: Stopwatch, letter: Int,
     and round.swing().bearing_at(due) == way.aim
   proved require -50 <= watch.ms() - due <= 50
   proved require watch.elapsed >= watch.ready_at and not round.swing().has_sunk_at(watch.ms())
-  claim round.ground().is_firm() and round.score() == old round.score() + 1
+  claim round.ground().is_firm() and round.trail.strides() == old round.trail.strides() + 1
   claim round.splashes == old round.splashes and round.bag == old round.bag
   claim round.strides_left(letter) < old round.strides_left(letter)
 
@@ -49,10 +50,11 @@ pub fn follow_the_hints(edit round: Round, edit watch: Stopwatch, letter: Int, e
   proved require hint(round, watch, letter) is not none
   claim terminates
   claim round.is_delivered(letter) and round.splashes == old round.splashes
-  claim round.score() <= old round.score() + old round.strides_left(letter)
+  claim round.trail.strides() <= old round.trail.strides() + old round.strides_left(letter)
+  claim round.bag == old round.bag
 
   for taken, error in errors {
-    invariant round.score() == old round.score() + taken
+    invariant round.trail.strides() == old round.trail.strides() + taken
     invariant round.strides_left(letter) + taken <= old round.strides_left(letter)
     invariant round.ground().is_firm()
       or (identical(round, old round) and identical(watch, old watch))
@@ -89,4 +91,16 @@ pub fn follow_the_hints(edit round: Round, edit watch: Stopwatch, letter: Int, e
       0,
     )
   }
+}
+
+// Following the hints straight from the post office gets the express there on time.
+pub fn run_the_express(bag: Frozen<Bag>, letter: Int, errors: [Lateness]) -> Round {
+  proved require 0 <= letter < bag.letters.size
+  proved require bag.letters[letter].terms is :express(due) and errors.size >= due
+  claim result.is_delivered(letter) and result.fine() == 0
+  claim bag.letters[letter].terms is :express(due) and result.score() < due
+
+  var round = Round(bag), watch = Stopwatch()
+  follow_the_hints(edit round, edit watch, letter, errors)
+  round
 }

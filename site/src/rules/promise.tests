@@ -34,3 +34,16 @@ test "the way delivers by the proper boot, even when the wrong one is standing i
   expect round.delivered_on[0] == round.score() and round.trail.planted().foot == :left
   expect round.score() >= 5
 }
+
+test "the way from the post office gets the express there on time" {
+  bag = special_bag(each(1, 11, 12))
+  for error in [-50, 50] {
+    errors: List<Lateness> = List.filled(24, error)
+    if bag.letters[2].terms is :express(due) and due <= 24 {
+      round = run_the_express(bag, 2, errors)
+      expect round.is_delivered(2) and round.score() == round.trail.strides()
+    } else {
+      panic("the third letter isn't express")
+    }
+  }
+}

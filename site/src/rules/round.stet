@@ -6,6 +6,9 @@ import ./swing { Swing }
 import ./terrain { Ground }
 import ./trail { Trail }
 
+// What a late express adds to the score.
+pub const late_fine = 3
+
 // Something that counted: a press, whether it was a stride or a splash, or a marsh giving way.
 pub type Move = press(Bearing) | sinking
 
@@ -16,6 +19,8 @@ pub type Round {
   pub readonly delivered_on: List<Int?>,
   // For each splash, which print the courier was standing in.
   pub readonly splashes: List<Int> = [],
+  // The stride that delivered the express, if it was late.
+  pub readonly fined_on: Int? = none,
   pub readonly moves: List<Move> = [],
 }
   claim @trail.prints[0].heel == @bag.country.post_office
@@ -31,6 +36,15 @@ pub type Round {
   claim every i, letter in @bag.letters {
     every stride, print in @trail.prints {
       if letter.suits(print) { @delivered_on[i] is some(first) and first <= stride }
+    }
+  }
+  // There's a fine just when the express was delivered after it was due.
+  claim if @fined_on is some(stride) {
+    any i, letter in @bag.letters { letter.terms is :express(_) and @delivered_on[i] == stride }
+  }
+  claim every i, letter in @bag.letters {
+    if letter.terms is :express(due) and @delivered_on[i] is some(stride) {
+      (@fined_on == stride) == (stride + @splashes.count(print => print < stride) > due)
     }
   }
   // Nothing happens after the last delivery, so each stride and splash belongs to a leg.
@@ -110,18 +124,29 @@ pub spec fn Round.strides_left(self, letter: Int) -> Int {
   if @is_delivered(letter) { 0 } else { @advice(letter).strides }
 }
 
+// Whether a letter was delivered late, or would be by the very next stride.
+pub fn Round.is_late(self, letter: Int) -> Bool {
+  :express(due) = @bag.letters[letter].terms else return false
+  if @is_delivered(letter) { @fined_on is not none } else { @score() >= due }
+}
+
+pub fn Round.fine(self) -> Int {
+  if @fined_on is none { 0 } else { late_fine }
+}
+
 // A splash counts as a stride, or it would cost nothing to press at random near a lake.
 pub fn Round.score(self) -> Int {
-  claim result == @trail.prints.size - 1 + @splashes.size
+  claim result == @trail.prints.size - 1 + @splashes.size + if @fined_on is none { 0 } else { 3 }
 
-  @trail.strides() + @splashes.size
+  @trail.strides() + @splashes.size + @fine()
 }
 
 // What the score was just after a stride.
 pub fn Round.score_after(self, stride: Int) -> Int {
   claim if @is_finished() and stride == @trail.strides() { result == @score() }
 
-  stride + @splashes.count(print => print < stride)
+  fine = if @fined_on is some(late) and late <= stride { late_fine } else { 0 }
+  stride + @splashes.count(print => print < stride) + fine
 }
 
 pub type Landing = splash | stood(Ground) | delivered(letter: Int)
@@ -162,10 +187,17 @@ pub fn Round.put_down(edit self, bearing: Bearing) -> Landing {
 
   // The marks on the boot's circle, which come from `landing`, tell the truth.
   claim result == old @landing(bearing)
-  claim @score() == old @score() + 1
   claim every i, print in old @trail.prints { @trail.prints[i] == print }
 
+  // A press adds one to the score, and three more just when it delivers the express too late.
+  spec is_overdue = old @landing(bearing) is :delivered(letter)
+    and (old @bag).letters[letter].terms is :express(due)
+    and old @score() + 1 > due
+  claim @score() == old @score() + if is_overdue { 4 } else { 1 }
+  claim @fine() == old @fine() + if is_overdue { 3 } else { 0 }
+
   landing = @landing(bearing)
+  is_fined = landing is :delivered(letter) and @is_late(letter)
   @moves.push(:press(bearing))
   if landing == :splash {
     @splashes.push(@trail.strides())
@@ -174,6 +206,7 @@ pub fn Round.put_down(edit self, bearing: Bearing) -> Landing {
   }
 
   if landing is :delivered(letter) { @delivered_on[letter] = @trail.strides() }
+  if is_fined { @fined_on = @trail.strides() }
   landing
 }
 
@@ -196,7 +229,7 @@ pub fn Round.scramble_back(edit self) -> Int {
   claim every i in 0..result { @bag.ground_at(@trail.prints[sunk_at - i].heel) == :marsh }
 
   // Sinking neither delivers a letter nor puts one back in the bag.
-  claim @delivered_on == old @delivered_on
+  claim @delivered_on == old @delivered_on and @fined_on == old @fined_on
 
   strides = @trail.strides()
   firm = @trail.prints.find_last_where(print => @bag.ground_at(print.heel).is_firm())

@@ -77,3 +77,29 @@ test "the wrong heel in a village is a plain stride, and the proper one delivers
   expect round.put_down(240) == :delivered(0) and round.score() == 5
   expect round.trail.planted().foot == :left
 }
+
+// In country 1 the express is due by 4, and these strides deliver it on the fourth.
+const to_the_express = [276, 300, 54, 330]
+
+test "an express that's delivered just when it's due has no fine" {
+  var round = Round(special_bag(1))
+  for bearing in to_the_express {
+    expect not round.is_late(2)
+    _ = round.put_down(bearing)
+  }
+
+  expect round.is_delivered(2) and round.score() == 4 and not round.is_late(2)
+}
+
+test "a splash or a sinking uses up the express's time, and the fine comes once, on delivery" {
+  var round = Round(special_bag(1))
+  if round.put_down(each(140, 265)) != :splash { _ = round.scramble_back() }
+  wasted = round.score()
+  for bearing in to_the_express[..3] { _ = round.put_down(bearing) }
+  expect round.is_late(2) and round.score() == wasted + 3
+  expect round.put_down(330) == :delivered(2) and round.score() == wasted + 7
+
+  // Stepping out and in again is two plain strides.
+  for bearing in [150, 330] { expect round.put_down(bearing) is :stood(_) }
+  expect round.is_late(2) and round.score() == wasted + 9
+}

@@ -42,20 +42,21 @@ fn follow(round: Round, index: Int) -> List<Print> {
   }
 }
 
-// Whether a round has kept to firm ground.
+// Whether a round has kept to firm ground, and had no fine.
 pub spec fn is_faultless(round: Round) -> Bool {
   round.splashes.is_empty()
+    and round.fined_on is none
     and every print in round.trail.prints { round.bag.ground_at(print.heel).is_firm() }
 }
 
-// The Post Office's own round, which takes the charted routes in whichever order is shortest. Its
-// score is par.
+// The Post Office's own round, which takes the charted routes in whichever order is shortest and
+// has no fine. Its score is par.
 pub fn official_round(bag: Frozen<Bag>) -> Round {
   claim result.bag == bag and result.is_finished() and is_faultless(result)
 
   var best: Round? = none
   search(Round(bag), edit best)
-  best else panic("the letters can be taken in some order")
+  best else panic("an express that goes first is on time")
 }
 
 fn search(so_far: Round, edit best: Round?) {
@@ -72,7 +73,10 @@ fn search(so_far: Round, edit best: Round?) {
   // Each letter takes a stride at least.
   if best is some(round) and so_far.score() + so_far.letters_to_go() >= round.score() { return }
   if so_far.is_finished() { best = so_far }
-  for letter in so_far.waiting() { search(after_delivering(copy so_far, letter), edit best) }
+  for letter in so_far.waiting() {
+    next = after_delivering(copy so_far, letter)
+    if next.fined_on is none { search(next, edit best) }
+  }
 }
 
 fn after_delivering(take round: Round, letter: Int) -> Round {

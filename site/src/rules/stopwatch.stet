@@ -54,7 +54,7 @@ pub fn Stopwatch.press(edit self, edit round: Round) -> Landing? {
   claim if result is none { identical(self, old self) and identical(round, old round) }
   claim if result is some(landing) {
     landing == old round.landing(aim)
-      and round.score() == old round.score() + 1
+      and round.score() == old round.score() + 1 + (round.fine() - old round.fine())
       and @ready_at == @elapsed + 150_000
   }
 
