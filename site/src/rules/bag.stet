@@ -3,7 +3,7 @@ import ./chart { are_apart, is_in_village }
 import ./country { Country, Village }
 import ./geometry { Point }
 import ./letter { Letter, Terms }
-import ./survey { survey_one_boot }
+import ./survey { survey_one_boot, survey_return }
 import ./terrain { Ground }
 import ./trail { Foot }
 
@@ -21,16 +21,29 @@ pub type Bag {
       place == 2 and due == 1 + letter.for_left.advice_at(@country.post_office).strides
     }
   }
+  // A reply is for the post office, and answers a letter that awaits one.
+  claim every letter in @letters {
+    if letter.terms is :reply(to) {
+      letter.address() == @country.post_office
+        and 0 <= to < @letters.size
+        and @letters[to].terms == :awaits_reply
+    }
+  }
   // Each letter needs its own stride.
-  claim every letter in @letters { not is_in_village(@country.post_office, letter.address()) }
+  claim every letter in @letters {
+    letter.terms is :reply(_) or not is_in_village(@country.post_office, letter.address())
+  }
   claim every i, letter in @letters {
     every j, other in @letters { i == j or are_apart(letter.address(), other.address()) }
   }
 
-// A letter for each village. The special bag's own routes are surveyed only when it's asked for.
+// A letter for each village, and then any reply. The special bag's own routes are surveyed only
+// when it's asked for.
 pub fn Bag.new(country: Frozen<Country>, kind: BagKind) -> Bag {
   claim result.country == country and result.kind == kind
-  claim result.letters.size == country.villages.size
+  claim result.letters.size
+    == country.villages.size
+      + if result.letters.any(letter => letter.terms == :awaits_reply) { 1 } else { 0 }
   claim every i, village in country.villages { result.letters[i].address() == village.address() }
   claim if kind == :ordinary {
     every letter in result.letters { letter.terms == :ordinary }
@@ -40,6 +53,11 @@ pub fn Bag.new(country: Frozen<Country>, kind: BagKind) -> Bag {
   for place, village in country.villages {
     special = if kind == :special { with_terms(country.value, place) } else { none }
     letters.push(special else by_its_chart(village, :ordinary))
+  }
+
+  if kind == :special and reply_from(country.value, 4) is some(reply) {
+    letters[4].terms = :awaits_reply
+    letters.push(reply)
   }
 
   Bag { country, kind, letters }
@@ -79,6 +97,24 @@ fn for_one_boot(country: Country, place: Int, wanted: Foot) -> Letter? {
     return none
   }
 
+  letter
+}
+
+fn reply_from(country: Country, place: Int) -> Letter? {
+  sender = try country.villages.get(place)
+  home = country.post_office
+  if not country.villages.all(village => are_apart(village.address(), home)) { return none }
+
+  chart = Frozen.of(try survey_return(country.terrain, home))
+  letter = Letter {
+    addressee: "Post Office",
+    contents: "An answer from {sender.name}",
+    terms: :reply(place),
+    for_left: chart,
+    for_right: chart,
+  }
+
+  if letter.address() != home or not letter.is_verified(country.terrain) { return none }
   letter
 }
 

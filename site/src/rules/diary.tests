@@ -1,5 +1,5 @@
 import random
-import ./samples { disc, park, parkland }
+import ./samples { disc, park, parkland, special_parkland }
 import ./terrain { Terrain }
 
 const meadows = parkland()
@@ -9,7 +9,17 @@ fn diary(moves: List<Move>, target: Int? = 1) -> Diary {
 }
 
 test "a round comes back as it was left, from any moment of random play" (seed: u64) {
-  var rng = random.new(seed), round = Round(meadows), watch = Stopwatch()
+  _ = play_and_pick_up(meadows, seed)
+}
+
+test "so does a round of the special bag, with its fine and its reply" {
+  bag = special_parkland()
+  rounds = List.filled_by(300, seed => play_and_pick_up(bag, u64(seed)))
+  expect rounds.any(round => round.fine() > 0) and rounds.any(round => round.is_delivered(5))
+}
+
+fn play_and_pick_up(bag: Frozen<Bag>, seed: u64) -> Round {
+  var rng = random.new(seed), round = Round(bag), watch = Stopwatch()
   for _ in 0..40 {
     for _ in 0..rng.below(100) {
       watch.count_frame(rng.below(80_000), false)
@@ -19,12 +29,15 @@ test "a round comes back as it was left, from any moment of random play" (seed: 
     _ = watch.press(edit round)
     var expected = copy round
     if round.ground() == :marsh and not round.is_finished() { _ = expected.scramble_back() }
-    back = diary(round.moves, target: round.waiting().first()).pick_up(meadows)
+    back = diary(round.moves, target: round.waiting().first()).pick_up(bag)
       else panic("a real round was dropped")
     expect (back.trail, back.splashes, back.moves)
       == (expected.trail, expected.splashes, expected.moves)
+    expect (back.delivered_on, back.fined_on) == (expected.delivered_on, expected.fined_on)
     if rng.below(5) == 0 { (round, watch) = (back, Stopwatch()) }
   }
+
+  round
 }
 
 test "the strides back from a marsh count once, however often the round is picked up" {
@@ -72,4 +85,10 @@ test "splashes from a marsh have to come in the swing's order, and a bounce apar
     expect (diary([:press(90), :press(100), :press(second)]).pick_up(wet) is not none)
       == is_possible
   }
+}
+
+test "a reply can't have been chosen before it was in the bag" {
+  bag = special_parkland()
+  expect diary([], target: 5).pick_up(bag) is none
+  expect diary([:press(115)], target: 5).pick_up(bag) is not none
 }

@@ -1,5 +1,5 @@
 import random
-import ./samples { parkland }
+import ./samples { parkland, special_bag }
 import ./stopwatch { Stopwatch }
 
 test "legs are in the order of delivery, and the crow flies from address to address" {
@@ -45,4 +45,60 @@ test "a rank goes by strides over par" {
   expect rank(each(15, 17), 14) == "First-class post"
   expect rank(each(18, 22), 14) == "Second-class post"
   expect rank(23, 14) == "The scenic route"
+}
+
+// A slow model of the special bag, from the ticket's words, beside a player who is often astray.
+test "random play of the special bag keeps to each letter's terms, and its legs add up" {
+  special = special_bag(each(1, 2, 3))
+  :express(due) = special.letters[2].terms else panic("the third letter isn't express")
+  var rng = random.new(1), fines = 0
+  for _ in 0..200 {
+    var round = Round(special)
+    var order = List<Int>()
+    var scores: List<Int> = [0]
+    var score = 0
+    var is_left = true
+    while order.size < 8 {
+      expect not round.is_finished()
+      chosen = round.waiting()[rng.below(round.waiting().size)]
+      bearing = if rng.below(3) == 0 { rng.below(360) } else { round.advice(chosen).aim }
+      heel = round.heel().stepped(bearing)
+      landing = round.put_down(bearing)
+      score += 1
+      if landing == :splash { continue }
+
+      site = special.letters.find_where(letter => heel.leagues_to(letter.address()) <= 1.5)
+      is_allowed = match site {
+        some(0) => is_left
+        some(5) => not is_left
+        some(7) => order.has(4)
+        else => true
+      }
+
+      if site is some(letter) and is_allowed and not order.has(letter) {
+        if letter == 2 and score > due { score += 3 }
+        order.push(letter)
+        scores.push(score)
+        expect landing == :delivered(letter)
+      } else {
+        expect landing is :stood(_)
+      }
+
+      is_left = not is_left
+      if round.ground() == :marsh and order.size < 8 and rng.below(2) == 0 {
+        back = round.scramble_back()
+        score += back
+        if back % 2 == 1 { is_left = not is_left }
+      }
+
+      expect round.score() == score
+    }
+
+    expect round.is_finished()
+    expect legs(round).map(leg => (leg.village, leg.strides))
+      == List.filled_by(8, i => (special.letters[order[i]].addressee, scores[i + 1] - scores[i]))
+    if round.fine() > 0 { fines += 1 }
+  }
+
+  expect 0 < fines < 200
 }

@@ -4,8 +4,8 @@ import ./geometry { Point, turned }
 import ./terrain { Terrain }
 import ./trail { Foot, Print }
 
-// An express is due by a score.
-pub type Terms = ordinary | boot(Foot) | express(due: Int)
+// An express is due by a score. A reply comes into the bag when the letter that it's to is delivered.
+pub type Terms = ordinary | boot(Foot) | express(due: Int) | awaits_reply | reply(to: Int)
 
 // It has a chart for each boot that may be in the air, which are the same unless it wants one boot.
 pub data Letter {
@@ -32,7 +32,7 @@ pub fn Letter.advice_at(self, planted: Print) -> Advice {
 }
 
 // Whether a courier can be standing at its address with it still in the bag.
-pub fn Letter.can_be_passed_by(self) -> Bool { @terms is :boot(_) }
+pub fn Letter.can_be_passed_by(self) -> Bool { @terms is :boot(_) | :reply(_) }
 
 pub fn Letter.is_verified(self, terrain: Terrain) -> Bool {
   @for_left.address == @for_right.address

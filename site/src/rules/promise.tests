@@ -1,5 +1,5 @@
 // A claim says nothing of a call that panics, so these run the promise on real countries.
-import ./samples { ordinary_bag, parkland, special_bag }
+import ./samples { ordinary_bag, parkland, special_bag, special_parkland }
 
 test "a whole bag is delivered by following the hints, however early or late each press is" {
   number = each(11, 12)
@@ -46,4 +46,14 @@ test "the way from the post office gets the express there on time" {
       panic("the third letter isn't express")
     }
   }
+}
+
+test "scrambling back into the post office doesn't deliver the reply, but the way then does" {
+  var round = Round(special_parkland()), watch = Stopwatch()
+  expect round.put_down(104) == :delivered(4) and round.ground() == :marsh
+  expect round.scramble_back() == 1 and round.heel() == round.bag.country.post_office
+  expect round.is_in_bag(5)
+  error: Lateness = each(-50, 50)
+  follow_the_hints(edit round, edit watch, 5, List.filled(24, error))
+  expect round.delivered_on[5] == 4
 }

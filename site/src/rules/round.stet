@@ -27,15 +27,22 @@ pub type Round {
   claim @delivered_on.size == @bag.letters.size
   // No boot ever stands in water.
   claim every print in @trail.prints { @bag.ground_at(print.heel) != :water }
-  // A letter is delivered only by a heel that suits it, and the first such heel delivers it.
+  // A letter is delivered only by a heel that suits it, and a reply only after what it answers.
   claim every i, letter in @bag.letters {
     if @delivered_on[i] is some(stride) {
-      1 <= stride <= @trail.strides() and letter.suits(@trail.prints[stride])
+      1 <= stride <= @trail.strides()
+        and letter.suits(@trail.prints[stride])
+        and if letter.terms is :reply(to) {
+          @delivered_on[to] is some(earlier) and earlier < stride
+        }
     }
   }
+  // The first such heel delivers any letter that was in the bag from the start.
   claim every i, letter in @bag.letters {
     every stride, print in @trail.prints {
-      if letter.suits(print) { @delivered_on[i] is some(first) and first <= stride }
+      if letter.suits(print) and letter.terms is not :reply(_) {
+        @delivered_on[i] is some(first) and first <= stride
+      }
     }
   }
   // There's a fine just when the express was delivered after it was due.
@@ -90,7 +97,8 @@ pub fn Round.swing(self) -> Swing {
 pub fn Round.is_delivered(self, letter: Int) -> Bool { @delivered_on[letter] is not none }
 
 pub fn Round.is_in_bag(self, letter: Int) -> Bool {
-  0 <= letter < @bag.letters.size and not @is_delivered(letter)
+  if not 0 <= letter < @bag.letters.size or @is_delivered(letter) { return false }
+  if @bag.letters[letter].terms is :reply(to) { @is_delivered(to) } else { true }
 }
 
 // The letters that are in the bag, in order and once each.
@@ -106,6 +114,7 @@ pub fn Round.waiting(self) -> List<Int> {
   waiting
 }
 
+// This counts a reply that has yet to come into the bag.
 pub fn Round.letters_to_go(self) -> Int { @delivered_on.count(stride => stride is none) }
 
 pub fn Round.is_finished(self) -> Bool {

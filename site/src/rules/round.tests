@@ -1,5 +1,5 @@
 import ./geometry { at_leagues, turned }
-import ./samples { disc, park, parkland, special_bag }
+import ./samples { disc, park, parkland, special_bag, special_parkland }
 import ./terrain { Terrain }
 
 const start = Round(parkland())
@@ -102,4 +102,12 @@ test "a splash or a sinking uses up the express's time, and the fine comes once,
   // Stepping out and in again is two plain strides.
   for bearing in [150, 330] { expect round.put_down(bearing) is :stood(_) }
   expect round.is_late(2) and round.score() == wasted + 9
+}
+
+test "the post office takes the reply only once it's in the bag, and it needn't go last" {
+  var round = Round(special_parkland())
+  _ = round.put_down(180)
+  expect round.put_down(0) == :stood(:meadow) and round.waiting() == [0, 1, 2, 3, 4]
+  expect round.put_down(115) == :delivered(4) and round.waiting() == [0, 1, 2, 3, 5]
+  expect round.put_down(295) == :delivered(5) and round.waiting() == [0, 1, 2, 3]
 }

@@ -1,6 +1,6 @@
 import ./country { Country }
 import ./geometry { Point, at_leagues }
-import ./samples { ordinary_bag, parkland, press_at }
+import ./samples { ordinary_bag, parkland, press_at, special_bag }
 import ./stopwatch { Stopwatch }
 
 test "the official round takes the villages in the shorter order" {
@@ -43,6 +43,43 @@ test "par is the least of all the orders that the letters could be taken in" {
   bag = ordinary_bag(each(1, 4, 5, 6))
   least = fewest_strides(bag.country.value, bag.country.post_office, [0, 1, 2, 3, 4, 5, 6])
   expect official_round(bag).score() == least
+}
+
+// The same for a special bag, by the ticket's words. It's none if every order has a fine.
+fn fewest_on_time(bag: Bag, from: Point, score: Int, left: [Int]) -> Int? {
+  if left.is_empty() { return score }
+  totals = left.filter_map(chosen => {
+    if chosen == 7 and left.has(4) { return none }
+    letter = bag.letters[chosen]
+    var heel = from, strides = score, rest = List<Int>()
+    rest.extend(left)
+    while rest.has(chosen) {
+      strides += 1
+      is_left = strides % 2 == 1
+      chart = if is_left { letter.for_left } else { letter.for_right }
+      heel = heel.stepped(chart.advice_at(heel).aim)
+      here = rest.first_where(other => heel.leagues_to(bag.letters[other].address()) <= 1.5)
+        else continue
+      if (here == 0 and not is_left) or (here == 5 and is_left) or (here == 7 and rest.has(4)) {
+        continue
+      }
+
+      if bag.letters[here].terms is :express(due) and strides > due { return none }
+      rest.retain(other => other != here)
+    }
+
+    fewest_on_time(bag, heel, strides, rest)
+  })
+
+  totals.min()
+}
+
+test "the special bag's par is the least of all the orders that have no fine" {
+  bag = special_bag(each(1, 4, 5, 6))
+  official = official_round(bag)
+  expect official.score()
+    == fewest_on_time(bag.value, bag.country.post_office, 0, [0, 1, 2, 3, 4, 5, 6, 7])
+  expect official.is_finished() and official.score() == official.trail.strides()
 }
 
 test "the nearest village is one that still has a letter coming" {

@@ -1,5 +1,5 @@
 // Ground that is simple enough to work out answers on by hand.
-import ./bag { Bag }
+import ./bag { Bag, BagKind }
 import ./country { Country, CountryNumber, Village, generate }
 import ./geometry { at_leagues }
 import ./round { Round }
@@ -23,8 +23,25 @@ pub fn park() -> Terrain {
 // The post office is at (20, 18). Aby is a stride to its west, and Beeham is a stride south of Aby.
 pub fn parkland(terrain: Terrain = park()) -> Frozen<Bag> {
   villages = [village(terrain, "Aby", 13.0, 18.0), village(terrain, "Beeham", 13.0, 25.0)]
+  park_bag(terrain, villages, :ordinary)
+}
+
+// This has enough villages for a reply. Edgeley, which sends it, takes in a corner of the marsh.
+pub fn special_parkland(terrain: Terrain = park()) -> Frozen<Bag> {
+  villages = [
+    village(terrain, "Aby", 13.0, 18.0),
+    village(terrain, "Beeham", 13.0, 25.0),
+    village(terrain, "Seaton", 13.0, 11.0),
+    village(terrain, "Deeford", 27.0, 11.0),
+    village(terrain, "Edgeley", 27.0, 21.1),
+  ]
+
+  park_bag(terrain, villages, :special)
+}
+
+fn park_bag(terrain: Terrain, villages: List<Village>, kind: BagKind) -> Frozen<Bag> {
   country = Country.verified("Parkland", terrain, at_leagues(20.0, 18.0), villages)
-  Frozen.of(Bag(Frozen.of(country else panic("the park's routes weren't verified")), :ordinary))
+  Frozen.of(Bag(Frozen.of(country else panic("the park's routes weren't verified")), kind))
 }
 
 pub fn ordinary_bag(number: CountryNumber) -> Frozen<Bag> {
