@@ -20,7 +20,7 @@ view Page() {
   <main class="light" class.is-over={game.is_reporting} on.keydown={keys.hear(event)}>
     <Heading/>
     if game.is_reporting {
-      <Report key={game.number}/>
+      <Report key="{game.number}{game.bag.kind.suffix}"/>
     } else {
       <Stage/>
       <Dispatch/>
@@ -40,7 +40,8 @@ view Heading() {
         <span class="country">{game.country.name}</span>
         <small class="edition">
           if atlas.is_todays { "Today's country" } else { "No. {game.number}" }
-          if logbook.best(game.number) is some(best) { " · your best is {best}" }
+          if game.bag.kind == :special { " · special bag" }
+          if logbook.best(game.number, game.bag.kind) is some(best) { " · your best is {best}" }
         </small>
       </p>
     </div>

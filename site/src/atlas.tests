@@ -1,5 +1,8 @@
 import test_tabs { css, open_blank_tab, open_tab, wait }
-import ./player { edition, open_country_one, par_bearings, planted_heel, step_at, tally }
+import ./player {
+  edition, open_country_one, open_quietly, open_special_bag, par_bearings, planted_heel, step_at,
+  tally,
+}
 import ./rules/country { generate }
 
 with test_tabs
@@ -93,4 +96,28 @@ test "a record is replaced only by a better round, whichever tab set it" {
   expect edition(tab) == "No. 1 · your best is {best}"
   tab.visit("/?country=2")
   expect edition(tab) == "No. 2 · your best is 5"
+}
+
+test "only bag=special means the special bag" {
+  tab = open_quietly("/?country=1&bag=" + each("other", "", "Special"))
+  expect tally(tab) == ["0", "14", "0/7"]
+    and tab.attribute("Special bag", "aria-pressed") == "false"
+}
+
+test "switching keeps the country, and New country and Today's keep the bag" {
+  set_time_limit(180s)
+  tab = open_special_bag()
+  expect tally(tab)[2] == "0/8" and tab.attribute("Special bag", "aria-pressed") == "true"
+  map = (tab.texts(css(".village")), tab.attribute(css(".land"), "d"))
+  for address in ["/?country=1", "/?country=1&bag=special"] {
+    tab.click("Special bag")
+    expect tab.address() == address
+    expect (tab.texts(css(".village")), tab.attribute(css(".land"), "d")) == map
+  }
+
+  tab.click("New country")
+  expect tab.address().ends_with("&bag=special") and tally(tab)[2] == "0/8"
+  tab.click("Today's")
+  expect tab.address() == "/?country=20270301&bag=special"
+  expect edition(tab) == "Today's country · special bag" and tally(tab)[2] == "0/8"
 }

@@ -3,7 +3,7 @@ import browser
 import ./atlas
 import ./logbook
 import ./rules/bag { Bag }
-import ./rules/country { CountryNumber, generate }
+import ./rules/country { generate }
 import ./rules/diary { Diary }
 import ./rules/geometry { Point }
 import ./rules/round { Landing, Round }
@@ -16,7 +16,7 @@ import ./sound
 pub type News = set_out | picked_up(has_sunk: Bool) | landed(Landing) | sank(strides_back: Int)
 
 pub var number = atlas.number
-pub var round = Round(fill_bag(@number))
+pub var round = Round(Frozen.of(Bag(Frozen.of(generate(@number)), atlas.bag_kind)))
 pub var news = News.set_out
 
 // The letter that the player has chosen. Any other in the bag is delivered just as well.
@@ -60,11 +60,12 @@ tested claim if @hint is not none { @was_hinted }
 tested claim if @target is some(letter) { @waiting.has(letter) } else { @is_finished }
 
 task follow_the_address {
-  restart on atlas.number
+  restart on atlas.number, atlas.bag_kind
 
-  if atlas.number == @number { return arrive(@bag) }
+  if atlas.number == @number and atlas.bag_kind == @bag.kind { return arrive(@bag) }
+  country_there = if atlas.number == @number { @country } else { Frozen.of(generate(atlas.number)) }
   @number = atlas.number
-  arrive(fill_bag(@number))
+  arrive(Frozen.of(Bag(country_there, atlas.bag_kind)))
 }
 
 // Back and Forward may thaw this page just as it was left, without loading it again.
@@ -109,7 +110,7 @@ pub fn put_down() {
   }
 
   keep()
-  if @is_finished and not @was_hinted { logbook.record(@number, @round.score()) }
+  if @is_finished and not @was_hinted { logbook.record(@number, @bag.kind, @round.score()) }
   sound.play_landing(landing, @round.trail.planted().foot, @delivered)
 }
 
@@ -117,24 +118,24 @@ pub fn pause() { @is_paused = true }
 pub fn resume() { @is_paused = false }
 
 pub fn start_again() {
-  shelf.throw_away(@number)
+  shelf.throw_away(@number, @bag.kind)
   set_out(@bag)
 }
 
 // Every change to the round is kept at once, since a tab can go without warning. Nothing else is,
 // or a tab that was only looked at would overwrite another's round.
 fn keep() {
-  shelf.keep(@number, Diary { moves: @round.moves, target: @target, was_hinted: @was_hinted })
+  shelf.keep(@number, @bag.kind, Diary {
+    moves: @round.moves,
+    target: @target,
+    was_hinted: @was_hinted,
+  })
 }
 
-fn fill_bag(number: CountryNumber) -> Frozen<Bag> {
-  Frozen.of(Bag(Frozen.of(generate(number)), :ordinary))
-}
-
-// Picks up the round that was kept for this country, or else starts one.
+// Picks up the round that was kept for this bag, or else starts one.
 fn arrive(bag: Frozen<Bag>) {
   set_out(bag)
-  diary = shelf.find(@number) else return
+  diary = shelf.find(@number, bag.kind) else return
   @round = diary.pick_up(bag) else return
   @news = :picked_up(@round.moves.size > diary.moves.size)
   @target = diary.target

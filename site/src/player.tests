@@ -3,12 +3,16 @@ import test_tabs { BrowserTab, css, open_blank_tab, wait }
 import ./drawing/paper { Spot }
 
 // The sound is off, since it would need Chromium.
-pub fn open_country(number: Int) -> BrowserTab {
+pub fn open_quietly(address: Str) -> BrowserTab {
   tab = open_blank_tab()
   tab.store(:local, "seven-leagues.settings", `{"has_sound":false}`)
-  tab.visit("/?country={number}")
+  tab.visit(address)
   tab
 }
+
+pub fn open_country(number: Int) -> BrowserTab { open_quietly("/?country={number}") }
+
+pub fn open_special_bag() -> BrowserTab { open_quietly("/?country=1&bag=special") }
 
 // The post office here is on a hilltop. A stride from it, there's meadow at 40 degrees, a lake at
 // 140, a marsh at 265 and more hill at 340.
@@ -97,6 +101,15 @@ pub fn play_to_the_report(tab: BrowserTab) {
 
 // A round of country 1 in 12 strides, whose legs are 2, 2, 2, 1, 1, 2 and 2.
 pub const short_bearings: List<Int> = [246, 312, 42, 252, 60, 330, 66, 102, 180, 216, 30, 54]
+
+// A round of country 1's special bag in 15 strides, which delivers the express just when it's due.
+pub const special_bearings: List<Int> = [
+  276, 300, 54, 330, 60, 102, 78, 204, 192, 234, 234, 318, 84, 42, 210,
+]
+
+pub fn play(tab: BrowserTab, bearings: [Int]) {
+  for bearing in bearings { step_at(tab, bearing) }
+}
 
 // The Strides column of the report.
 pub fn legs_reported(tab: BrowserTab) -> Text {

@@ -12,6 +12,8 @@ import ./rules/itinerary
 live score = game.round.score()
 live standing = itinerary.against_par(@score, game.par)
 
+live title = "{game.country.name}{if game.bag.kind == :special { " (special bag)" } else { "" }}"
+
 live caption =
   "{@score} strides, {@standing}{if game.was_hinted { ", with the way shown" } else { "" }}"
 
@@ -22,6 +24,7 @@ pub view Report() {
     <Zoomable label="The map of your journey" fills={true} wheel_zooms={true}>
       <Keepsake
         round={game.round}
+        title={@title}
         caption={@caption}
         comparison={if @is_comparing { game.official_round.trail.prints } else { [] }}
       />
@@ -33,6 +36,9 @@ pub view Report() {
     </label>
     <button on.click={save_map()}><Icon name={icons.download}/>"Save the map"</button>
     <button on.click={await copy_challenge()}><Icon name={icons.link}/>"Copy a challenge"</button>
+    if game.bag.kind == :ordinary {
+      <button on.click={atlas.switch_bag()}><Icon name={icons.mails}/>"Try the special bag"</button>
+    }
     <button class="primary" on.click={atlas.go_somewhere_new()}>"Another country"</button>
   </div>
   <Summary/>
@@ -76,11 +82,17 @@ view Summary() {
 fn save_map() {
   map = document.query_selector("#keepsake") else return
   markup = XMLSerializer().serialize_to_string(map)
-  Files.download(Files.from_bytes("seven-leagues-{game.number}.svg", "image/svg+xml", markup))
+  Files.download(
+    Files.from_bytes(
+      "seven-leagues-{game.number}{game.bag.kind.suffix}.svg",
+      "image/svg+xml",
+      markup,
+    )
+  )
 }
 
 fn copy_challenge() {
-  challenge = "Exactly Seven Leagues: {game.country.name} in {@caption}. {atlas.link()}"
+  challenge = "Exactly Seven Leagues: {@title} in {@caption}. {atlas.link()}"
   if await Clipboard.write(challenge) {
     toasts.show("Copied, with a link to this country.", kind: :success)
   } else {

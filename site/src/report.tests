@@ -1,8 +1,8 @@
-import test_tabs { css, wait }
+import test_tabs { css, open_tab, wait }
 import ./drawing/paper
 import ./player {
-  headline, legs_reported, open_country_one, par_bearings, planted_heel, play_to_the_report,
-  short_bearings, spot_of, step_at, tally,
+  edition, headline, play, special_bearings, legs_reported, open_country_one, par_bearings,
+  planted_heel, play_to_the_report, short_bearings, spot_of, step_at, tally,
 }
 
 with test_tabs
@@ -138,4 +138,40 @@ test "at any size, the table of legs fits its width" {
     tab.resize(width, height)
     expect not tab.overflows_horizontally(css(".summary, .summary *"))
   }
+}
+
+// The sound is left on, since the eighth delivery has a bell of its own.
+test "a special round has eight legs and a best of its own, and is shared as special" {
+  set_time_limit(180s)
+  tab = open_tab("/?country=1&bag=special")
+  play(tab, special_bearings)
+  wait(2s)
+  expect tab.texts(css(".summary td")).chunks(3).map(row => row[0]) == [
+    "Less Puddlethorpe", "Queen's Bramblestow", "King's Bramblestow", "Great Kettleford",
+    "Little Kettleford", "Post Office", "Much Puddlethorpe", "Short Ganderby",
+  ]
+  expect legs_reported(tab) == "2, 2, 1, 1, 2, 2, 2, 3" and tally(tab) == ["15", "18", "8/8"]
+  expect edition(tab) == "No. 1 · special bag · your best is 15"
+  expect tab.texts(css(".caption"))
+    == ["The Barony of Hither (special bag), 15 strides, 3 under par"]
+  expect not tab.is_visible("Try the special bag")
+
+  tab.click("Copy a challenge")
+  challenge = tab.copied() else ""
+  expect challenge.contains("Hither (special bag) in 15 strides")
+    and challenge.ends_with("/?country=1&bag=special")
+  tab.click("Save the map")
+  expect tab.downloads().map(file => file.name) == ["seven-leagues-1-special.svg"]
+
+  tab.click("Special bag")
+  expect edition(tab) == "No. 1" and tally(tab) == ["0", "14", "0/7"]
+}
+
+test "an ordinary round's report offers the special bag" {
+  set_time_limit(120s)
+  tab = open_country_one()
+  play(tab, short_bearings)
+  wait(2s)
+  tab.click("Try the special bag")
+  expect tab.address() == "/?country=1&bag=special" and tally(tab) == ["0", "18", "0/8"]
 }

@@ -1,16 +1,12 @@
 import test_tabs { BrowserTab, css, open_tab, wait }
 import ./player {
-  drawn_bearing, edition, headline, legs_reported, open_country_one, planted_heel, short_bearings,
-  step_at, tally,
+  drawn_bearing, edition, headline, legs_reported, open_country_one, open_special_bag, planted_heel,
+  play, short_bearings, special_bearings, step_at, tally,
 }
 
 with test_tabs
 
 const picked_up = "Your round has been picked up again."
-
-fn play(tab: BrowserTab, bearings: [Int]) {
-  for bearing in bearings { step_at(tab, bearing) }
-}
 
 // Where each element is drawn. A class of the style sheet's picks them out.
 fn places(tab: BrowserTab, class: Str) -> List<Text?> {
@@ -225,4 +221,53 @@ test "a round that can't be stored still survives New country and Back, until it
     expect tally(tab)[0] == strides
     tab.click("Start again")
   }
+}
+
+test "each bag keeps its own round, and switching counts as leaving" {
+  set_time_limit(180s)
+  tab = open_country_one()
+  step_at(tab, 246)
+  tab.click("Special bag")
+  expect tally(tab)[0] == "0"
+  step_at(tab, 265)
+  tab.click("Special bag")
+  expect tally(tab) == ["1", "14", "0/7"]
+  tab.click("Special bag")
+  expect tally(tab)[0] == "2"
+
+  play(tab, special_bearings)
+  wait(2s)
+  expect tally(tab)[0] == "20" and legs_reported(tab) == "4, 5, 1, 1, 2, 2, 2, 3"
+  expect tab.has_text(css(".summary > p"), "walked 119 leagues")
+}
+
+test "what was stored before is the ordinary bag's, and nothing done to the special one touches it" {
+  set_time_limit(180s)
+  tab = open_special_bag()
+  kept = `{"moves":[{"press":246}],"target":0,"was_hinted":false}`
+  tab.store(:local, country_ones_key, kept)
+  tab.store(:local, "seven-leagues.logbook", `{"best":{"1":13}}`)
+  tab.reload()
+  expect tally(tab)[0] == "0" and edition(tab) == "No. 1 · special bag"
+  tab.press("h")
+  tab.click("Start again")
+  tab.press("h")
+  tab.click("Special bag")
+  expect tally(tab)[0] == "1" and edition(tab) == "No. 1 · your best is 13"
+  expect tab.count(css(".hint")) == 0 and tab.stored(:local, country_ones_key) == kept
+
+  play(tab, short_bearings[1..])
+  expect edition(tab) == "No. 1 · your best is 12"
+}
+
+test "with storage full, each bag's round still lasts as long as the page does" {
+  set_time_limit(120s)
+  tab = open_country_one()
+  tab.set_storage_full(true)
+  step_at(tab, 246)
+  tab.click("Special bag")
+  expect tally(tab)[0] == "0"
+  tab.click("Start again")
+  tab.back()
+  expect tally(tab) == ["1", "14", "0/7"]
 }

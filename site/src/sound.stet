@@ -27,7 +27,7 @@ fn glide(from: F64, to: F64, length: F64, delay: F64 = 0.0, loudness: F64 = 0.2)
 }
 
 // Each delivery rings one step higher up a pentatonic scale, so a whole round is a rising tune.
-const bells = [392.0, 440.0, 523.3, 587.3, 659.3, 784.0, 880.0, 1046.5]
+const bells = [392.0, 440.0, 523.3, 587.3, 659.3, 784.0, 880.0, 1046.5, 1174.7]
 
 pub fn play_landing(landing: Landing, foot: Foot, delivered: Int) {
   match landing {

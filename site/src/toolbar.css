@@ -16,6 +16,10 @@ button {
   font-size: 0.92rem;
 }
 
+button:first-child {
+  grid-column: span 2;
+}
+
 button:hover:enabled {
   background: #fffdf5;
 }
@@ -31,7 +35,7 @@ button[aria-pressed="true"]:enabled {
     grid-auto-columns: 1fr;
     grid-auto-flow: column;
     grid-template-columns: none;
-    gap: 0.2rem;
+    gap: 0;
     padding-block: 0;
   }
 
@@ -41,11 +45,15 @@ button[aria-pressed="true"]:enabled {
     justify-content: start;
     height: auto;
     min-height: 2.8rem;
-    padding: 0.2rem 0.3rem 0;
+    padding: 0.2rem 0.15rem 0;
     border: 0;
     box-shadow: none;
     font-size: 0.68rem;
     line-height: 1;
     white-space: normal;
+  }
+
+  button:first-child {
+    grid-column: auto;
   }
 }

@@ -7,6 +7,12 @@ import ./settings
 pub view Toolbar() {
   <div class="toolbar">
     <Tool
+      icon={icons.mails}
+      label="Special bag"
+      aria-pressed={game.bag.kind == :special}
+      on.click={atlas.switch_bag()}
+    />
+    <Tool
       icon={icons.compass}
       label="Show the way"
       aria-pressed={game.is_hinting}

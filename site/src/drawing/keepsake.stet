@@ -14,7 +14,7 @@ const full_width = paper.width + 2.0 * margin
 const full_height = paper.height + margin + caption_height
 
 // `comparison` is another route to draw beneath the player's own, and may be empty.
-pub view Keepsake(round: Round, caption: Str, comparison: List<Print>) {
+pub view Keepsake(round: Round, title: Str, caption: Str, comparison: List<Print>) {
   <svg
     id="keepsake"
     viewBox="{-margin} {-margin} {full_width} {full_height}"
@@ -60,7 +60,7 @@ pub view Keepsake(round: Round, caption: Str, comparison: List<Print>) {
       font-size="22"
       fill={inks.ink}
     >
-      <tspan font-weight="700">{round.bag.country.name}</tspan>
+      <tspan font-weight="700">{title}</tspan>
       <tspan font-style="italic">", {caption}"</tspan>
     </text>
   </svg>

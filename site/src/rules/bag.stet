@@ -7,7 +7,12 @@ import ./survey { survey_one_boot, survey_return }
 import ./terrain { Ground }
 import ./trail { Foot }
 
-pub type BagKind = ordinary | special
+// The suffix follows the country's number in the name of anything that's saved. The ordinary bag
+// has none, so it has whatever was saved before there was another.
+pub table BagKind | suffix: Str {
+  ordinary        | ""
+  special         | "-special"
+}
 
 pub type Bag {
   pub readonly country: Frozen<Country>,

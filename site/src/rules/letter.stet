@@ -1,10 +1,13 @@
 // One letter: where it's going, on what terms, and the charts that lead to its delivery.
-import ./chart { Advice, Chart, is_in_village, slack, the_stride_gets_nearer, there_is_a_stride_to_take }
+import ./chart {
+  Advice, Chart, is_in_village, slack, the_stride_gets_nearer, there_is_a_stride_to_take,
+}
 import ./geometry { Point, turned }
 import ./terrain { Terrain }
 import ./trail { Foot, Print }
 
-// An express is due by a score. A reply comes into the bag when the letter that it's to is delivered.
+// An express is due by a score. A reply comes into the bag when the letter that it's to is
+// delivered.
 pub type Terms = ordinary | boot(Foot) | express(due: Int) | awaits_reply | reply(to: Int)
 
 // It has a chart for each boot that may be in the air, which are the same unless it wants one boot.
@@ -22,13 +25,19 @@ fn Letter.allows(self, foot: Foot) -> Bool { @terms != :boot(foot.other()) }
 
 // Whether a heel that came down like this could deliver it.
 pub fn Letter.suits(self, print: Print) -> Bool {
-  claim result == (is_in_village(print.heel, @address()) and if @terms is :boot(wanted) { print.foot == wanted })
+  claim result
+    == (is_in_village(print.heel, @address())
+      and if @terms is :boot(wanted) { print.foot == wanted })
 
   is_in_village(print.heel, @address()) and @allows(print.foot)
 }
 
 pub fn Letter.advice_at(self, planted: Print) -> Advice {
-  if planted.foot == :right { @for_left.advice_at(planted.heel) } else { @for_right.advice_at(planted.heel) }
+  if planted.foot == :right {
+    @for_left.advice_at(planted.heel)
+  } else {
+    @for_right.advice_at(planted.heel)
+  }
 }
 
 // Whether a courier can be standing at its address with it still in the bag.
@@ -38,10 +47,16 @@ pub fn Letter.is_verified(self, terrain: Terrain) -> Bool {
   @for_left.address == @for_right.address
     and @for_left.leads_on(terrain, @for_right.value, @allows(:left))
     and @for_right.leads_on(terrain, @for_left.value, @allows(:right))
-    and (not @can_be_passed_by() or (@for_left.starts_anywhere(terrain) and @for_right.starts_anywhere(terrain)))
+    and (not @can_be_passed_by()
+      or (@for_left.starts_anywhere(terrain) and @for_right.starts_anywhere(terrain)))
 }
 
-pub proof fn a_charted_stride_is_progress(letter: Letter, terrain: Terrain, planted: Print, error: Int) {
+pub proof fn a_charted_stride_is_progress(
+  letter: Letter,
+  terrain: Terrain,
+  planted: Print,
+  error: Int,
+) {
   require letter.is_verified(terrain), terrain.ground_at(planted.heel) != :water
   require letter.can_be_passed_by() or not letter.suits(planted), -slack <= error <= slack
 

@@ -44,10 +44,10 @@ pub fn survey_one_boot(terrain: Terrain, address: Point) -> (Chart, Chart)? {
 
 // An ordinary chart that needed more than 12 strides from somewhere would be no fun to follow, so
 // another country is made. The others have to take the country as it is.
-table Errand | charts: Int | can_start_inside: Bool | most_strides: u8 {
-  village      | 1 | false | 12
-  return_visit | 1 | true  | 255
-  one_boot     | 2 | true  | 255
+table Errand   | charts: Int | can_start_inside: Bool | most_strides: u8 {
+  village      | 1           | false                  | 12
+  return_visit | 1           | true                   | 255
+  one_boot     | 2           | true                   | 255
 }
 
 // A chart that's being drawn up. Its footholds are the cells that its next strides may land in.
