@@ -11,6 +11,7 @@
   --blue: #23508c;
   --gold: #f5b014;
   --green: #2f7046;
+  --plum: #6d2466;
   --faded-ink: #6e5f4e;
   --rule: #d5c7a3;
   --font-sans: "Iowan Old Style", "Palatino Linotype", Palatino, Georgia, "Liberation Serif", serif;

@@ -83,6 +83,12 @@ li {
   grid-column: span 2;
 }
 
+.letter strong {
+  grid-column: 2 / -1;
+  color: var(--plum);
+  font-size: 0.82rem;
+}
+
 .letter[aria-pressed="true"] {
   border: 1px dashed var(--red);
   box-shadow: inset 4px 0 var(--red), 0 2px 5px #3b2f2526;
@@ -96,6 +102,10 @@ li {
 }
 
 .letter[aria-disabled="true"] :global(svg) {
+  color: inherit;
+}
+
+.letter.delivered :global(svg) {
   color: var(--green);
 }
 
@@ -134,6 +144,7 @@ li {
   }
 
   .letter {
+    height: 100%;
     white-space: nowrap;
   }
 }

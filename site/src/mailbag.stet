@@ -1,5 +1,6 @@
 // The score, and the letters that are to be delivered.
 import icons { Icon }
+import ./drawing/terms
 import ./game
 
 pub view Tally() {
@@ -28,20 +29,33 @@ pub view Mailbag() {
 view Letter(place: Int) {
   live letter = game.bag.letters[place]
   live is_delivered = game.round.is_delivered(place)
+  live is_in_bag = game.round.is_in_bag(place)
   live leagues = game.round.heel().leagues_to(@letter.address())
 
   // This isn't made `disabled`, because a disabled button that has the focus can swallow Space.
   <button
     class="plain letter"
     aria-pressed={game.target == place}
-    aria-disabled={@is_delivered}
+    class.delivered={@is_delivered}
+    aria-disabled={not @is_in_bag}
     on.click={game.choose(place)}
   >
-    <Icon name={if @is_delivered { icons.check } else { icons.mail }}/>
+    <Icon
+      name={
+        if @is_delivered { icons.check } else if @is_in_bag { icons.mail } else { icons.hourglass }
+      }
+    />
     <b>{@letter.addressee}</b>
     <span class="whereabouts">
-      if @is_delivered { "delivered" } else { "{@leagues.to_fixed(1)} leagues" }
+      if @is_delivered {
+        "delivered"
+      } else if @is_in_bag {
+        "{@leagues.to_fixed(1)} leagues"
+      } else {
+        "not written yet"
+      }
     </span>
     <i>{@letter.contents}</i>
+    if terms.describe(game.round, place) is some(words) { <strong>{words}</strong> }
   </button>
 }

@@ -1,6 +1,7 @@
 import test_tabs { BrowserTab, css, wait }
 import ./player {
-  open_country, open_country_one, planted_heel, leagues_between, spot_of, step_at, tally,
+  open_country_one, open_quietly, open_special_bag, play, special_bearings, terms_shown,
+  planted_heel, leagues_between, spot_of, step_at, tally,
 }
 
 with test_tabs
@@ -81,7 +82,7 @@ test "the bag doesn't scroll sideways in a window of 800 by 390" {
 // Country 24 has Queen's Thistlethorpe, and no name is longer.
 test "at any size, a letter's words fit it, and only a row of letters scrolls sideways" {
   set_time_limit(120s)
-  tab = open_country(each(1, 24))
+  tab = open_quietly(each("/?country=1", "/?country=24", "/?country=24&bag=special"))
   var too_wide = List<Text>()
   for width in [320, 568, 800, 832, 833, 1280] {
     for height in [320, 390, 480, 481, 900] {
@@ -96,4 +97,79 @@ test "at any size, a letter's words fit it, and only a row of letters scrolls si
   }
 
   expect too_wide.join(", ") == ""
+}
+
+test "the special bag shows its terms, and an early visit to the post office delivers nothing" {
+  set_time_limit(120s)
+  tab = open_special_bag()
+  expect tally(tab) == ["0", "18", "0/8"]
+  expect terms_shown(tab) == [
+    "Left boot only",
+    "Express, due by 4 (4 strides left)",
+    "Awaits a reply",
+    "Right boot only",
+    "Takes the reply, later",
+  ]
+  names = tab.texts(css(".letter:has(strong) b"))
+  expect names == [
+    "Short Ganderby",
+    "Queen's Bramblestow",
+    "Little Kettleford",
+    "Much Puddlethorpe",
+    "Post Office",
+  ]
+  for i, name in names {
+    expect spot_of(tab, css(":nth-child({i + 1} of .terms)"))
+      == spot_of(tab, css(".village, .post-office", text: name))
+  }
+
+  home = planted_heel(tab)
+  play(tab, [40, 220])
+  expect leagues_between(planted_heel(tab), home) < 0.5 and tally(tab) == ["2", "18", "0/8"]
+  for left in ["2 strides left", "1 stride left", "late"] {
+    expect terms_shown(tab)[1] == "Express, due by 4 ({left})"
+    step_at(tab, 140)
+  }
+
+  tab.click("Special bag")
+  expect terms_shown(tab).is_empty()
+}
+
+test "the reply can be chosen only once the letter that awaits it is delivered" {
+  set_time_limit(120s)
+  tab = open_special_bag()
+  play(tab, special_bearings[..8])
+  tab.reload()
+  expect tally(tab) == ["8", "18", "5/8"] and tab.count(css(".post-office .envelope")) == 1
+  expect terms_shown(tab)[1] == "Express, due by 4 (on time)"
+    and terms_shown(tab)[4] == "Takes the reply"
+  tab.click(css(".letter b", text: "Post Office"))
+  tab.reload()
+  expect tab.texts(css(".letter[aria-pressed=true] b")) == ["Post Office"]
+  expect spot_of(tab, css(".stepping-ring")) == spot_of(tab, css(".post-office"))
+
+  tab.click("Start again")
+  expect tab.texts(css(".letter[aria-disabled=true] b")) == ["Post Office"]
+  expect tab.count(css(".post-office .envelope")) == 0
+  tab.focus(css(".letter[aria-disabled=true]"))
+  tab.press("enter")
+  expect chosen(tab) == "Short Ganderby"
+  tab.press("left")
+  expect chosen(tab) == "Less Puddlethorpe"
+}
+
+test "a phone shows the terms too" {
+  set_time_limit(120s)
+  tab = open_special_bag()
+  for (width, height) in [(360, 640), (780, 360)] {
+    tab.resize(width, height)
+    boxes = tab.bounding_boxes(css(".letter strong, .terms"))
+    expect boxes.size == 10 and boxes.all(box => box.width > 40.0)
+  }
+}
+
+test "a country with no verified way to its post office has no reply" {
+  set_time_limit(120s)
+  tab = open_quietly("/?country=1407&bag=special")
+  expect tally(tab)[2] == "0/7" and terms_shown(tab).size == 3
 }

@@ -111,6 +111,13 @@ pub fn play(tab: BrowserTab, bearings: [Int]) {
   for bearing in bearings { step_at(tab, bearing) }
 }
 
+// The letters' terms, which have to be the same in the bag as on the map.
+pub fn terms_shown(tab: BrowserTab) -> List<Text> {
+  listed = tab.texts(css(".letter strong"))
+  expect tab.texts(css(".terms")) == listed
+  listed
+}
+
 // The Strides column of the report.
 pub fn legs_reported(tab: BrowserTab) -> Text {
   tab.texts(css(".summary td")).chunks(3).map(row => row[2]).join(", ")

@@ -65,6 +65,9 @@ view Summary() {
       if not game.round.splashes.is_empty() {
         " Your strides include {game.round.splashes.size.with_noun("splash", "splashes")}."
       }
+      if game.round.fine() > 0 {
+        " The express was late, so your score includes a fine of {game.round.fine()}."
+      }
     </p>
     if game.news is :picked_up(_) { <small>"Your round has been picked up again."</small> }
     <data_table.Table table={@table} label="The legs of your journey" cards={false}>

@@ -1,8 +1,8 @@
 import test_tabs { css, open_tab, wait }
 import ./drawing/paper
 import ./player {
-  edition, headline, play, special_bearings, legs_reported, open_country_one, par_bearings,
-  planted_heel, play_to_the_report, short_bearings, spot_of, step_at, tally,
+  edition, headline, play, special_bearings, open_special_bag, legs_reported, open_country_one,
+  par_bearings, planted_heel, play_to_the_report, short_bearings, spot_of, step_at, tally,
 }
 
 with test_tabs
@@ -154,6 +154,7 @@ test "a special round has eight legs and a best of its own, and is shared as spe
   expect edition(tab) == "No. 1 · special bag · your best is 15"
   expect tab.texts(css(".caption"))
     == ["The Barony of Hither (special bag), 15 strides, 3 under par"]
+  expect not tab.has_text(css(".summary"), "fine") and tab.has_text(css("#keepsake"), "(on time)")
   expect not tab.is_visible("Try the special bag")
 
   tab.click("Copy a challenge")
@@ -174,4 +175,29 @@ test "an ordinary round's report offers the special bag" {
   wait(2s)
   tab.click("Try the special bag")
   expect tab.address() == "/?country=1&bag=special" and tally(tab) == ["0", "18", "0/8"]
+}
+
+test "a late express is fined in its leg, and the report and its map say so, after a reload too" {
+  set_time_limit(180s)
+  tab = open_special_bag()
+  play(tab, [140] + special_bearings[..3])
+  expect tally(tab)[0] == "4"
+  step_at(tab, special_bearings[3])
+  expect tally(tab)[0] == "8"
+  play(tab, special_bearings[4..])
+  wait(2s)
+  for _ in 0..2 {
+    expect tally(tab)[0] == "19" and legs_reported(tab) == "3, 5, 1, 1, 2, 2, 2, 3"
+    expect tab.texts(css(".summary > p")) == [
+      "You finished 1 over par, and walked 105 leagues where a crow would have flown 80. Your strides include 1 splash. The express was late, so your score includes a fine of 3.",
+    ]
+    expect tab.texts(css("#keepsake .terms")) == [
+      "Left boot only",
+      "Express, due by 4 (late, fine of 3)",
+      "Awaits a reply",
+      "Right boot only",
+      "Takes the reply",
+    ]
+    tab.reload()
+  }
 }

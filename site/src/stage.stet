@@ -32,7 +32,7 @@ pub view Stage() {
         if game.target is some(letter) {
           <SteppingRing address={game.bag.letters[letter].address()}/>
         }
-        <Places country={game.country} waiting={game.waiting}/>
+        <Places round={game.round}/>
         <Footprints prints={game.round.trail.prints}/>
       </svg>
       <svg class="moving" viewBox="0 0 {paper.width} {paper.height}" aria-hidden="true">

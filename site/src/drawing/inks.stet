@@ -16,6 +16,7 @@ pub const red: Literal = "#b5342a"
 pub const blue: Literal = "#23508c"
 pub const gold: Literal = "#f5b014"
 pub const green: Literal = "#2f7046"
+pub const plum: Literal = "#6d2466"
 pub const skin: Literal = "#f0c9a0"
 
 pub const lettering: Literal =

@@ -40,7 +40,7 @@ pub view Keepsake(round: Round, title: Str, caption: Str, comparison: List<Print
         />
       }
       <Zigzag prints={round.trail.prints}>
-        <Places country={round.bag.country} waiting={[]}/>
+        <Places round={round}/>
       </Zigzag>
     </svg>
     <g fill="none" stroke={inks.ink}>

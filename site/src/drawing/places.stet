@@ -1,23 +1,40 @@
-// The villages and the post office.
+// The villages and the post office, and the terms of their letters.
 import ../rules/chart { village_radius }
 import ../rules/country { Country }
 import ../rules/geometry { Point }
+import ../rules/round { Round }
 import ./inks
 import ./paper
+import ./terms
 
 const radius = paper.length(village_radius).round_to(1)
 
-// `waiting` has the villages whose letters are still in the bag.
-pub view Places(country: Frozen<Country>, waiting: List<Int>) {
+pub view Places(round: Round) {
+  live country = round.bag.country
+  live reply = round.bag.letters.find_where(letter => letter.terms is :reply(_))
+
   <g stroke={inks.ink} stroke-linejoin="round" font-family={inks.lettering} text-anchor="middle">
-    <g class="post-office" transform={paper.spot(country.post_office).translation()}>
-      <PostOffice/>
-      <Label text="Post Office" y={label_height(country.value, country.post_office)}/>
+    <g class="post-office" transform={paper.spot(@country.post_office).translation()}>
+      if @reply is some(place) and (round.is_in_bag(place) or round.is_delivered(place)) {
+        <Address is_waiting={round.is_in_bag(place)}><PostOffice/></Address>
+      } else {
+        <PostOffice/>
+      }
+      <Label text="Post Office" y={label_height(@country.value, @country.post_office)}/>
     </g>
-    for i, village in country.villages key i {
+    for i, village in @country.villages key i {
       <g class="village" transform={paper.spot(village.address()).translation()}>
-        <Village is_waiting={waiting.has(i)}/>
-        <Label text={village.name} y={label_height(country.value, village.address())}/>
+        <Address is_waiting={round.is_in_bag(i)}>
+          <Cottages is_waiting={round.is_in_bag(i)}/>
+        </Address>
+        <Label text={village.name} y={label_height(@country.value, village.address())}/>
+      </g>
+    }
+    for i, letter in round.bag.letters key i {
+      words = terms.describe(round, i) else continue
+      name_height = label_height(@country.value, letter.address())
+      <g class="terms" transform={paper.spot(letter.address()).translation()} font-style="italic">
+        <Label text={words} y={name_height + 15.0.copysign(name_height)} color={inks.plum}/>
       </g>
     }
   </g>
@@ -30,12 +47,12 @@ fn label_height(country: Country, site: Point) -> F64 {
   if neighbor.y > site.y { -radius - 6.0 } else { radius + 15.0 }
 }
 
-view Label(text: Str, y: F64) {
+view Label(text: Str, y: F64, color: Literal = inks.ink) {
   <text
     y={y}
     font-size="14"
     font-weight="600"
-    fill={inks.ink}
+    fill={color}
     stroke={inks.paper}
     stroke-width="3.5"
     stroke-opacity="0.85"
@@ -45,20 +62,21 @@ view Label(text: Str, y: F64) {
   </text>
 }
 
-view Village(is_waiting: Bool) {
-  live color = if is_waiting { inks.red } else { inks.green }
+fn state_color(is_waiting: Bool) -> Literal {
+  if is_waiting { inks.red } else { inks.green }
+}
 
+// The circle that a heel has to land in, round the buildings.
+view Address(is_waiting: Bool, children: view()) {
   <circle
     r={radius}
     fill={inks.paper}
     fill-opacity={if is_waiting { 0.6 } else { 0.25 }}
-    stroke={@color}
+    stroke={state_color(is_waiting)}
     stroke-width={if is_waiting { 2.5 } else { 1.0 }}
   />
   <g opacity={if is_waiting { 1.0 } else { 0.6 }}>
-    <path d="M-3 6v-15h7v15zM-19 12v-8h13v8zM5 14v-8h14v8z" fill={inks.paper}/>
-    <path d="M-4.5-9l5-12l5 12zM-21 4l4-7h9l4 7zM3 6l4-7h10l4 7z" fill={@color}/>
-    <path d="M-13 12v-4M12 14v-4M.5-5v3" stroke-width="2"/>
+    children()
   </g>
   <g transform="translate(23 -19)">
     if is_waiting {
@@ -74,6 +92,12 @@ view Village(is_waiting: Bool) {
       </g>
     }
   </g>
+}
+
+view Cottages(is_waiting: Bool) {
+  <path d="M-3 6v-15h7v15zM-19 12v-8h13v8zM5 14v-8h14v8z" fill={inks.paper}/>
+  <path d="M-4.5-9l5-12l5 12zM-21 4l4-7h9l4 7zM3 6l4-7h10l4 7z" fill={state_color(is_waiting)}/>
+  <path d="M-13 12v-4M12 14v-4M.5-5v3" stroke-width="2"/>
 }
 
 view PostOffice() {
