@@ -1,14 +1,21 @@
 // The line under the map that says what has just happened, and the button that takes a stride.
 import ./game { News }
+import ./rules/letter { Terms }
 import ./rules/round { Round }
 
-const welcome: (Text, Text) = (
-  "Seven letters to deliver, seven leagues at a stride.",
-  "Press Space or tap the map to put the boot down. Land on the dashed red ring, and its village is one stride away.",
-)
+// Together, these are the longest message.
+const opening = "Seven letters to deliver, seven leagues at a stride."
+const how_to_press = "Press Space or tap the map to put the boot down."
+const any_boot = "Land on the dashed red ring, and its village is one stride away."
 
 pub view Dispatch() {
-  live (headline, detail) = wording(game.news, game.round)
+  live terms = if game.target is some(letter) {
+    game.bag.letters[letter].terms
+  } else {
+    Terms.ordinary
+  }
+
+  live (headline, detail) = wording(game.news, game.round, @terms)
   live is_setback = game.news is :landed(:splash) | :sank(_)
   live advice = if game.hint is some(hint) {
     "Press in the green wedge. This way takes about {hint.prints.size.with_noun("stride", "strides")}."
@@ -25,7 +32,7 @@ pub view Dispatch() {
         </span>
       </p>
       // The longest message is always here, unseen, so the map doesn't jump when the words change.
-      <p class="longest"><b>{welcome.0}</b>" {welcome.1}"</p>
+      <p class="longest"><b>{opening}</b>" {how_to_press} {any_boot}"</p>
     </div>
     // A click comes only as the button is let go, which is too late. So a pointer is heard as it
     // goes down, and a click counts only if it came from a key or from assistive software.
@@ -43,36 +50,78 @@ pub view Dispatch() {
   </div>
 }
 
-fn wording(news: News, round: Round) -> (Text, Text) {
+// `chosen` has the terms of the letter that the dashed ring is for.
+fn wording(news: News, round: Round, chosen: Terms) -> (Text, Text) {
+  to_go = "{round.letters_to_go().with_noun("letter", "letters")} to go."
+  refusal = wanted_boot(round)
   match news {
-    :set_out => welcome
+    :set_out => (
+      if round.bag.letters.size == 8 { opening.replace("Seven", "Eight") } else { opening },
+      "{how_to_press} {ring_advice(chosen) else any_boot}",
+    )
     :picked_up(has_sunk) => (
       "Your round has been picked up again.",
       if has_sunk {
         "You left it in a marsh, so you scrambled back to firm ground. Those strides count."
+      } else if refusal is some(words) {
+        "{words} {to_go}"
       } else {
-        "{round.letters_to_go().with_noun("letter", "letters")} to go."
+        to_go
       },
     )
     :landed(:splash) => (
       "Splash!",
       "The boots won't stand in water. That cost a stride, and the same boot swings on.",
     )
-    :landed(:stood(:marsh)) => ("Marsh!", "Step again before the boot sinks.")
-    :landed(:stood(:hilltop)) => ("A hilltop.", "The swing is half as fast up here, so aim well.")
+    :landed(:stood(:marsh)) => (
+      if refusal is some(words) { "Marsh! {words}" } else { "Marsh!" },
+      "Step again before the boot sinks.",
+    )
+    :landed(:stood(:hilltop)) =>
+      (refusal else "A hilltop.", "The swing is half as fast up here, so aim well.")
     :landed(:stood(_)) => (
-      "Firm ground.",
-      "Take your time. From anywhere on the dashed red ring, its village is one stride away.",
+      refusal else "Firm ground.",
+      "Take your time. "
+        + (ring_advice(chosen)
+          else "From anywhere on the dashed red ring, its village is one stride away."),
     )
-    :landed(:delivered(_)) if round.is_finished() =>
-      ("The bag is empty!", "Every letter is delivered.")
-    :landed(:delivered(letter)) => (
-      "Delivered to {round.bag.letters[letter].addressee}.",
-      "{round.letters_to_go().with_noun("letter", "letters")} to go.",
-    )
+    :landed(:delivered(letter)) if round.is_finished() =>
+      ("The bag is empty!" + postscript(round, letter), "Every letter is delivered.")
+    :landed(:delivered(letter)) if round.bag.letters[letter].terms is :reply(_) =>
+      ("Delivered to the post office.", to_go)
+    :landed(:delivered(letter)) =>
+      ("Delivered to {round.bag.letters[letter].addressee}." + postscript(round, letter), to_go)
     :sank(strides) => (
       "Sunk!",
       "You scrambled back to firm ground, which took {strides.with_noun("stride", "strides")}.",
     )
+  }
+}
+
+// Returns none for a village that either boot will do for.
+fn ring_advice(terms: Terms) -> Text? {
+  match terms {
+    :boot(wanted) =>
+      "Land the {wanted.other().name} boot on the dashed ring, and the {wanted.name} delivers."
+    :reply(_) => "From the dashed red ring, the post office is one stride away."
+    else => none
+  }
+}
+
+// This and the postscript go in the headline, since a hint takes the place of the rest.
+fn wanted_boot(round: Round) -> Text? {
+  letter = round.bag.letters[try round.wrong_footed()]
+  "{letter.addressee} wants the {round.swing().foot.name} boot."
+}
+
+fn postscript(round: Round, letter: Int) -> Text {
+  if round.is_late(letter) {
+    return " The express was late, so there's a fine of {round.fine()}."
+  }
+
+  if round.bag.letters[letter].terms == :awaits_reply {
+    " There's a reply for the post office."
+  } else {
+    ""
   }
 }

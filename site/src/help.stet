@@ -4,6 +4,7 @@ import widgets/shortcuts
 import ./drawing/scenery { Swatch }
 import ./game
 import ./keys
+import ./rules/round { late_fine }
 import ./rules/stopwatch
 import ./rules/swing { leeway_ms, sinking_ms }
 import ./rules/terrain { Ground }
@@ -22,7 +23,7 @@ pub view Help() {
   <dialog.Dialog aria-labelledby="help-title" class="help" on.close={game.resume()}>
     <h2 id="help-title" tabindex="-1" autofocus>"How to play"</h2>
     <p>
-      "One boot stays planted while the other swings round it. Press Space or tap the map to put it down. A heel inside a village's red circle delivers its letter. Deliver all seven, in any order, in as few strides as you can."
+      "One boot stays planted while the other swings round it. Press Space or tap the map to put it down. A heel inside a village's red circle delivers its letter. Deliver them all, in any order, in as few strides as you can."
     </p>
     <p>
       "Next door is too close to step to, so go round by way of the "<b>"dashed red ring"</b>
@@ -39,6 +40,19 @@ pub view Help() {
       "From any firm ground, every village has a route that still works if each press is {leeway_ms * @slowness} ms early or late. "
       <b>"Show the way"</b>
       " draws it, but then the round sets no record. Par follows those careful routes, so bolder steps may beat it."
+    </p>
+    <h3>"The special bag"</h3>
+    <p>
+      <b>"One boot only. "</b>
+      "The other heel in that village is a plain stride. Land that other boot on the dashed ring, and the proper one is next."
+    </p>
+    <p>
+      <b>"Express. "</b>
+      "It's due by a score, counting the stride that delivers it, so splashes and strides back use up its time. A late one is still delivered, with a fine of {late_fine}."
+    </p>
+    <p>
+      <b>"Awaits a reply. "</b>
+      "Delivering it puts an eighth letter in the bag, for the post office. An earlier visit there doesn't count."
     </p>
     <shortcuts.Sheet commands={keys.commands} class="wide-only"/>
     <footer>

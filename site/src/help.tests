@@ -97,3 +97,11 @@ test "Space ticks half speed while the help is open, and takes no stride" {
   tab.press_in("Back to the map", "space")
   expect not tab.is_visible(role(:dialog)) and tally(tab)[0] == "0"
 }
+
+test "the help explains all three kinds of terms" {
+  tab = open_country_one()
+  tab.press("p")
+  for words in ["One boot only.", "Express.", "with a fine of 3", "Awaits a reply."] {
+    expect tab.has_text(role(:dialog), words)
+  }
+}

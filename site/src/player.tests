@@ -84,9 +84,10 @@ pub fn headline(tab: BrowserTab) -> Text { tab.texts(css(".dispatch strong")).jo
 pub fn tally(tab: BrowserTab) -> List<Text> { tab.texts(css(".tally dd")) }
 
 // Follows the first mark of the hint, and presses that many degrees clockwise of it.
-pub fn follow_hint(tab: BrowserTab, off_by: Int = 0) {
-  aim = bearing_of(tab, spot_of(tab, css(".hint circle:first-of-type")))
-  step_at(tab, aim.round().to_int_clamped(0, 360) + off_by)
+pub fn follow_hint(tab: BrowserTab, off_by: Int = 0) { step_at(tab, hinted_aim(tab) + off_by) }
+
+pub fn hinted_aim(tab: BrowserTab) -> Int {
+  bearing_of(tab, spot_of(tab, css(".hint circle:first-of-type"))).round().to_int_clamped(0, 360)
 }
 
 // A round of country 1 in 14 strides, which delivers on every second one.

@@ -184,6 +184,8 @@ test "a late express is fined in its leg, and the report and its map say so, aft
   expect tally(tab)[0] == "4"
   step_at(tab, special_bearings[3])
   expect tally(tab)[0] == "8"
+  expect headline(tab)
+    == "Delivered to Queen's Bramblestow. The express was late, so there's a fine of 3."
   play(tab, special_bearings[4..])
   wait(2s)
   for _ in 0..2 {

@@ -30,7 +30,7 @@ pub view Stage() {
         <Scenery country={game.country}/>
         <Ornaments/>
         if game.target is some(letter) {
-          <SteppingRing address={game.bag.letters[letter].address()}/>
+          <SteppingRing letter={game.bag.letters[letter]}/>
         }
         <Places round={game.round}/>
         <Footprints prints={game.round.trail.prints}/>

@@ -1,7 +1,7 @@
 import test_tabs { BoundingBox, BrowserTab, css, wait }
 import ./player {
   arc_ends, bearing_of, drawn_bearing, free_heel, headline, wait_for_bearing, leagues_between,
-  open_country_one, planted_heel, spot_of, step_at, tally,
+  open_country_one, open_special_bag, play, planted_heel, spot_of, step_at, tally,
 }
 import ./drawing/outline { outline }
 import ./rules/country { generate }
@@ -143,7 +143,7 @@ test "a narrow window shows the whole message and the whole button" {
 // The sizes are those of real screens, and those on each side of where the layout changes.
 test "at any size, the message, the buttons' words and the boot's circle are shown whole" {
   set_time_limit(120s)
-  tab = open_country_one()
+  tab = if each(false, true) { open_special_bag() } else { open_country_one() }
   tab.set_reduced_motion(true)
   var cut_off = List<Text>()
   for width in [320, 375, 568, 600, 683, 832, 833, 1024, 1280] {
@@ -180,4 +180,36 @@ test "a message of several lines neither moves the map nor hides part of it for 
   stage = tab.bounding_box(css(".stage"))
   step_at(tab, 265)
   expect headline(tab) == "Marsh!" and tab.bounding_box(css(".stage")) == stage
+}
+
+test "the wrong boot delivers nothing, and the line, the circle and the ring all say so" {
+  set_time_limit(120s)
+  tab = open_special_bag()
+  expect tab.texts(css(".stepping-ring text")) == List.filled(4, Text("right boot here"))
+  expect tab.has_text(
+    css(".dispatch [role=status]"),
+    "Land the right boot on the dashed ring, and the left delivers.",
+  )
+
+  // Little Kettleford would take the right boot from here, and Short Ganderby wouldn't.
+  step_at(tab, 20)
+  expect drawn_circle(tab)[230] == "firm" and tab.count(css(".orbit .delivery")) == 1
+  step_at(tab, 230)
+  village = spot_of(tab, css(".village", text: "Short Ganderby"))
+  expect headline(tab) == "Short Ganderby wants the left boot."
+  for _ in 0..2 {
+    expect leagues_between(planted_heel(tab), village) < 1.5 and tally(tab) == ["2", "18", "0/8"]
+    expect tab.has_text(css(".dispatch [role=status]"), "Short Ganderby wants the left boot.")
+    tab.reload()
+  }
+
+  play(tab, [0, 120])
+  expect drawn_circle(tab)[240] == "delivery"
+  step_at(tab, 240)
+  expect headline(tab) == "Delivered to Short Ganderby." and tally(tab) == ["5", "18", "1/8"]
+
+  tab.click(css(".letter b", text: "Much Puddlethorpe"))
+  expect tab.texts(css(".stepping-ring text"))[0] == "left boot here"
+  tab.click(css(".letter b", text: "Little Kettleford"))
+  expect tab.count(css(".stepping-ring text")) == 0
 }

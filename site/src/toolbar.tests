@@ -1,6 +1,7 @@
-import test_tabs { css, open_tab, wait }
+import test_tabs { BrowserTab, css, open_tab, wait }
 import ./player {
   arc_ends, bearing_of, follow_hint, leagues_between, spot_of, turn_between, headline, open_country,
+  drawn_bearing, edition, hinted_aim, open_special_bag, play, short_bearings, wait_for_bearing,
   open_country_one, par_bearings, planted_heel, step_at, tally,
 }
 import ./rules/country { generate }
@@ -135,4 +136,53 @@ test "a round that makes every sound plays to its end" {
   wait(3s)
   for bearing in par_bearings { step_at(tab, bearing) }
   expect tab.is_visible("Sound is on") and tally(tab) == ["17", "14", "7/7"]
+}
+
+test "the way delivers by the proper boot, from a village that the wrong one is standing in" {
+  set_time_limit(120s)
+  tab = open_special_bag()
+  play(tab, [20, 230])
+  tab.click(css(".letter b", text: "Short Ganderby"))
+  tab.click("Show the way")
+  expect headline(tab) == "Short Ganderby wants the left boot."
+  var strides = 0
+  while headline(tab) != "Delivered to Short Ganderby." and strides < 12 {
+    follow_hint(tab)
+    strides += 1
+  }
+
+  expect 3 <= strides < 12 and strides % 2 == 1 and tab.is_visible("Put the right boot down")
+}
+
+// Presses 50 ms after the boot comes to the middle of the wedge.
+fn follow_hint_late(tab: BrowserTab) {
+  aim = hinted_aim(tab)
+  wait_for_bearing(tab, aim + if tab.is_visible("Put the left boot down") { -4 } else { 4 })
+  while turn_between(drawn_bearing(tab), F64(aim)).abs() > 0.5 { wait(5ms) }
+  wait(50ms)
+  tab.press("space")
+}
+
+test "a player who is always 50 ms late follows the way through the special bag with no fine" {
+  set_time_limit(240s)
+  tab = open_special_bag()
+  tab.set_frame_rate(100)
+  tab.click(css(".letter b", text: "Queen's Bramblestow"))
+  tab.click("Show the way")
+  var headlines = List<Text>()
+  while tally(tab)[2] != "8/8" and headlines.size < 40 {
+    follow_hint_late(tab)
+    headlines.push(headline(tab))
+  }
+
+  expect headlines[..4].has("Delivered to Queen's Bramblestow.")
+  expect headlines.has("Delivered to Little Kettleford. There's a reply for the post office.")
+  expect headlines.has("Delivered to the post office.")
+  expect tally(tab) == ["{headlines.size}", "18", "8/8"] and edition(tab) == "No. 1 · special bag"
+
+  tab.set_frame_rate(60)
+  tab.click("Special bag")
+  expect tally(tab) == ["0", "14", "0/7"]
+  play(tab, short_bearings)
+  expect edition(tab) == "No. 1 · your best is 12"
 }

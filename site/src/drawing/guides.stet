@@ -1,13 +1,16 @@
 // Marks that help with finding a way.
 import ../rules/chart { slack, village_radius }
 import ../rules/geometry { Point }
+import ../rules/letter { Letter }
 import ../rules/route { Hint }
 import ./inks
-import ./paper
+import ./paper { Spot }
+import ./places { Label }
 
-// Everywhere on this ring is one stride from the address.
-pub view SteppingRing(address: Point) {
-  <g class="stepping-ring" transform={paper.spot(address).translation()} fill="none">
+// Everywhere on this ring is one stride from the address. So if a letter wants one boot, it's the
+// other that has to land on the ring.
+pub view SteppingRing(letter: Letter) {
+  <g class="stepping-ring" transform={paper.spot(letter.address()).translation()} fill="none">
     <circle r={paper.stride_length} stroke="white" stroke-width="16" opacity="0.42"/>
     <circle
       r={paper.stride_length}
@@ -17,6 +20,20 @@ pub view SteppingRing(address: Point) {
       opacity="0.85"
     />
     <circle r={paper.length(village_radius) + 5.0} stroke={inks.red} stroke-dasharray="5 4"/>
+    if letter.terms is :boot(wanted) {
+      // A phone may show only part of the ring, so the words go all round it.
+      for (bearing, tilt) in [(45, 45), (135, -45), (225, 45), (315, -45)] key bearing {
+        middle = Spot { x: 0.0, y: 0.0 }.toward(F64(bearing), paper.stride_length - 4.0)
+        <g
+          transform="{middle.translation()} rotate({tilt})"
+          font-family={inks.lettering}
+          text-anchor="middle"
+          stroke-linejoin="round"
+        >
+          <Label text="{wanted.other().name} boot here" y={4.0} color={inks.plum}/>
+        </g>
+      }
+    }
   </g>
 }
 

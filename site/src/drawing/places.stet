@@ -47,7 +47,7 @@ fn label_height(country: Country, site: Point) -> F64 {
   if neighbor.y > site.y { -radius - 6.0 } else { radius + 15.0 }
 }
 
-view Label(text: Str, y: F64, color: Literal = inks.ink) {
+pub view Label(text: Str, y: F64, color: Literal = inks.ink) {
   <text
     y={y}
     font-size="14"

@@ -4,7 +4,7 @@ import ./chart { Advice }
 import ./geometry { Bearing, Point }
 import ./swing { Swing }
 import ./terrain { Ground }
-import ./trail { Trail }
+import ./trail { Print, Trail }
 
 // What a late express adds to the score.
 pub const late_fine = 3
@@ -121,6 +121,14 @@ pub fn Round.is_finished(self) -> Bool {
   claim result == every letter in 0..@bag.letters.size { @is_delivered(letter) }
 
   @delivered_on.all(stride => stride is not none)
+}
+
+// The letter, if any, that's still in the bag because the wrong boot is standing in its village.
+pub fn Round.wrong_footed(self) -> Int? {
+  other_boot = Print { heel: @heel(), foot: @trail.planted().foot.other() }
+  @waiting().first_where(
+    letter => @bag.letters[letter].terms is :boot(_) and @bag.letters[letter].suits(other_boot)
+  )
 }
 
 // What a letter's chart says to do from here.
