@@ -30,7 +30,14 @@ li {
   margin: 0;
 }
 
+/* The help may be too long for the screen, and the way back has to stay in sight. */
 footer {
+  position: sticky;
+  bottom: -1.5rem;
+  padding-block: 0.75rem;
+  border-top: 1px solid var(--rule);
+  box-shadow: 0 -1.25rem 1rem -0.5rem var(--paper);
+  background: var(--paper);
   display: flex;
   flex-wrap: wrap;
   gap: 0.75rem;

@@ -105,3 +105,14 @@ test "the help explains all three kinds of terms" {
     expect tab.has_text(role(:dialog), words)
   }
 }
+
+test "the way back to the map is in sight, even if the help has to scroll" {
+  tab = open_country_one()
+  tab.press("p")
+  for (width, height) in [(1280, 800), (360, 640), (780, 360)] {
+    tab.resize(width, height)
+    wait(500ms)
+    (button, frame) = (tab.bounding_box("Back to the map"), tab.bounding_box(role(:dialog)))
+    expect button.y + button.height <= frame.y + frame.height
+  }
+}

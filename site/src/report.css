@@ -61,6 +61,11 @@ p {
   font-size: 0.88rem;
 }
 
+.offer {
+  width: 100%;
+  margin-block: 0.6rem 3px;
+}
+
 @media (max-width: 52rem) and (orientation: portrait) {
   .journey {
     aspect-ratio: 1;

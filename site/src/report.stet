@@ -36,9 +36,6 @@ pub view Report() {
     </label>
     <button on.click={save_map()}><Icon name={icons.download}/>"Save the map"</button>
     <button on.click={await copy_challenge()}><Icon name={icons.link}/>"Copy a challenge"</button>
-    if game.bag.kind == :ordinary {
-      <button on.click={atlas.switch_bag()}><Icon name={icons.mails}/>"Try the special bag"</button>
-    }
     <button class="primary" on.click={atlas.go_somewhere_new()}>"Another country"</button>
   </div>
   <Summary/>
@@ -79,6 +76,11 @@ view Summary() {
         }
       }
     </data_table.Table>
+    if game.bag.kind == :ordinary {
+      <button class="offer" on.click={atlas.switch_bag()}>
+        <Icon name={icons.mails}/>"Try the special bag"
+      </button>
+    }
   </div>
 }
 

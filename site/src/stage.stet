@@ -30,7 +30,7 @@ pub view Stage() {
         <Scenery country={game.country}/>
         <Ornaments/>
         if game.target is some(letter) {
-          <SteppingRing letter={game.bag.letters[letter]}/>
+          <SteppingRing letter={game.bag.letters[letter]} sites={game.country.sites()}/>
         }
         <Places round={game.round}/>
         <Footprints prints={game.round.trail.prints}/>

@@ -185,7 +185,7 @@ test "a message of several lines neither moves the map nor hides part of it for 
 test "the wrong boot delivers nothing, and the line, the circle and the ring all say so" {
   set_time_limit(120s)
   tab = open_special_bag()
-  expect tab.texts(css(".stepping-ring text")) == List.filled(4, Text("right boot here"))
+  expect tab.texts(css(".stepping-ring text")) == List.filled(3, Text("right boot here"))
   expect tab.has_text(
     css(".dispatch [role=status]"),
     "Land the right boot on the dashed ring, and the left delivers.",

@@ -9,7 +9,7 @@ import ./places { Label }
 
 // Everywhere on this ring is one stride from the address. So if a letter wants one boot, it's the
 // other that has to land on the ring.
-pub view SteppingRing(letter: Letter) {
+pub view SteppingRing(letter: Letter, sites: List<Point>) {
   <g class="stepping-ring" transform={paper.spot(letter.address()).translation()} fill="none">
     <circle r={paper.stride_length} stroke="white" stroke-width="16" opacity="0.42"/>
     <circle
@@ -21,9 +21,9 @@ pub view SteppingRing(letter: Letter) {
     />
     <circle r={paper.length(village_radius) + 5.0} stroke={inks.red} stroke-dasharray="5 4"/>
     if letter.terms is :boot(wanted) {
-      // A phone may show only part of the ring, so the words go all round it.
-      for (bearing, tilt) in [(45, 45), (135, -45), (225, 45), (315, -45)] key bearing {
+      for bearing in label_bearings(letter.address(), sites) {
         middle = Spot { x: 0.0, y: 0.0 }.toward(F64(bearing), paper.stride_length - 4.0)
+        tilt = if bearing % 180 == 45 { 45 } else { -45 }
         <g
           transform="{middle.translation()} rotate({tilt})"
           font-family={inks.lettering}
@@ -35,6 +35,16 @@ pub view SteppingRing(letter: Letter) {
       }
     }
   </g>
+}
+
+// A phone may show only part of the ring, so its words go in three of its quarters. The one that's
+// left out is the likeliest to run into a place's name.
+fn label_bearings(address: Point, sites: [Point]) -> List<Int> {
+  by_room = [45, 135, 225, 315].sorted_by(bearing => {
+    sites.map(site => site.leagues_to(address.stepped(bearing)).ordered_bits()).min() else 0
+  })
+
+  by_room[1..]
 }
 
 // A wedge as wide as the verified leeway, and the strides that would follow it.
