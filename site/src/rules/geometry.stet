@@ -81,6 +81,8 @@ pub fn at_leagues(east: F64, south: F64) -> Point {
   Point { x: to_units(east), y: to_units(south) }
 }
 
+pub fn to_leagues(units: Int) -> F64 { F64(units) / F64(league) }
+
 fn to_units(leagues: F64) -> Int {
   (leagues * F64(league)).round().to_int() else panic("that's far off the map")
 }

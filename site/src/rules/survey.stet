@@ -1,13 +1,15 @@
 // Draws up a chart by working back from its address: first the cells that are one safe stride
 // from the village, then those that are one safe stride from them, and so on.
-import ./chart { Advice, Chart, is_all_in_village, landing_corner, slack }
-import ./geometry { Bearing, Point, turned }
+import ./chart { Advice, Chart, is_all_in_village, landing_corner, slack, village_radius }
+import ./geometry { Bearing, Point, to_leagues, turned }
 import ./grid { Cell, all_cells, columns, rows }
 import ./terrain { Terrain }
 
 // Only every third degree is tried as an aim, which is nearly as good and three times as quick.
 const aim_spacing = 3
 const aim_count = 360 / aim_spacing
+
+const village_leagues = to_leagues(village_radius)
 
 // For each aim, the cells that a slightly mistimed stride could land in, relative to its own.
 const footprints: List<List<Cell>> = List.filled_by(aim_count, i => footprint(i * aim_spacing))
@@ -91,8 +93,10 @@ fn draw_up(terrain: Terrain, address: Point, errand: Errand) -> List<Chart>? {
 // Aims are tried in a fan that opens from the straight line, so that a route wanders no more than
 // it must.
 fn find_aim(is_foothold: [Bool], cell: Cell, address: Point, strides: Int) -> Bearing? {
+  // Trying every aim in vain is most of a survey's time, so this rules out what it can by distance.
   from = cell.middle()
-  if from.leagues_to(address) > F64(7 * strides + 2) { return none }
+  overshoot = F64(7 * strides) - from.leagues_to(address)
+  if overshoot < -village_leagues or (strides == 1 and overshoot > village_leagues) { return none }
 
   straight = from.bearing_to(address) / aim_spacing
   for tried in 0..aim_count {
