@@ -54,6 +54,17 @@ pub fn Bag.new(country: Frozen<Country>, kind: BagKind) -> Bag {
     every letter in result.letters { letter.terms == :ordinary }
   }
 
+  // A letter has the terms of its place, or else none. The express never needs another route.
+  claim every place in 0..country.villages.size {
+    match result.letters[place].terms {
+      :ordinary => kind == :ordinary or place != 2
+      :boot(foot) => place == if foot == :left { 0 } else { 5 }
+      :express(_) => place == 2
+      :awaits_reply => place == 4 and result.letters[country.villages.size].terms == :reply(4)
+      :reply(_) => false
+    }
+  }
+
   var letters = List<Letter>()
   for place, village in country.villages {
     special = if kind == :special { with_terms(country.value, place) } else { none }

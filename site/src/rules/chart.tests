@@ -49,7 +49,9 @@ test "the check refuses a route through a lake or a marsh" {
 
 test "no chart crosses a strait that is wider than a stride" {
   strait = Layer((east, _) => 4.0 - (east - 32.0).abs())
-  expect survey(Terrain { ..park(), water: strait }, address) is none
+  divided = Terrain { ..park(), water: strait }
+  expect survey(divided, address) is none
+  expect survey_one_boot(divided, address) is none and survey_return(divided, address) is none
 }
 
 test "a chart for a return visit leads out of the village and in again" {

@@ -6,7 +6,7 @@ import ./chart { slack }
 import ./geometry { turned }
 import ./letter { a_charted_stride_is_progress }
 import ./round { Round }
-import ./route { hint }
+import ./route { can_go_next, hint }
 import ./stopwatch { Stopwatch }
 import ./swing { leeway_is_within_slack }
 
@@ -24,6 +24,9 @@ pub fn press_in_the_wedge(edit round: Round, edit watch: Stopwatch, letter: Int,
   claim round.ground().is_firm() and round.trail.strides() == old round.trail.strides() + 1
   claim round.splashes == old round.splashes and round.bag == old round.bag
   claim round.strides_left(letter) < old round.strides_left(letter)
+  claim if can_go_next(old round, letter) {
+    round.fine() == old round.fine() and can_go_next(round, letter)
+  }
 
   spec charted = round.bag.letters[letter]
   spec planted = round.trail.planted()
@@ -52,10 +55,16 @@ pub fn follow_the_hints(edit round: Round, edit watch: Stopwatch, letter: Int, e
   claim round.is_delivered(letter) and round.splashes == old round.splashes
   claim round.trail.strides() <= old round.trail.strides() + old round.strides_left(letter)
   claim round.bag == old round.bag
+  claim if can_go_next(old round, letter) { round.fine() == old round.fine() }
 
   for taken, error in errors {
     invariant round.trail.strides() == old round.trail.strides() + taken
     invariant round.strides_left(letter) + taken <= old round.strides_left(letter)
+    invariant round.is_in_bag(letter) or round.is_delivered(letter)
+    invariant if can_go_next(old round, letter) {
+      round.fine() == old round.fine() and can_go_next(round, letter)
+    }
+
     invariant round.ground().is_firm()
       or (identical(round, old round) and identical(watch, old watch))
 

@@ -1,6 +1,6 @@
 // One delivery round: where the courier has trodden, and what comes of putting a boot down.
 import ./bag { Bag }
-import ./chart { Advice }
+import ./chart { Advice, is_in_village }
 import ./geometry { Bearing, Point }
 import ./swing { Swing }
 import ./terrain { Ground }
@@ -111,6 +111,15 @@ pub fn Round.waiting(self) -> List<Int> {
     if @is_in_bag(letter) { waiting.push(letter) }
   }
 
+  // While a reply is unwritten, the letter that it answers is in the bag.
+  prove every letter in @bag.letters {
+    if letter.terms is :reply(to) { @is_delivered(to) or @is_in_bag(to) }
+  }
+
+  prove every letter in 0..@bag.letters.size {
+    if @is_in_bag(letter) { waiting.has(letter) }
+  }
+
   waiting
 }
 
@@ -176,6 +185,14 @@ pub fn Round.landing(self, bearing: Bearing) -> Landing {
   claim if result is :delivered(letter) { 0 <= letter < @bag.letters.size }
   claim every i, letter in @bag.letters {
     (result == :delivered(i)) == (result != :splash and letter.suits(target) and @is_in_bag(i))
+  }
+
+  // The post office takes either heel, once the letter that the reply answers is delivered.
+  claim every i, letter in @bag.letters {
+    if letter.terms is :reply(to) and result != :splash and not @is_delivered(i) {
+      (result == :delivered(i))
+        == (@is_delivered(to) and is_in_village(target.heel, @bag.country.post_office))
+    }
   }
 
   print = @trail.planted().stepped(bearing)

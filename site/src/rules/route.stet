@@ -42,46 +42,92 @@ fn follow(round: Round, index: Int) -> List<Print> {
   }
 }
 
-// Whether a round has kept to firm ground, and had no fine.
-pub spec fn is_faultless(round: Round) -> Bool {
+pub spec fn has_kept_to_firm_ground(round: Round) -> Bool {
   round.splashes.is_empty()
-    and round.fined_on is none
     and every print in round.trail.prints { round.bag.ground_at(print.heel).is_firm() }
+}
+
+pub spec fn is_faultless_round(round: Round, bag: Frozen<Bag>) -> Bool {
+  round.bag == bag and round.is_finished() and round.fine() == 0 and has_kept_to_firm_ground(round)
 }
 
 // The Post Office's own round, which takes the charted routes in whichever order is shortest and
 // has no fine. Its score is par.
 pub fn official_round(bag: Frozen<Bag>) -> Round {
-  claim result.bag == bag and result.is_finished() and is_faultless(result)
+  claim is_faultless_round(result, bag)
 
   var best: Round? = none
   search(Round(bag), edit best)
+  prove best is not none
   best else panic("an express that goes first is on time")
 }
 
 fn search(so_far: Round, edit best: Round?) {
-  proved require is_faultless(so_far)
-  proved require if best is some(round) {
-    round.bag == so_far.bag and round.is_finished() and is_faultless(round)
-  }
-
-  claim best is some(round)
-    and round.bag == so_far.bag
-    and round.is_finished()
-    and is_faultless(round)
+  proved require has_kept_to_firm_ground(so_far) and so_far.fine() == 0
+  proved require if best is some(round) { is_faultless_round(round, so_far.bag) }
+  claim if best is some(round) { is_faultless_round(round, so_far.bag) }
+  claim if old best is not none or has_time_for_express(so_far) { best is not none }
 
   // Each letter takes a stride at least.
   if best is some(round) and so_far.score() + so_far.letters_to_go() >= round.score() { return }
   if so_far.is_finished() { best = so_far }
-  for letter in so_far.waiting() {
+  waiting = so_far.waiting()
+
+  // The express can go next if it's in the bag, and otherwise any letter can.
+  spec has_express = so_far.is_in_bag(2) and so_far.bag.letters[2].terms is :express(_)
+  prove if has_express { waiting.has(2) }
+  prove if has_time_for_express(so_far) and not so_far.is_finished() {
+    can_go_next(so_far, if has_express { 2 } else { waiting[0] })
+  }
+
+  for at, letter in waiting {
+    invariant if best is some(round) { is_faultless_round(round, so_far.bag) }
+    invariant if old best is not none or so_far.is_finished() { best is not none }
+    invariant every tried in 0..at {
+      if can_go_next(so_far, waiting[tried]) { best is not none }
+    }
+
     next = after_delivering(copy so_far, letter)
-    if next.fined_on is none { search(next, edit best) }
+    if next.fine() == 0 { search(next, edit best) }
   }
 }
 
 fn after_delivering(take round: Round, letter: Int) -> Round {
-  while not round.is_delivered(letter) { _ = round.put_down(round.advice(letter).aim) }
+  proved require round.is_in_bag(letter) and has_kept_to_firm_ground(round) and round.fine() == 0
+  claim result.bag == old round.bag and has_kept_to_firm_ground(result)
+  claim if can_go_next(old round, letter) { result.fine() == 0 and has_time_for_express(result) }
+
+  while not round.is_delivered(letter) {
+    invariant round.bag == old round.bag and has_kept_to_firm_ground(round)
+    invariant round.is_in_bag(letter) or round.is_delivered(letter)
+    invariant if can_go_next(old round, letter) { round.fine() == 0 and can_go_next(round, letter) }
+
+    proof a_charted_stride_is_progress(
+      round.bag.letters[letter],
+      round.bag.country.terrain,
+      round.trail.planted(),
+      0,
+    )
+    _ = round.put_down(round.advice(letter).aim)
+  }
+
   round
+}
+
+// Whether its own route would still get any express that's in the bag there on time.
+spec fn has_time_for_express(round: Round) -> Bool {
+  every i, letter in round.bag.letters {
+    if letter.terms is :express(due) and not round.is_delivered(i) {
+      round.score() + round.strides_left(i) <= due
+    }
+  }
+}
+
+// Whether making for this letter is sure to bring no fine.
+pub spec fn can_go_next(round: Round, next: Int) -> Bool {
+  has_time_for_express(round) and every i, letter in round.bag.letters {
+    letter.terms is not :express(_) or round.is_delivered(i) or i == next
+  }
 }
 
 // The letter in the bag whose address is nearest as the crow flies.
