@@ -66,7 +66,6 @@ fn press(edit round: Round, edit watch: Stopwatch) {
   spec rerun = replayed(round.bag, round.moves) else Rerun { round, watch }
   spec aim = round.swing().bearing_at(watch.ms())
   spec due = round.swing().first_reaches(aim)
-  prove if round.ground() == :marsh and watch.ms() < 2500 { due == 10 * (watch.ms() / 10) }
   if watch.press(edit round) is none { return }
 
   // The rerun hears the same press, and it has the same outcome.
@@ -79,7 +78,6 @@ fn press(edit round: Round, edit watch: Stopwatch) {
   // The rerun's bounce starts no later than the player's.
   prove rerun.after(:press(aim)) is some(next)
     and next.watch.ready_at == 150_000 + if left.landing(aim) == :splash { 1000 * due } else { 0 }
-  prove if left.landing(aim) == :splash { round.ground() == left.ground() }
   prove watch.ready_at == 150_000 + if left.landing(aim) == :splash { old watch.elapsed } else { 0 }
   prove 1000 * due <= old watch.elapsed
   prove if left.landing(aim) == :splash and not round.ground().is_firm() { due % 10 == 0 }

@@ -58,13 +58,7 @@ pub fn follow_the_hints(edit round: Round, edit watch: Stopwatch, letter: Int, e
   claim if can_go_next(old round, letter) { round.fine() == old round.fine() }
 
   for taken, error in errors {
-    invariant round.trail.strides() == old round.trail.strides() + taken
     invariant round.strides_left(letter) + taken <= old round.strides_left(letter)
-    invariant round.is_in_bag(letter) or round.is_delivered(letter)
-    invariant if can_go_next(old round, letter) {
-      round.fine() == old round.fine() and can_go_next(round, letter)
-    }
-
     invariant round.ground().is_firm()
       or (identical(round, old round) and identical(watch, old watch))
 

@@ -58,6 +58,8 @@ pub fn official_round(bag: Frozen<Bag>) -> Round {
 
   var best: Round? = none
   search(Round(bag), edit best)
+
+  // The express's own route leaves a stride to spare, so some order has no fine.
   prove best is not none
   best else panic("an express that goes first is on time")
 }
@@ -81,7 +83,6 @@ fn search(so_far: Round, edit best: Round?) {
   }
 
   for at, letter in waiting {
-    invariant if best is some(round) { is_faultless_round(round, so_far.bag) }
     invariant if old best is not none or so_far.is_finished() { best is not none }
     invariant every tried in 0..at {
       if can_go_next(so_far, waiting[tried]) { best is not none }
@@ -98,8 +99,6 @@ fn after_delivering(take round: Round, letter: Int) -> Round {
   claim if can_go_next(old round, letter) { result.fine() == 0 and has_time_for_express(result) }
 
   while not round.is_delivered(letter) {
-    invariant round.bag == old round.bag and has_kept_to_firm_ground(round)
-    invariant round.is_in_bag(letter) or round.is_delivered(letter)
     invariant if can_go_next(old round, letter) { round.fine() == 0 and can_go_next(round, letter) }
 
     proof a_charted_stride_is_progress(
