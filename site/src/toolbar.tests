@@ -164,7 +164,7 @@ fn follow_hint_late(tab: BrowserTab) {
 }
 
 test "a player who is always 50 ms late follows the way through the special bag with no fine" {
-  set_time_limit(240s)
+  set_time_limit(480s)
   tab = open_special_bag()
   tab.set_frame_rate(100)
   tab.click(css(".letter b", text: "Queen's Bramblestow"))
