@@ -3,6 +3,7 @@ import browser
 import ./atlas
 import ./logbook
 import ./rules/bag { Bag }
+import ./rules/choice
 import ./rules/country { generate }
 import ./rules/diary { Diary }
 import ./rules/geometry { Point }
@@ -20,7 +21,7 @@ pub var round = Round(Frozen.of(Bag(Frozen.of(generate(@number)), atlas.bag_kind
 pub var news = News.set_out
 
 // The letter that the player has chosen. Any other in the bag is delivered just as well.
-pub var target = route.nearest_letter(@round)
+pub var target = choice.preferred_letter(@round)
 
 // Where the latest press came down, even if that was in water.
 pub var last_touch: Point? = none
@@ -106,7 +107,7 @@ pub fn put_down() {
   @news = :landed(landing)
   if landing is :delivered(letter) {
     // The way that's being shown may pass through one village, and go on to the chosen one.
-    if not @is_hinting or @target == letter { @target = route.nearest_letter(@round) }
+    if not @is_hinting or @target == letter { @target = choice.preferred_letter(@round) }
   }
 
   keep()
@@ -146,7 +147,7 @@ fn arrive(bag: Frozen<Bag>) {
 fn set_out(bag: Frozen<Bag>) {
   @round = Round(bag)
   @news = :set_out
-  @target = route.nearest_letter(@round)
+  @target = choice.preferred_letter(@round)
   @last_touch = none
   @is_hinting = false
   @was_hinted = false

@@ -1,7 +1,7 @@
 import test_tabs { BrowserTab, wait }
 import ./player {
   drawn_bearing, edition, headline, open_country_one, par_bearings, step_at, switch_speed, tally,
-  turn_between,
+  turn_between, chosen, open_special_bag, play,
 }
 
 with test_tabs
@@ -90,4 +90,20 @@ test "starting again starts the swing from the south, and hears a press at once"
   expect drawn_bearing(tab).is_near(180.0, 0.5)
   tab.press("space")
   expect tally(tab)[0] == "1"
+}
+
+test "the express is chosen ahead of the nearest letter, until it's delivered" {
+  set_time_limit(120s)
+  tab = open_special_bag()
+  expect chosen(tab) == "Queen's Bramblestow"
+  play(tab, [276, 300])
+  expect headline(tab) == "Delivered to Less Puddlethorpe." and chosen(tab) == "Queen's Bramblestow"
+  play(tab, [54, 330])
+  expect headline(tab) == "Delivered to Queen's Bramblestow." and tally(tab)[0] == "4"
+  expect chosen(tab) == "King's Bramblestow"
+
+  tab.click("Start again")
+  expect chosen(tab) == "Queen's Bramblestow"
+  tab.click("Special bag")
+  expect chosen(tab) == "Short Ganderby"
 }

@@ -1,17 +1,10 @@
-import test_tabs { BrowserTab, css, wait }
+import test_tabs { css, wait }
 import ./player {
-  open_country_one, open_quietly, open_special_bag, play, special_bearings, terms_shown,
-  planted_heel, leagues_between, spot_of, step_at, tally,
+  choose, chosen, open_country_one, open_quietly, open_special_bag, play, special_bearings,
+  terms_shown, planted_heel, leagues_between, spot_of, step_at, tally,
 }
 
 with test_tabs
-
-// The chosen letter's village, which has to be the one with the ring round it.
-fn chosen(tab: BrowserTab) -> Text {
-  name = tab.texts(css(".letter[aria-pressed=true] b")).join(" and ")
-  expect spot_of(tab, css(".stepping-ring")) == spot_of(tab, css(".village", text: name))
-  name
-}
 
 test "each letter gives its village's distance on the map" {
   tab = open_country_one()
@@ -153,7 +146,8 @@ test "the reply can be chosen only once the letter that awaits it is delivered" 
   expect tab.count(css(".post-office .envelope")) == 0
   tab.focus(css(".letter[aria-disabled=true]"))
   tab.press("enter")
-  expect chosen(tab) == "Short Ganderby"
+  expect chosen(tab) == "Queen's Bramblestow"
+  choose(tab, "Short Ganderby")
   tab.press("left")
   expect chosen(tab) == "Less Puddlethorpe"
 }

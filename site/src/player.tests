@@ -80,6 +80,15 @@ pub fn edition(tab: BrowserTab) -> Text { tab.texts(css(".edition")).join("") }
 
 pub fn headline(tab: BrowserTab) -> Text { tab.texts(css(".dispatch strong")).join("") }
 
+// The chosen letter's village, which has to be the one with the ring round it.
+pub fn chosen(tab: BrowserTab) -> Text {
+  name = tab.texts(css(".letter[aria-pressed=true] b")).join(" and ")
+  expect spot_of(tab, css(".stepping-ring")) == spot_of(tab, css(".village", text: name))
+  name
+}
+
+pub fn choose(tab: BrowserTab, name: Str) { tab.click(css(".letter b", text: name)) }
+
 // Strides, par and letters delivered.
 pub fn tally(tab: BrowserTab) -> List<Text> { tab.texts(css(".tally dd")) }
 

@@ -2,7 +2,7 @@ import test_tabs { BrowserTab, css, open_tab, wait }
 import ./player {
   arc_ends, bearing_of, follow_hint, leagues_between, spot_of, turn_between, headline, open_country,
   drawn_bearing, edition, hinted_aim, open_special_bag, play, short_bearings, wait_for_bearing,
-  open_country_one, par_bearings, planted_heel, step_at, tally,
+  chosen, open_country_one, open_quietly, par_bearings, planted_heel, step_at, tally,
 }
 import ./rules/country { generate }
 
@@ -163,18 +163,23 @@ fn follow_hint_late(tab: BrowserTab) {
   tab.press("space")
 }
 
-test "a player who is always 50 ms late follows the way through the special bag with no fine" {
-  set_time_limit(480s)
-  tab = open_special_bag()
+// Shows the way, and follows it to the end of the round. Returns the headline after each press.
+fn follow_the_way_late(tab: BrowserTab) -> List<Text> {
   tab.set_frame_rate(100)
-  tab.click(css(".letter b", text: "Queen's Bramblestow"))
   tab.click("Show the way")
   var headlines = List<Text>()
-  while tally(tab)[2] != "8/8" and headlines.size < 40 {
+  while tab.count(css(".hint")) == 1 and headlines.size < 40 {
     follow_hint_late(tab)
     headlines.push(headline(tab))
   }
 
+  headlines
+}
+
+test "a player who is always 50 ms late follows the way through the special bag with no fine" {
+  set_time_limit(480s)
+  tab = open_special_bag()
+  headlines = follow_the_way_late(tab)
   expect headlines[..4].has("Delivered to Queen's Bramblestow.")
   expect headlines.has("Delivered to Little Kettleford. There's a reply for the post office.")
   expect headlines.has("Delivered to the post office.")
@@ -185,4 +190,14 @@ test "a player who is always 50 ms late follows the way through the special bag 
   expect tally(tab) == ["0", "14", "0/7"]
   play(tab, short_bearings)
   expect edition(tab) == "No. 1 · your best is 12"
+}
+
+test "the way that the special bag opens with brings no fine in other countries either" {
+  set_time_limit(480s)
+  (number, express, letters) =
+    each((2, "New Cobbleford", 8), (3, "Little Otterham", 8), (1407, "Short Rookstow", 7))
+  tab = open_quietly("/?country={number}&bag=special")
+  expect chosen(tab) == express
+  presses = follow_the_way_late(tab).size
+  expect tally(tab)[0] == "{presses}" and tally(tab)[2] == "{letters}/{letters}"
 }
