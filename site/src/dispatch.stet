@@ -26,7 +26,10 @@ pub view Dispatch() {
   <div class="dispatch">
     <div class="message">
       <p role="status">
-        <strong>{@headline}</strong>" "
+        <strong>
+          {@headline}
+          if game.has_turned_late { " The express is late." }
+        </strong>" "
         <span>
           {if @is_setback { @detail } else { @advice }}
         </span>

@@ -20,7 +20,11 @@ pub var number = atlas.number
 pub var round = Round(Frozen.of(Bag(Frozen.of(generate(@number)), atlas.bag_kind)))
 pub var news = News.set_out
 
-// The letter that the player has chosen. Any other in the bag is delivered just as well.
+// Whether what the news tells of also used up the express's last stride.
+pub var has_turned_late = false
+
+// The letter that the player or the page has chosen. Any other in the bag is delivered just as
+// well.
 pub var target = choice.preferred_letter(@round)
 
 // Where the latest press came down, even if that was in water.
@@ -102,17 +106,21 @@ task report_when_finished {
 pub fn put_down() {
   if @is_paused { return }
   touch = @round.heel().stepped(@bearing)
+  before = copy @round
   landing = @stopwatch.press(edit @round) else return
   @last_touch = touch
   @news = :landed(landing)
-  if landing is :delivered(letter) {
-    // The way that's being shown may pass through one village, and go on to the chosen one.
-    if not @is_hinting or @target == letter { @target = choice.preferred_letter(@round) }
-  }
-
+  follow_move(before)
   keep()
   if @is_finished and not @was_hinted { logbook.record(@number, @bag.kind, @round.score()) }
   sound.play_landing(landing, @round.trail.planted().foot, @delivered)
+}
+
+// Call this after each move, with the round as it was.
+fn follow_move(before: Round) {
+  chosen = @target else panic("a letter is chosen until the round is over")
+  @target = choice.chosen_after(before, @round, chosen, @is_hinting)
+  @has_turned_late = choice.has_turned_late(before, @round)
 }
 
 pub fn pause() { @is_paused = true }
@@ -147,6 +155,7 @@ fn arrive(bag: Frozen<Bag>) {
 fn set_out(bag: Frozen<Bag>) {
   @round = Round(bag)
   @news = :set_out
+  @has_turned_late = false
   @target = choice.preferred_letter(@round)
   @last_touch = none
   @is_hinting = false
@@ -176,8 +185,10 @@ pub fn choose_along(places: Int) {
 }
 
 fn sink() {
+  before = copy @round
   @news = :sank(@stopwatch.sink(edit @round))
   @last_touch = none
+  follow_move(before)
   keep()
   sound.play_sinking()
 }

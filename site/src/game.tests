@@ -1,7 +1,7 @@
-import test_tabs { BrowserTab, wait }
+import test_tabs { BrowserTab, css, wait }
 import ./player {
   drawn_bearing, edition, headline, open_country_one, par_bearings, step_at, switch_speed, tally,
-  turn_between, chosen, open_special_bag, play,
+  turn_between, chosen, open_special_bag, play, choose_letter, terms_shown,
 }
 
 with test_tabs
@@ -106,4 +106,66 @@ test "the express is chosen ahead of the nearest letter, until it's delivered" {
   expect chosen(tab) == "Queen's Bramblestow"
   tab.click("Special bag")
   expect chosen(tab) == "Short Ganderby"
+}
+
+test "the express is given up as a splash makes it late, but can be chosen again" {
+  set_time_limit(180s)
+  tab = open_special_bag()
+  play(tab, [140, 140, 140])
+  expect headline(tab) == "Splash!" and chosen(tab) == "Queen's Bramblestow"
+  expect terms_shown(tab)[1] == "Express, due by 4 (1 stride left)"
+  step_at(tab, 140)
+  expect headline(tab) == "Splash! The express is late." and chosen(tab) == "Short Ganderby"
+  tab.reload()
+  expect chosen(tab) == "Short Ganderby"
+
+  choose_letter(tab, "Queen's Bramblestow")
+  step_at(tab, 140)
+  expect tally(tab)[0] == "5" and headline(tab) == "Splash!"
+  expect chosen(tab) == "Queen's Bramblestow"
+  choose_letter(tab, "Short Ganderby")
+  tab.click("Start again")
+  expect chosen(tab) == "Queen's Bramblestow"
+}
+
+test "another letter stays chosen as the express turns late, and the line says so just then" {
+  set_time_limit(180s)
+  tab = open_special_bag()
+  choose_letter(tab, "Great Kettleford")
+  for words in ["Splash!", "Splash!", "Splash!", "Splash! The express is late.", "Splash!"] {
+    step_at(tab, 140)
+    expect headline(tab) == words and chosen(tab) == "Great Kettleford"
+  }
+}
+
+test "a delivery that makes the express late is followed by the nearest letter" {
+  set_time_limit(120s)
+  tab = open_special_bag()
+  play(tab, [140, 140, 276, 300])
+  expect tally(tab)[0] == "4" and chosen(tab) == "Much Puddlethorpe"
+  expect headline(tab) == "Delivered to Less Puddlethorpe. The express is late."
+  tab.click("Start again")
+  expect not headline(tab).contains("late")
+}
+
+test "a stride back can make the express late" {
+  set_time_limit(120s)
+  tab = open_special_bag()
+  play(tab, [140, 140, 265])
+  expect headline(tab) == "Marsh!" and chosen(tab) == "Queen's Bramblestow"
+  wait(2600ms)
+  expect headline(tab) == "Sunk! The express is late."
+  for _ in 0..2 {
+    expect tally(tab)[0] == "4" and chosen(tab) == "Short Ganderby"
+    tab.reload()
+  }
+}
+
+test "a stride that makes the express late turns the way to the nearest letter, and says why" {
+  set_time_limit(180s)
+  tab = open_special_bag()
+  tab.press("h")
+  play(tab, [140, 140, 140, 40])
+  expect headline(tab) == "Firm ground. The express is late." and chosen(tab) == "Little Kettleford"
+  expect tab.has_text(css(".dispatch [role=status]"), "Press in the green wedge.")
 }

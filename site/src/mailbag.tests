@@ -1,6 +1,6 @@
 import test_tabs { css, wait }
 import ./player {
-  choose, chosen, open_country_one, open_quietly, open_special_bag, play, special_bearings,
+  choose_letter, chosen, open_country_one, open_quietly, open_special_bag, play, special_bearings,
   terms_shown, planted_heel, leagues_between, spot_of, step_at, tally,
 }
 
@@ -147,7 +147,7 @@ test "the reply can be chosen only once the letter that awaits it is delivered" 
   tab.focus(css(".letter[aria-disabled=true]"))
   tab.press("enter")
   expect chosen(tab) == "Queen's Bramblestow"
-  choose(tab, "Short Ganderby")
+  choose_letter(tab, "Short Ganderby")
   tab.press("left")
   expect chosen(tab) == "Less Puddlethorpe"
 }

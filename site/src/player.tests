@@ -87,7 +87,7 @@ pub fn chosen(tab: BrowserTab) -> Text {
   name
 }
 
-pub fn choose(tab: BrowserTab, name: Str) { tab.click(css(".letter b", text: name)) }
+pub fn choose_letter(tab: BrowserTab, name: Str) { tab.click(css(".letter b", text: name)) }
 
 // Strides, par and letters delivered.
 pub fn tally(tab: BrowserTab) -> List<Text> { tab.texts(css(".tally dd")) }

@@ -1,6 +1,6 @@
 import test_tabs { BoundingBox, BrowserTab, css, wait }
 import ./player {
-  arc_ends, bearing_of, choose, drawn_bearing, free_heel, headline, wait_for_bearing,
+  arc_ends, bearing_of, choose_letter, drawn_bearing, free_heel, headline, wait_for_bearing,
   leagues_between, open_country_one, open_special_bag, play, planted_heel, spot_of, step_at, tally,
 }
 import ./drawing/outline { outline }
@@ -185,7 +185,7 @@ test "a message of several lines neither moves the map nor hides part of it for 
 test "the wrong boot delivers nothing, and the line, the circle and the ring all say so" {
   set_time_limit(120s)
   tab = open_special_bag()
-  choose(tab, "Short Ganderby")
+  choose_letter(tab, "Short Ganderby")
   expect tab.texts(css(".stepping-ring text")) == List.filled(3, Text("right boot here"))
   expect tab.has_text(
     css(".dispatch [role=status]"),
