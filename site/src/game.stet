@@ -146,8 +146,10 @@ fn arrive(bag: Frozen<Bag>) {
   set_out(bag)
   diary = shelf.find(@number, bag.kind) else return
   @round = diary.pick_up(bag) else return
-  @news = :picked_up(@round.moves.size > diary.moves.size)
+  has_sunk = @round.moves.size > diary.moves.size
+  @news = :picked_up(has_sunk)
   @target = diary.target
+  if has_sunk and diary.as_left(bag) is some(left) { follow_move(left) }
   @was_hinted = diary.was_hinted
   @is_reporting = @is_finished
 }

@@ -1,7 +1,7 @@
 import test_tabs { BrowserTab, css, open_tab, wait }
 import ./player {
   drawn_bearing, edition, headline, legs_reported, open_country_one, open_special_bag, planted_heel,
-  play, short_bearings, special_bearings, step_at, tally,
+  choose_letter, chosen, play, short_bearings, special_bearings, step_at, tally,
 }
 
 with test_tabs
@@ -270,4 +270,38 @@ test "with storage full, each bag's round still lasts as long as the page does" 
   tab.click("Start again")
   tab.back()
   expect tally(tab) == ["1", "14", "0/7"]
+}
+
+test "the stride back for leaving in a marsh can make the express late, and that's said" {
+  set_time_limit(180s)
+  tab = open_special_bag()
+  play(tab, [140, 140, 265])
+  for _ in 0..2 {
+    tab.reload()
+    expect tally(tab)[0] == "4" and chosen(tab) == "Short Ganderby"
+    expect headline(tab) == "{picked_up} The express is late."
+    expect tab.has_text(css(".dispatch [role=status]"), "You left it in a marsh")
+  }
+
+  choose_letter(tab, "Queen's Bramblestow")
+  tab.reload()
+  expect tally(tab)[0] == "4" and chosen(tab) == "Queen's Bramblestow"
+  expect headline(tab) == picked_up
+}
+
+test "any other special round comes back with the letter that was chosen" {
+  set_time_limit(180s)
+  tab = open_special_bag()
+  (splash, marsh) = (`{"press":140},`, `{"press":265}`)
+  for (moves, target, name, postscript) in [
+    (Text(""), 0, "Short Ganderby", ""),
+    (splash + marsh, 2, "Queen's Bramblestow", ""),
+    (splash.repeat(2) + marsh, 3, "Great Kettleford", " The express is late."),
+    (splash.repeat(3) + marsh, 2, "Queen's Bramblestow", ""),
+  ] {
+    kept = `{"moves":[` + moves + "],\"target\":{target},\"was_hinted\":false}"
+    tab.store(:local, "{country_ones_key}-special", kept)
+    tab.reload()
+    expect chosen(tab) == name and headline(tab) == picked_up + postscript
+  }
 }

@@ -27,6 +27,9 @@ pub fn Diary.pick_up(self, bag: Frozen<Bag>) -> Round? {
   sunk.round
 }
 
+// The round before it paid for being left in a marsh.
+pub fn Diary.as_left(self, bag: Frozen<Bag>) -> Round? { replay(bag, @moves)?.round }
+
 pub fn can_choose(round: Round, target: Int?) -> Bool {
   if target is some(letter) { round.waiting().has(letter) } else { round.is_finished() }
 }
