@@ -1,10 +1,10 @@
 // The line under the map that says what has just happened, and the button that takes a stride.
 import ./game { News }
+import ./rules/bag { Bag }
 import ./rules/letter { Terms }
 import ./rules/round { Round }
 
-// Together, these are the longest message.
-const opening = "Seven letters to deliver, seven leagues at a stride."
+// After the opening, these make the longest message.
 const how_to_press = "Press Space or tap the map to put the boot down."
 const any_boot = "Land on the dashed red ring, and its village is one stride away."
 
@@ -35,7 +35,7 @@ pub view Dispatch() {
         </span>
       </p>
       // The longest message is always here, unseen, so the map doesn't jump when the words change.
-      <p class="longest"><b>{opening}</b>" {how_to_press} {any_boot}"</p>
+      <p class="longest"><b>{opening(game.bag)}</b>" {how_to_press} {any_boot}"</p>
     </div>
     // A click comes only as the button is let go, which is too late. So a pointer is heard as it
     // goes down, and a click counts only if it came from a key or from assistive software.
@@ -58,10 +58,7 @@ fn wording(news: News, round: Round, chosen: Terms) -> (Text, Text) {
   to_go = "{round.letters_to_go().with_noun("letter", "letters")} to go."
   refusal = wanted_boot(round)
   match news {
-    :set_out => (
-      if round.bag.letters.size == 8 { opening.replace("Seven", "Eight") } else { opening },
-      "{how_to_press} {ring_advice(chosen) else any_boot}",
-    )
+    :set_out => (opening(round.bag), "{how_to_press} {ring_advice(chosen) else any_boot}")
     :picked_up(has_sunk) => (
       "Your round has been picked up again.",
       if has_sunk {
@@ -99,6 +96,18 @@ fn wording(news: News, round: Round, chosen: Terms) -> (Text, Text) {
       "You scrambled back to firm ground, which took {strides.with_noun("stride", "strides")}.",
     )
   }
+}
+
+fn opening(bag: Frozen<Bag>) -> Text {
+  count = if bag.letters.size == 8 { "Eight" } else { "Seven" }
+  var words = "{count} letters to deliver, seven leagues at a stride."
+  for letter in bag.letters {
+    if letter.terms is :express(due) {
+      words.add(" The express for {letter.addressee} is due by {due}.")
+    }
+  }
+
+  words
 }
 
 // Returns none for a village that either boot will do for.

@@ -18,13 +18,15 @@ pub type News = set_out | picked_up(has_sunk: Bool) | landed(Landing) | sank(str
 
 pub var number = atlas.number
 pub var round = Round(Frozen.of(Bag(Frozen.of(generate(@number)), atlas.bag_kind)))
+
+// This goes up whenever a round sets out or is picked up.
+pub var outings = 0
 pub var news = News.set_out
 
 // Whether what the news tells of also used up the express's last stride.
 pub var has_turned_late = false
 
-// The letter that the player or the page has chosen. Any other in the bag is delivered just as
-// well.
+// The chosen letter. Any other in the bag is delivered just as well.
 pub var target = choice.preferred_letter(@round)
 
 // Where the latest press came down, even if that was in water.
@@ -156,6 +158,7 @@ fn arrive(bag: Frozen<Bag>) {
 
 fn set_out(bag: Frozen<Bag>) {
   @round = Round(bag)
+  @outings += 1
   @news = :set_out
   @has_turned_late = false
   @target = choice.preferred_letter(@round)

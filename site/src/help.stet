@@ -54,6 +54,10 @@ pub view Help() {
       <b>"Awaits a reply. "</b>
       "Delivering it puts an eighth letter in the bag, for the post office. An earlier visit there doesn't count."
     </p>
+    <p>
+      <b>"Which letter is chosen. "</b>
+      "The page chooses the express until it's delivered or late, and after that the nearest letter. You can choose any other in the bag, or a late express."
+    </p>
     <shortcuts.Sheet commands={keys.commands} class="wide-only"/>
     <footer>
       <label>

@@ -106,6 +106,13 @@ test "the help explains all three kinds of terms" {
   }
 }
 
+test "the help says which letter the page chooses" {
+  tab = open_country_one()
+  tab.press("p")
+  expect tab.has_text(role(:dialog), "chooses the express until it's delivered or late")
+  expect tab.has_text(role(:dialog), "and after that the nearest letter")
+}
+
 test "the way back to the map is in sight, even if the help has to scroll" {
   tab = open_country_one()
   tab.press("p")

@@ -14,9 +14,10 @@ pub view Tally() {
 }
 
 pub view Mailbag() {
-  // On a phone, the letters are in a row that scrolls.
+  // On a phone, the letters are in a row that scrolls. A new round may choose the same place in it
+  // as the last, since the express is always third.
   task show_chosen_letter {
-    restart on game.target
+    restart on game.target, game.outings
 
     if game.target is some(place) { Window.scroll_into_view("letter-{place}") }
   }

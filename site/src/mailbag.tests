@@ -1,7 +1,7 @@
-import test_tabs { css, wait }
+import test_tabs { BrowserTab, css, open_blank_tab, wait }
 import ./player {
-  choose_letter, chosen, open_country_one, open_quietly, open_special_bag, play, special_bearings,
-  terms_shown, planted_heel, leagues_between, spot_of, step_at, tally,
+  choose_letter, chosen, headline, open_country_one, open_quietly, open_special_bag, play,
+  special_bearings, terms_shown, planted_heel, leagues_between, spot_of, step_at, tally,
 }
 
 with test_tabs
@@ -166,4 +166,39 @@ test "a country with no verified way to its post office has no reply" {
   set_time_limit(120s)
   tab = open_quietly("/?country=1407&bag=special")
   expect tally(tab)[2] == "0/7" and terms_shown(tab).size == 3
+}
+
+fn is_chosen_in_sight(tab: BrowserTab) -> Bool {
+  wait(500ms)
+  letter = tab.bounding_box(css(".letter[aria-pressed=true]"))
+  row = tab.bounding_box(css(".mailbag"))
+  row.x <= letter.x and letter.x + letter.width <= row.x + row.width
+}
+
+test "on a phone, the special bag opens with the express chosen, in sight, and named in the line" {
+  set_time_limit(180s)
+  tab = open_blank_tab()
+  tab.resize(390, 800)
+  tab.visit("/?country=1&bag=special")
+  expect chosen(tab) == "Queen's Bramblestow" and is_chosen_in_sight(tab)
+  expect headline(tab)
+    == "Eight letters to deliver, seven leagues at a stride. The express for Queen's Bramblestow is due by 4."
+  expect tab.has_text(css(".dispatch [role=status]"), "Press Space or tap the map")
+
+  tab.click("Special bag")
+  expect chosen(tab) == "Short Ganderby" and is_chosen_in_sight(tab)
+  expect headline(tab) == "Seven letters to deliver, seven leagues at a stride."
+}
+
+test "the express comes into sight even if the last round's chosen letter had the same place" {
+  set_time_limit(180s)
+  tab = open_country_one()
+  tab.resize(390, 800)
+  choose_letter(tab, "Queen's Bramblestow")
+  for button in ["Special bag", "New country", "Start again"] {
+    tab.scroll_by(css(".mailbag"), 2000.0, 0.0)
+    expect not is_chosen_in_sight(tab)
+    tab.click(button)
+    expect (button, is_chosen_in_sight(tab)) == (button, true)
+  }
 }
