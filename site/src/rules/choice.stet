@@ -1,9 +1,19 @@
 // Which letter the page chooses for the player to make for.
+import ./diary { can_choose }
 import ./round { Round }
 import ./route { nearest_letter }
 
+// Whether this letter is an express that's in the bag, with a stride or more left.
+spec fn is_urgent(round: Round, letter: Int) -> Bool {
+  round.is_in_bag(letter)
+    and round.bag.letters[letter].terms is :express(due)
+    and round.score() < due
+}
+
 // The express, while it's in the bag and isn't late.
-pub fn urgent_letter(round: Round) -> Int? {
+fn urgent_letter(round: Round) -> Int? {
+  claim every letter: Int { (result == letter) == is_urgent(round, letter) }
+
   round.waiting().first_where(
     letter => round.bag.letters[letter].terms is :express(_) and not round.is_late(letter)
   )
@@ -11,17 +21,38 @@ pub fn urgent_letter(round: Round) -> Int? {
 
 // What the page chooses whenever the choice falls to it.
 pub fn preferred_letter(round: Round) -> Int? {
+  claim if is_urgent(round, 2) { result == 2 } else { result == nearest_letter(round) }
+  claim can_choose(round, result)
+
   urgent_letter(round) else return nearest_letter(round)
 }
 
 // Whether a move used up the express's last stride, and left it in the bag.
 pub fn has_turned_late(before: Round, after: Round) -> Bool {
+  claim if identical(after.bag, before.bag) {
+    result == (is_urgent(before, 2) and after.is_in_bag(2) and not is_urgent(after, 2))
+  }
+
   express = urgent_letter(before) else return false
   after.is_in_bag(express) and after.is_late(express)
 }
 
 // The letter to make for after a stride, a splash or the way back from a marsh.
 pub fn chosen_after(before: Round, after: Round, chosen: Int, is_hinting: Bool) -> Int? {
+  claim if after.is_in_bag(chosen) or after.is_delivered(chosen) { can_choose(after, result) }
+
+  // A move that delivers nothing leaves the choice alone, unless that's an express turning late.
+  spec is_overtaken = chosen == 2 and has_turned_late(before, after)
+  spec has_delivered_nothing = after.delivered_on == before.delivered_on
+  claim if is_overtaken and identical(after.bag, before.bag) { result == nearest_letter(after) }
+  claim if after.is_in_bag(chosen) and not is_overtaken and (has_delivered_nothing or is_hinting) {
+    result == chosen
+  }
+
+  claim if after.is_delivered(chosen) or not (has_delivered_nothing or is_hinting) {
+    result == preferred_letter(after)
+  }
+
   is_given_up = urgent_letter(before) == chosen and has_turned_late(before, after)
   if after.is_delivered(chosen) or is_given_up { return preferred_letter(after) }
 

@@ -3,6 +3,7 @@
 // `press` that it does, so their claims join the charts' proof, which is in degrees, to the game.
 import ./bag { Bag }
 import ./chart { slack }
+import ./choice { chosen_after, preferred_letter }
 import ./geometry { turned }
 import ./letter { a_charted_stride_is_progress }
 import ./round { Round }
@@ -45,6 +46,39 @@ pub fn press_in_the_wedge(edit round: Round, edit watch: Stopwatch, letter: Int,
   _ = watch.press(edit round)
 }
 
+// Waits for the wedge, and presses that many milliseconds off its middle.
+fn follow_one_hint(edit round: Round, edit watch: Stopwatch, letter: Int, error: Lateness) {
+  proved require round.is_in_bag(letter) and hint(round, watch, letter) is not none
+  claim terminates
+  claim round.ground().is_firm() and round.trail.strides() == old round.trail.strides() + 1
+  claim round.splashes == old round.splashes and round.bag == old round.bag
+  claim round.strides_left(letter) < old round.strides_left(letter)
+  claim if can_go_next(old round, letter) {
+    round.fine() == old round.fine() and can_go_next(round, letter)
+  }
+
+  way = hint(round, watch, letter) else return
+  swing = round.swing()
+
+  // If the wedge comes too soon, this waits for another turn. A marsh has none, so there it
+  // presses at once.
+  var due = swing.first_reaches(way.aim)
+  while swing.ground != :marsh and 1000 * (due + error) < max(watch.elapsed, watch.ready_at) {
+    invariant swing.bearing_at(due) == way.aim
+    invariant swing.ground != :marsh or due == swing.first_reaches(way.aim)
+
+    due += 360 * swing.ms_per_degree()
+  }
+
+  while watch.ms() < due + error {
+    decreases due + error - watch.ms()
+
+    watch.count_frame(1000, false)
+  }
+
+  press_in_the_wedge(edit round, edit watch, letter, due)
+}
+
 // Follows the hints for a letter, and is off by each of `errors` in turn. It may set out from
 // anywhere, on either foot, at any moment when a hint is showing.
 pub fn follow_the_hints(edit round: Round, edit watch: Stopwatch, letter: Int, errors: [Lateness]) {
@@ -63,26 +97,7 @@ pub fn follow_the_hints(edit round: Round, edit watch: Stopwatch, letter: Int, e
       or (identical(round, old round) and identical(watch, old watch))
 
     if round.is_delivered(letter) { return }
-    way = hint(round, watch, letter) else return
-    swing = round.swing()
-
-    // If the wedge comes too soon, this waits for another turn. A marsh has none, so there it
-    // presses at once.
-    var due = swing.first_reaches(way.aim)
-    while swing.ground != :marsh and 1000 * (due + error) < max(watch.elapsed, watch.ready_at) {
-      invariant swing.bearing_at(due) == way.aim
-      invariant swing.ground != :marsh or due == swing.first_reaches(way.aim)
-
-      due += 360 * swing.ms_per_degree()
-    }
-
-    while watch.ms() < due + error {
-      decreases due + error - watch.ms()
-
-      watch.count_frame(1000, false)
-    }
-
-    press_in_the_wedge(edit round, edit watch, letter, due)
+    follow_one_hint(edit round, edit watch, letter, error)
   }
 
   // A chart runs out of strides only once its letter is delivered.
@@ -106,4 +121,50 @@ pub fn run_the_express(bag: Frozen<Bag>, letter: Int, errors: [Lateness]) -> Rou
   var round = Round(bag), watch = Stopwatch()
   follow_the_hints(edit round, edit watch, letter, errors)
   round
+}
+
+// Opens a bag, shows the way, and follows it to whichever letter the page chooses. It presses once
+// for each of `errors`, or until the round is over, and is never fined.
+pub fn follow_the_page(bag: Frozen<Bag>, errors: [Lateness]) -> Round {
+  claim result.fine() == 0
+  claim result.is_finished() or result.score() == errors.size
+
+  var round = Round(bag), watch = Stopwatch()
+  var chosen = preferred_letter(round)
+  for taken, error in errors {
+    invariant round.fine() == 0 and round.ground().is_firm() and round.score() == taken
+    invariant is_on_course(round, chosen)
+
+    letter = chosen else break
+    before = copy round
+    follow_one_hint(edit round, edit watch, letter, error)
+    chosen = choose_on_course(before, round, letter)
+  }
+
+  round
+}
+
+// Whether the chosen letter is in the bag, and making for it is sure to bring no fine.
+spec fn is_on_course(round: Round, chosen: Int?) -> Bool {
+  letter = chosen else return round.is_finished()
+  round.is_in_bag(letter) and can_go_next(round, letter)
+}
+
+fn choose_on_course(before: Round, round: Round, letter: Int) -> Int? {
+  proved require before.is_in_bag(letter) and identical(round.bag, before.bag)
+  proved require can_go_next(round, letter)
+    and (round.is_in_bag(letter) or round.is_delivered(letter))
+  claim is_on_course(round, result)
+
+  // An express that can still be reached in time isn't late, since that takes a stride at least.
+  prove if round.is_in_bag(2) { round.strides_left(2) > 0 } by {
+    a_charted_stride_is_progress(
+      round.bag.letters[2],
+      round.bag.country.terrain,
+      round.trail.planted(),
+      0,
+    )
+  }
+
+  chosen_after(before, round, letter, true)
 }

@@ -57,3 +57,11 @@ test "scrambling back into the post office doesn't deliver the reply, but the wa
   follow_the_hints(edit round, edit watch, 5, List.filled(24, error))
   expect round.delivered_on[5] == 4
 }
+
+test "following the way to whichever letter the page chooses empties the bag with no fine" {
+  bag = special_bag(each(1, 2, 3, 11, 12, 24, 1407))
+  for (first, second) in [(-50, -50), (50, 50), (-50, 50), (0, 0)] {
+    round = follow_the_page(bag, List.filled_by(80, i => if i % 2 == 0 { first } else { second }))
+    expect round.is_finished() and round.score() == round.trail.strides()
+  }
+}
