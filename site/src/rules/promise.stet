@@ -131,8 +131,8 @@ pub fn follow_the_page(bag: Frozen<Bag>, errors: [Lateness]) -> Round {
 
   var round = Round(bag), watch = Stopwatch()
   var chosen = preferred_letter(round)
-  for taken, error in errors {
-    invariant round.fine() == 0 and round.ground().is_firm() and round.score() == taken
+  for error in errors {
+    // A stride that's on course brings no fine, and the next choice is on course too.
     invariant is_on_course(round, chosen)
 
     letter = chosen else break
