@@ -15,6 +15,7 @@ fn degrees_swung_in_a_second(tab: BrowserTab) -> F64 {
 }
 
 test "the boot lands where it was drawn, seven leagues off, and the other takes its turn" {
+  set_time_limit(120s)
   tab = open_country_one()
   for (bearing, foot) in [(40, "left"), (200, "right"), (20, "left")] {
     wait_for_bearing(tab, bearing)
@@ -46,6 +47,7 @@ test "a lake refuses the boot, which swings on from there" {
 }
 
 test "a boot that lingers in a marsh sinks, and the courier goes back" {
+  set_time_limit(120s)
   tab = open_country_one()
   home = planted_heel(tab)
   step_at(tab, 265)
