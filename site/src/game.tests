@@ -1,7 +1,7 @@
 import test_tabs { BrowserTab, css, wait }
 import ./player {
   drawn_bearing, edition, headline, open_country_one, par_bearings, step_at, switch_speed, tally,
-  turn_between, chosen, open_special_bag, play, choose_letter, terms_shown,
+  turn_between, chosen, open_special_bag, play, choose_letter, terms_shown, open_quietly,
 }
 
 with test_tabs
@@ -168,4 +168,31 @@ test "a stride that makes the express late turns the way to the nearest letter, 
   play(tab, [140, 140, 140, 40])
   expect headline(tab) == "Firm ground. The express is late." and chosen(tab) == "Little Kettleford"
   expect tab.has_text(css(".dispatch [role=status]"), "Press in the green wedge.")
+}
+
+test "the way goes on to an express that turns late a stride short of its village" {
+  set_time_limit(180s)
+  tab = open_quietly("/?country=9&bag=special")
+  play(tab, [83, 83, 83, 83])
+  tab.click("Show the way")
+  step_at(tab, 312)
+  expect tally(tab)[0] == "5" and chosen(tab) == "Nether Thistleford"
+  expect headline(tab).ends_with(" The express is late.")
+  expect tab.has_text(css(".dispatch [role=status]"), "Press in the green wedge.")
+  step_at(tab, 300)
+  expect headline(tab).starts_with("Delivered to Nether Thistleford.") and tally(tab)[0] == "9"
+}
+
+test "a stride that makes the express late gives it up only if the way is hidden" {
+  set_time_limit(180s)
+  tab = open_special_bag()
+  play(tab, [140, 140, 140, 285])
+  expect headline(tab).ends_with(" The express is late.") and chosen(tab) == "Short Ganderby"
+
+  tab.click("Start again")
+  tab.press("h")
+  play(tab, [140, 140, 140, 285])
+  expect headline(tab).ends_with(" The express is late.") and chosen(tab) == "Queen's Bramblestow"
+  play(tab, [354, 339])
+  expect headline(tab).starts_with("Delivered to Queen's Bramblestow.") and tally(tab)[0] == "9"
 }
