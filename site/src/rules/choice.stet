@@ -41,6 +41,9 @@ pub fn has_turned_late(before: Round, after: Round) -> Bool {
 pub fn chosen_after(before: Round, after: Round, chosen: Int, is_hinting: Bool) -> Int? {
   claim if after.is_in_bag(chosen) or after.is_delivered(chosen) { can_choose(after, result) }
 
+  // The way that's being shown never turns to another letter before its own is delivered.
+  claim if is_hinting and not after.is_delivered(chosen) { result == chosen }
+
   // A move that delivers nothing leaves the choice alone, unless that's an express turning late.
   spec is_overtaken = chosen == 2 and has_turned_late(before, after)
   spec has_delivered_nothing = after.delivered_on == before.delivered_on
