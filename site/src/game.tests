@@ -161,12 +161,13 @@ test "a stride back can make the express late" {
   }
 }
 
-test "a stride that makes the express late turns the way to the nearest letter, and says why" {
+test "a stride that makes the express late leaves the way alone, and the line says that it's late" {
   set_time_limit(180s)
   tab = open_special_bag()
   tab.press("h")
   play(tab, [140, 140, 140, 40])
-  expect headline(tab) == "Firm ground. The express is late." and chosen(tab) == "Little Kettleford"
+  expect headline(tab) == "Firm ground. The express is late."
+    and chosen(tab) == "Queen's Bramblestow"
   expect tab.has_text(css(".dispatch [role=status]"), "Press in the green wedge.")
 }
 

@@ -56,7 +56,7 @@ pub view Help() {
     </p>
     <p>
       <b>"Which letter is chosen. "</b>
-      "The page chooses the express until it's delivered or late, and after that the nearest letter. You can choose any other in the bag, or a late express."
+      "The page chooses the express until it's delivered or late, and after that the nearest letter. You can choose any other in the bag, or a late express. While the way is shown, the chosen letter stays chosen until it's delivered."
     </p>
     <shortcuts.Sheet commands={keys.commands} class="wide-only"/>
     <footer>

@@ -111,6 +111,7 @@ test "the help says which letter the page chooses" {
   tab.press("p")
   expect tab.has_text(role(:dialog), "chooses the express until it's delivered or late")
   expect tab.has_text(role(:dialog), "and after that the nearest letter")
+  expect tab.has_text(role(:dialog), "While the way is shown, the chosen letter stays chosen")
 }
 
 test "the way back to the map is in sight, even if the help has to scroll" {

@@ -44,11 +44,12 @@ pub fn chosen_after(before: Round, after: Round, chosen: Int, is_hinting: Bool) 
   // The way that's being shown never turns to another letter before its own is delivered.
   claim if is_hinting and not after.is_delivered(chosen) { result == chosen }
 
-  // A move that delivers nothing leaves the choice alone, unless that's an express turning late.
-  spec is_overtaken = chosen == 2 and has_turned_late(before, after)
+  // A move that delivers nothing leaves the choice alone, unless that's an express turning late
+  // with the way hidden.
+  spec is_overtaken = chosen == 2 and has_turned_late(before, after) and not is_hinting
   spec has_delivered_nothing = after.delivered_on == before.delivered_on
   claim if is_overtaken and identical(after.bag, before.bag) { result == nearest_letter(after) }
-  claim if after.is_in_bag(chosen) and not is_overtaken and (has_delivered_nothing or is_hinting) {
+  claim if after.is_in_bag(chosen) and not is_overtaken and has_delivered_nothing {
     result == chosen
   }
 
@@ -56,10 +57,10 @@ pub fn chosen_after(before: Round, after: Round, chosen: Int, is_hinting: Bool) 
     result == preferred_letter(after)
   }
 
-  is_given_up = urgent_letter(before) == chosen and has_turned_late(before, after)
-  if after.is_delivered(chosen) or is_given_up { return preferred_letter(after) }
+  if after.is_delivered(chosen) { return preferred_letter(after) }
+  if is_hinting { return chosen }
 
-  // The way that's being shown may pass through one village, and go on to the chosen one.
+  is_given_up = urgent_letter(before) == chosen and has_turned_late(before, after)
   has_delivered = after.delivered_on != before.delivered_on
-  if has_delivered and not is_hinting { preferred_letter(after) } else { chosen }
+  if has_delivered or is_given_up { preferred_letter(after) } else { chosen }
 }

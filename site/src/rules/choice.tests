@@ -32,12 +32,12 @@ fn last_press(bearings: [Int]) -> (Round, Round) {
   (before, round)
 }
 
-test "the express is given up for the nearest letter as it turns late, and no other letter is" {
+test "the express is given up as it turns late, unless the way is shown, and no other letter is" {
   (before, after) = last_press([0, 0, each(0, 180, 90)])
-  is_hinting = each(false, true)
   expect has_turned_late(before, after) and nearest_letter(after) != express
-  expect chosen_after(before, after, express, is_hinting) == nearest_letter(after)
-  expect chosen_after(before, after, 3, is_hinting) == 3
+  expect chosen_after(before, after, express, false) == nearest_letter(after)
+  expect chosen_after(before, after, express, true) == express
+  expect chosen_after(before, after, 3, each(false, true)) == 3
 }
 
 test "an express that turns late stays chosen if it's the nearest" {
