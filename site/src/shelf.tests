@@ -154,6 +154,23 @@ test "two tabs on one country each play their own, and the one that changed last
   expect round_shown(third) == round_shown(second)
 }
 
+test "an idle tab's choice of letter and way leaves another's round, but its stride replaces it" {
+  set_time_limit(240s)
+  (first, second) = (open_country_one(), open_tab("/?country=1"))
+  play(first, short_bearings[..11])
+  second.press("right")
+  second.press("h")
+  expect chosen(second) == "King's Bramblestow" and second.count(css(".hint")) == 1
+  first.reload()
+  expect tally(first) == ["11", "14", "6/7"]
+  step_at(first, 54)
+  expect edition(first) == "No. 1 · your best is 12"
+
+  step_at(second, 40)
+  first.reload()
+  expect tally(first) == ["1", "14", "0/7"] and chosen(first) == "King's Bramblestow"
+}
+
 const country_ones_key = "seven-leagues.round.1"
 
 test "a finished round that's overwritten with nonsense is dropped, and its best stays" {
