@@ -1,8 +1,13 @@
+import random
 import test_tabs { BrowserTab, css, open_tab, wait }
+import ./keys
 import ./player {
   drawn_bearing, edition, headline, legs_reported, open_country_one, open_special_bag, planted_heel,
   choose_letter, chosen, play, short_bearings, special_bearings, step_at, tally,
 }
+import ./rules/bag { Bag }
+import ./rules/round { Move }
+import ./rules/samples { ordinary_bag }
 
 with test_tabs
 
@@ -172,6 +177,72 @@ test "an idle tab's choice of letter and way leaves another's round, but its str
 }
 
 const country_ones_key = "seven-leagues.round.1"
+
+// The moves of the round that a new tab would pick up.
+fn moves_kept(tab: BrowserTab, bag: Frozen<Bag>) -> List<Move> {
+  text = tab.stored(:local, country_ones_key) else return []
+  json.decode<Diary>(text).pick_up(bag)?.moves else panic("the kept round is impossible")
+}
+
+test "whatever two tabs do, only play and Start again change the strides that are kept" {
+  set_time_limit(480s)
+  bag = ordinary_bag(1)
+  tabs = [open_country_one(), open_tab("/?country=1")]
+  var rng = random.new(1), times_behind = 0
+  for _ in 0..20 {
+    tab = tabs[rng.below(2)]
+    wait(Duration.from_ms(rng.below(2600)))
+    (kept, score) = (moves_kept(tab, bag), tally(tab)[0])
+    match rng.below(6) {
+      0 => {
+        tab.click("Start again")
+        expect moves_kept(tab, bag).is_empty()
+      }
+      1 => {
+        tab.reload()
+        expect moves_kept(tab, bag) == kept
+      }
+      else => {
+        tab.press("space")
+        expect (moves_kept(tab, bag) == kept) == (tally(tab)[0] == score)
+      }
+    }
+
+    played = moves_kept(tab, bag)
+    if tally(tabs[0]) != tally(tabs[1]) { times_behind += 1 }
+    for idle in tabs {
+      idle.press(keys.commands[rng.below(keys.commands.size)].keys)
+      idle.press("escape")
+      waiting = idle.texts(css(".letter[aria-disabled=false] b"))
+      choose_letter(idle, waiting[rng.below(waiting.size)])
+      expect moves_kept(idle, bag) == played
+    }
+  }
+
+  expect times_behind >= 10
+}
+
+test "a tab that can't store its choice of letter leaves the round that's kept" {
+  set_time_limit(120s)
+  first = open_country_one()
+  step_at(first, 246)
+  second = open_tab("/?country=1")
+  second.set_storage_full(true)
+  second.press("right")
+  first.reload()
+  expect tally(first)[0] == "1"
+}
+
+test "an idle tab's choice doesn't displace a round that couldn't be stored" {
+  set_time_limit(120s)
+  (first, second) = (open_country_one(), open_tab("/?country=1"))
+  first.set_storage_full(true)
+  step_at(first, 246)
+  first.set_storage_full(false)
+  second.press("right")
+  for _ in 0..2 { first.click("Special bag") }
+  expect tally(first) == ["1", "14", "0/7"]
+}
 
 test "a finished round that's overwritten with nonsense is dropped, and its best stays" {
   set_time_limit(120s)
