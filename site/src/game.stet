@@ -113,7 +113,7 @@ pub fn put_down() {
   @last_touch = touch
   @news = :landed(landing)
   follow_move(before)
-  keep()
+  keep_move()
   if @is_finished and not @was_hinted { logbook.record(@number, @bag.kind, @round.score()) }
   sound.play_landing(landing, @round.trail.planted().foot, @delivered)
 }
@@ -133,14 +133,12 @@ pub fn start_again() {
   set_out(@bag)
 }
 
-// Every change to the round is kept at once, since a tab can go without warning. Nothing else is,
-// or a tab that was only looked at would overwrite another's round.
-fn keep() {
-  shelf.keep(@number, @bag.kind, Diary {
-    moves: @round.moves,
-    target: @target,
-    was_hinted: @was_hinted,
-  })
+// Every change to the round is kept at once, since a tab can go without warning.
+fn keep_move() { shelf.keep(@number, @bag.kind, as_diary()) }
+fn keep_choices() { shelf.keep_choices(@number, @bag, as_diary()) }
+
+fn as_diary() -> Diary {
+  Diary { moves: @round.moves, target: @target, was_hinted: @was_hinted }
 }
 
 // Picks up the round that was kept for this bag, or else starts one.
@@ -174,13 +172,13 @@ pub fn toggle_hints() {
   @is_hinting = not @is_hinting
   if @was_hinted { return }
   @was_hinted = true
-  keep()
+  keep_choices()
 }
 
 pub fn choose(letter: Int) {
   if @target == letter or not @waiting.has(letter) { return }
   @target = letter
-  keep()
+  keep_choices()
 }
 
 // Chooses the next or the previous letter in the bag.
@@ -194,6 +192,6 @@ fn sink() {
   @news = :sank(@stopwatch.sink(edit @round))
   @last_touch = none
   follow_move(before)
-  keep()
+  keep_move()
   sound.play_sinking()
 }

@@ -1,7 +1,7 @@
 // The latest round of each bag in each country. Each has a key of its own and is written whole, so
 // a tab never disturbs any other round, or mixes its own with another tab's.
 import json
-import ./rules/bag { BagKind }
+import ./rules/bag { Bag, BagKind }
 import ./rules/country { CountryNumber }
 import ./rules/diary { Diary }
 
@@ -12,12 +12,17 @@ fn key_for(country: CountryNumber, kind: BagKind) -> Text {
   "seven-leagues.round.{country}{kind.suffix}"
 }
 
+fn stored(key: Str) -> Diary? { json.try_decode<Diary>(try Storage.get(:local, key)) }
+
 pub fn find(country: CountryNumber, kind: BagKind) -> Diary? {
   key = key_for(country, kind)
-  text = Storage.get(:local, key) else return @unstored.get(key)
-  json.try_decode<Diary>(text)
+  diary = stored(key) else return @unstored.get(key)
+
+  // An idle tab can't see this one's unstored round, and may have stored a choice of letter.
+  if diary.moves.is_empty() { @unstored.get(key) else diary } else { diary }
 }
 
+// Replaces whatever is kept, which only a move may do.
 pub fn keep(country: CountryNumber, kind: BagKind, diary: Diary) {
   key = key_for(country, kind)
   _ = @unstored.swap_remove(key)
@@ -26,6 +31,22 @@ pub fn keep(country: CountryNumber, kind: BagKind, diary: Diary) {
   // If an older copy came back, leaving would save strides or win back a record.
   throw_away(country, kind)
   @unstored[key] = diary
+}
+
+// Keeps the chosen letter and whether the way was asked for, unless another tab has played since.
+pub fn keep_choices(country: CountryNumber, bag: Frozen<Bag>, diary: Diary) {
+  if not diary.is_level_with(find(country, bag.kind), bag) { return }
+
+  // If storage is full, the stored strides stay, unless coming back to them would win back a
+  // record.
+  key = key_for(country, bag.kind)
+  if stored(key) is some(older)
+      and not older.moves.is_empty()
+      and (older.was_hinted or not diary.was_hinted) {
+    _ = Storage.set(:local, key, json.encode(diary))
+  } else {
+    keep(country, bag.kind, diary)
+  }
 }
 
 pub fn throw_away(country: CountryNumber, kind: BagKind) {

@@ -135,7 +135,7 @@ test "two tabs on different countries each keep their round" {
   expect tally(first) == ["2", "14", "1/7"] and round_shown(second) == second_round
 }
 
-test "two tabs on one country each play their own, and the one that changed last is kept whole" {
+test "two tabs on one country each play their own, and the one that played last is kept whole" {
   set_time_limit(120s)
   (first, second) = (open_country_one(), open_tab("/?country=1"))
   step_at(first, 246)
@@ -153,6 +153,7 @@ test "two tabs on one country each play their own, and the one that changed last
   expect round_shown(third) == round_shown(first)
 
   // Nor does closing a tab.
+  step_at(second, 40)
   second.press("right")
   first.close()
   third.reload()
@@ -220,6 +221,29 @@ test "whatever two tabs do, only play and Start again change the strides that ar
   }
 
   expect times_behind >= 10
+}
+
+test "a tab's choices are still kept if another has only chosen, or only come back from a marsh" {
+  set_time_limit(240s)
+  first = open_country_one()
+  first.store(:local, country_ones_key, `{"moves":[{"press":265}],"target":0,"was_hinted":false}`)
+  first.reload()
+  second = open_tab("/?country=1")
+  first.press("left")
+  second.press("right")
+  second.press("h")
+  expect first.stored(:local, country_ones_key)
+    == `{"moves":[{"press":265},"sinking"],"target":1,"was_hinted":true}`
+}
+
+test "asking for the way when storage is full, and then leaving, doesn't win back a record" {
+  set_time_limit(120s)
+  tab = open_country_one()
+  step_at(tab, 246)
+  tab.set_storage_full(true)
+  tab.press("h")
+  tab.reload()
+  expect tally(tab)[0] == "0"
 }
 
 test "a tab that can't store its choice of letter leaves the round that's kept" {

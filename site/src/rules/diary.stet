@@ -30,6 +30,25 @@ pub fn Diary.pick_up(self, bag: Frozen<Bag>) -> Round? {
 // The round before it paid for being left in a marsh.
 pub fn Diary.as_left(self, bag: Frozen<Bag>) -> Round? { replay(bag, @moves)?.round }
 
+// Whether this could take the place of what's kept, and neither add a stride nor take one away.
+pub fn Diary.is_level_with(self, kept: Diary?, bag: Frozen<Bag>) -> Bool {
+  claim if kept?.moves == @moves { result }
+  claim if @pick_up(bag) is some(mine) {
+    if kept is some(diary) {
+      if diary.pick_up(bag) is some(theirs) { result == identical(mine, theirs) }
+    } else {
+      result == @moves.is_empty()
+    }
+  }
+
+  other = kept else return @moves.is_empty()
+
+  // The moves may differ only in the way back from a marsh, or the kept ones may be impossible.
+  other.moves == @moves or other.moves_on_return(bag) == @moves_on_return(bag)
+}
+
+fn Diary.moves_on_return(self, bag: Frozen<Bag>) -> List<Move> { @pick_up(bag)?.moves else [] }
+
 pub fn can_choose(round: Round, target: Int?) -> Bool {
   if target is some(letter) { round.waiting().has(letter) } else { round.is_finished() }
 }

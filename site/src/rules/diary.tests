@@ -92,3 +92,17 @@ test "a reply can't have been chosen before it was in the bag" {
   expect diary([], target: 5).pick_up(bag) is none
   expect diary([:press(115)], target: 5).pick_up(bag) is not none
 }
+
+test "a diary is level with one that comes back the same, and an unplayed one with no round at all" {
+  bag = parkland()
+  unplayed = Diary { moves: [], target: 0, was_hinted: false }
+  in_marsh = Diary { ..unplayed, moves: [:press(90)] }
+  sunk = Diary { moves: [:press(90), :sinking], target: 1, was_hinted: true }
+  impossible = Diary { ..unplayed, moves: [:sinking] }
+  expect sunk.is_level_with(Diary { ..sunk, target: 0 }, bag)
+  expect sunk.is_level_with(in_marsh, bag) and in_marsh.is_level_with(sunk, bag)
+  expect not unplayed.is_level_with(sunk, bag) and not sunk.is_level_with(unplayed, bag)
+  for dropped in [some(impossible), none] {
+    expect unplayed.is_level_with(dropped, bag) and not sunk.is_level_with(dropped, bag)
+  }
+}
