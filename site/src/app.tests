@@ -1,7 +1,7 @@
 import test_tabs { BrowserTab, css, open_blank_tab, wait }
 import ./player {
   drawn_bearing, free_heel, headline, leagues_between, open_country_one, planted_heel, step_at,
-  turn_between, wait_for_bearing,
+  turn_between, wait_for_bearing, play, short_bearings, tally,
 }
 
 with test_tabs
@@ -122,6 +122,43 @@ test "a finger on the map takes one stride" {
   wait_for_bearing(tab, 40)
   tab.tap(css(".stage"))
   expect strides_drawn(tab) == 1
+}
+
+test "a double tap on the way back to the map takes no stride, but a later tap or a key does" {
+  set_time_limit(120s)
+  tab = open_blank_tab()
+  tab.add_touch_screen()
+  tab.resize(360, 640)
+  tab.visit("/?country=1")
+  tab.tap("How to play")
+  tab.tap("Back to the map")
+  wait(200ms)
+  tab.tap(css(".stride"))
+  expect tally(tab)[0] == "0"
+  wait(1s)
+  tab.tap(css(".stage"))
+  expect tally(tab)[0] == "1"
+
+  tab.tap("How to play")
+  tab.tap("Back to the map")
+  wait(200ms)
+  tab.press("space")
+  expect tally(tab)[0] == "2"
+}
+
+test "a double click on Another country starts the new round at no strides" {
+  set_time_limit(180s)
+  tab = open_country_one()
+  play(tab, short_bearings)
+  wait(2s)
+  tab.hover("Another country")
+  for _ in 0..2 {
+    tab.pointer_down()
+    tab.pointer_up()
+    wait(200ms)
+  }
+
+  expect tally(tab)[0] == "0"
 }
 
 test "no run of clicks, keys and reloads makes the page panic" {
