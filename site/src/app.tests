@@ -1,7 +1,7 @@
 import test_tabs { BrowserTab, css, open_blank_tab, wait }
 import ./player {
   drawn_bearing, free_heel, headline, leagues_between, open_country_one, planted_heel, step_at,
-  turn_between, wait_for_bearing, play, short_bearings, tally,
+  turn_between, wait_for_bearing, play, short_bearings, switch_speed, tally,
 }
 
 with test_tabs
@@ -159,6 +159,75 @@ test "a double click on Another country starts the new round at no strides" {
   }
 
   expect tally(tab)[0] == "0"
+}
+
+// Opens country 1 at the report of a round that was kept.
+fn open_report(tab: BrowserTab) {
+  moves = short_bearings.map(bearing => "\{\"press\":{bearing}}").join(",")
+  kept = `{"moves":[` + moves + `],"target":null,"was_hinted":false}`
+  tab.store(:local, "seven-leagues.round.1", kept)
+  tab.store(:local, "seven-leagues.round.1-special", none)
+  tab.visit("/?country=1")
+}
+
+fn expect_no_stride_for_400_ms(tab: BrowserTab) {
+  score = tally(tab)[0]
+  for pause in [0ms, 390ms] {
+    wait(pause)
+    for target in [".stage", ".stride"] { tab.click(css(target)) }
+    expect tally(tab)[0] == score
+  }
+
+  wait(20ms)
+  tab.click(css(".stage"))
+  expect tally(tab)[0] != score
+}
+
+test "whichever button leaves the report, a click takes no stride for the next 400 ms" {
+  set_time_limit(480s)
+  tab = open_country_one()
+  open_report(tab)
+  var exits = 0
+  for button in tab.texts(css(":is(.actions, .summary, .toolbar) > button")) {
+    tab.click(button)
+    if tab.count(css("dialog")) == 1 { tab.press("escape") }
+    if tab.count(css(".stage")) == 0 { continue }
+    expect_no_stride_for_400_ms(tab)
+    exits += 1
+    open_report(tab)
+  }
+
+  expect exits == 6
+  tab.press_in("Start again", "enter")
+  tab.click(css(".stage"))
+  expect tally(tab)[0] == "1"
+}
+
+test "at either speed, a click that closes the help holds off clicks for 400 ms, but never a key" {
+  set_time_limit(180s)
+  tab = open_country_one()
+  if each(false, true) { switch_speed(tab) }
+  for is_outside in [false, true] {
+    tab.press("p")
+    if is_outside { tab.point_at(css("html"), 1200.0, 300.0) } else { tab.hover("Back to the map") }
+    tab.pointer_down()
+    tab.pointer_up()
+    expect_no_stride_for_400_ms(tab)
+    tab.click("Start again")
+  }
+
+  for key in ["escape", "enter", "space"] {
+    tab.click("How to play")
+    tab.press_in("Back to the map", key)
+    tab.click(css(".stage"))
+    expect tally(tab)[0] == "1"
+    tab.click("Start again")
+  }
+
+  tab.press("p")
+  tab.click("Back to the map")
+  tab.press_in(css(".stride"), "enter")
+  expect tally(tab)[0] == "1"
 }
 
 test "no run of clicks, keys and reloads makes the page panic" {
