@@ -188,7 +188,7 @@ test "whichever button leaves the report, a click takes no stride for the next 4
   tab = open_country_one()
   open_report(tab)
   var exits = 0
-  for button in tab.texts(css(":is(.actions, .summary, .toolbar) > button")) {
+  for button in tab.texts(css(":is(.actions, .summary, .toolbar) > button:enabled")) {
     tab.click(button)
     if tab.count(css("dialog")) == 1 { tab.press("escape") }
     if tab.count(css(".stage")) == 0 { continue }
@@ -209,7 +209,7 @@ test "at either speed, a click that closes the help holds off clicks for 400 ms,
   if each(false, true) { switch_speed(tab) }
   for is_outside in [false, true] {
     tab.press("p")
-    if is_outside { tab.point_at(css("html"), 1200.0, 300.0) } else { tab.hover("Back to the map") }
+    if is_outside { tab.point_at(css("dialog"), 750.0, 99.0) } else { tab.hover("Back to the map") }
     tab.pointer_down()
     tab.pointer_up()
     expect_no_stride_for_400_ms(tab)

@@ -3,6 +3,7 @@ import ./game { News }
 import ./rules/bag { Bag }
 import ./rules/letter { Terms }
 import ./rules/round { Round }
+import ./taps
 
 // After the opening, these make the longest message.
 const how_to_press = "Press Space or tap the map to put the boot down."
@@ -44,7 +45,7 @@ pub view Dispatch() {
       class="stride"
       disabled={game.is_finished}
       class.right={game.swing.foot == :right}
-      on.pointerdown={if event.button == 0 { game.put_down() }}
+      on.pointerdown={taps.hear(event.button)}
       on.keydown.enter={if event.repeat { event.prevent_default() }}
       on.click={if event.click_count == 0 { game.put_down() }}
     >

@@ -9,12 +9,13 @@ import ./drawing/paper
 import ./drawing/places { Places }
 import ./drawing/scenery { Scenery }
 import ./game
+import ./taps
 
 pub view Stage() {
   var shows_whole_map = false
   live heel = paper.spot(game.round.heel())
 
-  <div class="stage" on.pointerdown={if event.button == 0 { game.put_down() }}>
+  <div class="stage" on.pointerdown={taps.hear(event.button)}>
     <div
       class="sheet"
       class.whole={@shows_whole_map}
