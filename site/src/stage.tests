@@ -131,6 +131,30 @@ test "on a phone, the map follows the courier, and can be shown whole without ta
   expect tally(tab)[0] == "2"
 }
 
+// test/screens.mjs tries larger fonts, which a page test can't set.
+test "a small screen has 200 px of map, and scrolls to its buttons, but not for a stride" {
+  set_time_limit(240s)
+  tab = if each(false, true) { open_special_bag() } else { open_country_one() }
+  tab.set_reduced_motion(true)
+  for (width, height) in [(240, 427), (288, 448), (320, 454)] {
+    tab.resize(width, height)
+    tab.click("Start again")
+    expect tab.bounding_box(css(".stage")).height >= 200.0
+    for name in tab.texts(css("button:not(.fit)")) { tab.hover(css("button", text: name)) }
+    expect tally(tab)[0] == "0" and not tab.overflows_horizontally(css("html"))
+
+    // The second stride delivers, so the page chooses another letter.
+    tab.scroll_by(css(".message"), 0.0, 1000.0)
+    stage = tab.bounding_box(css(".stage"))
+    for bearing in [276, 300] {
+      expect is_inside(tab.bounding_box(css(".orbit")), stage)
+      step_at(tab, bearing)
+      wait(500ms)
+      expect tab.bounding_box(css(".stage")) == stage
+    }
+  }
+}
+
 test "a narrow window shows the whole message and the whole button" {
   tab = open_country_one()
   tab.resize(600, 500)
