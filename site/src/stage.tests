@@ -155,6 +155,18 @@ test "a small screen has 200 px of map, and scrolls to its buttons, but not for 
   }
 }
 
+test "a map that follows the courier holds the whole circle, even on the coast" {
+  set_time_limit(240s)
+  tab = open_country_one()
+  tab.set_reduced_motion(true)
+  tab.resize(390, 750)
+  for walk in [[180], [40, 100, 90], [276, 300, 270, 270], [24, 0, 330]] {
+    tab.click("Start again")
+    play(tab, walk)
+    expect is_inside(tab.bounding_box(css(".orbit")), tab.bounding_box(css(".stage")))
+  }
+}
+
 test "a narrow window shows the whole message and the whole button" {
   tab = open_country_one()
   tab.resize(600, 500)
