@@ -36,17 +36,27 @@ body:not(:has(main))::before {
   font-style: italic;
 }
 
+/* The page fills the window. It scrolls only if the map or the letters would be squeezed out. */
 main {
+  position: relative;
   display: grid;
   grid-template:
     "heading map" auto
-    "list map" minmax(0, 1fr)
+    "list map" 1fr
     "tools map" auto
     "tools bar" auto
     / 21rem minmax(0, 1fr);
-  height: 100dvh;
+  min-height: 100dvh;
   background: var(--paper);
   color: var(--ink);
+}
+
+/* This holds the map's place open. With a min-height on the map itself, Chromium makes its container
+   units 0 whenever that minimum applies. */
+main::before {
+  content: "";
+  grid-area: map;
+  min-height: 200px;
 }
 
 .heading {
@@ -85,12 +95,11 @@ h1 em {
 @media (max-width: 52rem) and (orientation: portrait) {
   main {
     --gutter: 0.75rem;
-    grid-template: "heading" "tools" "list" "map" minmax(0, 1fr) "bar" / minmax(0, 1fr);
+    grid-template: "heading" "tools" "list" "map" 1fr "bar" / minmax(0, 1fr);
   }
 
   main.is-over {
     grid-template: "heading" "tools" "map" "list" "bar" / minmax(0, 1fr);
-    height: auto;
   }
 
   .heading {
@@ -108,11 +117,11 @@ h1 em {
   }
 }
 
-/* This is a phone on its side. */
+/* This is a phone on its side. Large text widens the first column only if the map can spare it. */
 @media (max-height: 30rem) and (orientation: landscape) {
   main {
     --gutter: 0.6rem;
-    grid-template-columns: 18rem minmax(0, 1fr);
+    grid-template-columns: min(18rem, 100% - 140px) minmax(0, 1fr);
   }
 
   .heading {
@@ -126,5 +135,11 @@ h1 em {
 
   .heading p {
     font-size: 0.8rem;
+  }
+}
+
+@media (max-width: 15rem) and (max-height: 30rem) {
+  main {
+    --gutter: 0.25rem;
   }
 }

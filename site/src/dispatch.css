@@ -28,11 +28,14 @@ p {
 
 .stride {
   flex: 1 1 15rem;
-  height: 3rem;
+  height: auto;
+  min-height: 3rem;
+  padding-block: 0;
   border: 0;
   background: var(--red);
   color: white;
   font-size: 1.05rem;
+  white-space: normal;
   touch-action: manipulation;
   user-select: none;
   -webkit-user-select: none;
@@ -72,6 +75,5 @@ p {
     flex-basis: 6rem;
     padding-inline: 0.4rem;
     font-size: 0.85rem;
-    white-space: normal;
   }
 }

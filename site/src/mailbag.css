@@ -39,6 +39,8 @@ dd small {
   grid-area: list;
   gap: 0.3rem;
   align-content: start;
+  contain: size;
+  min-height: 3rem;
   margin: 0;
   padding: 3px var(--gutter);
   overflow-y: auto;
@@ -138,6 +140,8 @@ li {
 @media (max-width: 52rem) and (orientation: portrait) {
   .mailbag {
     display: flex;
+    contain: none;
+    min-height: 0;
     padding-bottom: 0.4rem;
     scroll-padding-inline: var(--gutter);
     overflow-x: auto;
@@ -146,5 +150,17 @@ li {
   .letter {
     height: 100%;
     white-space: nowrap;
+  }
+}
+
+/* With large text, the three figures may not fit on one line. */
+@media (max-height: 30rem) {
+  .tally {
+    display: flex;
+    flex-wrap: wrap;
+  }
+
+  .tally div {
+    flex: 1;
   }
 }

@@ -1,4 +1,5 @@
 // The score, and the letters that are to be delivered.
+import browser
 import icons { Icon }
 import ./drawing/terms
 import ./game
@@ -19,7 +20,14 @@ pub view Mailbag() {
   task show_chosen_letter {
     restart on game.target, game.outings
 
-    if game.target is some(place) { Window.scroll_into_view("letter-{place}") }
+    place = game.target else return
+    await next_draw()
+    letter = document.query_selector("#letter-{place}") else return
+
+    // Only the bag may scroll, or a delivery would take the map away.
+    (left, top) = (window.scroll_x, window.scroll_y)
+    letter.scroll_into_view(block: :nearest, inline: :nearest)
+    window.scroll_to(left, top)
   }
 
   <ul class="mailbag" aria-label="Letters">

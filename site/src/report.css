@@ -38,6 +38,8 @@
   --row-background: var(--paper);
   --border: var(--rule);
   grid-area: list;
+  contain: size;
+  min-height: 3rem;
   padding: 0 var(--gutter);
   overflow-y: auto;
 }
@@ -70,6 +72,10 @@ p {
   .journey {
     aspect-ratio: 1;
     border: 0;
+  }
+
+  .summary {
+    contain: none;
   }
 
   .actions {

@@ -1,6 +1,7 @@
 .stage {
   container-type: size;
-  position: relative;
+  position: absolute;
+  inset: 0;
   grid-area: map;
   overflow: clip;
   background: var(--sea);
@@ -12,11 +13,13 @@
 }
 
 /* The sheet fits the stage if it can do that legibly. Otherwise it slides to follow the planted
-   heel, which is --east and --south leagues from its corner, and it stops at its own edges. It's
-   never so large that the boot's circle, which is 14 leagues across, wouldn't fit. */
+   heel, which is --east and --south leagues from its corner. It stops at its own edges, unless that
+   leaves less than --reach leagues in sight round the heel. It's never so large that the boot's
+   circle, which is 14 leagues across, wouldn't fit. */
 .sheet {
   --fitted: min(100cqw / 48, 100cqh / 36);
   --league: max(var(--fitted), min(15px, 100cqmin / 15));
+  --reach: 0;
   --spare-x: calc(100cqw - 48 * var(--league));
   --spare-y: calc(100cqh - 36 * var(--league));
   position: absolute;
@@ -24,14 +27,14 @@
   height: calc(36 * var(--league));
   translate:
     clamp(
-      min(var(--spare-x), var(--spare-x) / 2),
+      min(var(--spare-x), var(--spare-x) / 2, 100cqw - (var(--east) + var(--reach)) * var(--league)),
       50cqw - var(--east) * var(--league),
-      max(0px, var(--spare-x) / 2)
+      max(0px, var(--spare-x) / 2, (var(--reach) - var(--east)) * var(--league))
     )
     clamp(
-      min(var(--spare-y), var(--spare-y) / 2),
+      min(var(--spare-y), var(--spare-y) / 2, 100cqh - (var(--south) + var(--reach)) * var(--league)),
       50cqh - var(--south) * var(--league),
-      max(0px, var(--spare-y) / 2)
+      max(0px, var(--spare-y) / 2, (var(--reach) - var(--south)) * var(--league))
     );
 }
 
@@ -52,6 +55,23 @@
 @container (width < 720px) or (height < 540px) {
   .fit {
     display: inline-flex;
+  }
+
+  .sheet:not(.whole) {
+    --reach: 7.5;
+  }
+}
+
+/* On these, a button of the usual size would cover part of the boot's circle. */
+@container (width < calc(120px + 10rem)) and (height < calc(120px + 10rem)) {
+  .fit {
+    right: 2px;
+    bottom: 2px;
+    width: 30px;
+    min-width: 0;
+    height: 30px;
+    min-height: 0;
+    padding: 0;
   }
 }
 

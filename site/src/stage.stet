@@ -15,7 +15,10 @@ pub view Stage() {
   var shows_whole_map = false
   live heel = paper.spot(game.round.heel())
 
-  <div class="stage" on.pointerdown={taps.hear(event.button)}>
+  // The page may have to scroll, and may have been left at the foot of a report.
+  task come_into_sight { Window.scroll_into_view("stage") }
+
+  <div id="stage" class="stage" on.pointerdown={taps.hear(event.button)}>
     <div
       class="sheet"
       class.whole={@shows_whole_map}

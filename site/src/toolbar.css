@@ -57,3 +57,16 @@ button[aria-pressed="true"]:enabled {
     grid-column: auto;
   }
 }
+
+/* With large text, the buttons may not fit on one line. */
+@media (max-height: 30rem) {
+  .toolbar {
+    display: flex;
+    flex-wrap: wrap;
+  }
+
+  button {
+    flex: 1;
+    min-width: min-content;
+  }
+}
