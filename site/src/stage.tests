@@ -2,6 +2,7 @@ import test_tabs { BoundingBox, BrowserTab, css, wait }
 import ./player {
   arc_ends, bearing_of, choose_letter, drawn_bearing, free_heel, headline, wait_for_bearing,
   leagues_between, open_country_one, open_special_bag, play, planted_heel, spot_of, step_at, tally,
+  open_quietly, turn_between,
 }
 import ./drawing/outline { outline }
 import ./rules/country { generate }
@@ -249,4 +250,45 @@ test "the wrong boot delivers nothing, and the line, the circle and the ring all
   expect tab.texts(css(".stepping-ring text"))[0] == "left boot here"
   tab.click(css(".letter b", text: "Little Kettleford"))
   expect tab.count(css(".stepping-ring text")) == 0
+}
+
+// The name on the signpost, if there is one.
+fn signposted(tab: BrowserTab) -> Text { tab.texts(css(".signpost")).join(" and ") }
+
+// The arrow's transform reads "rotate(DEGREES)".
+fn signposted_bearing(tab: BrowserTab) -> F64 {
+  transform = tab.attribute(css(".signpost path"), "transform") else ""
+  transform.replace("rotate(", "").replace(")", "").to_float() else panic("can't read {transform}")
+}
+
+fn open_on_a_phone(number: Int) -> BrowserTab {
+  tab = open_quietly("/?country={number}&bag=special")
+  tab.resize(390, 750)
+  wait(500ms)
+  tab
+}
+
+test "the map points to the chosen address and names it, just while it's out of sight" {
+  set_time_limit(120s)
+  tab = open_on_a_phone(3401)
+  expect signposted(tab) == "Queen's Bramblestow"
+  expect turn_between(signposted_bearing(tab), 270.0).abs() < 11.25
+  for (button, name) in [
+    (css(".letter b", text: "Less Rookford"), ""),
+    (css(".letter b", text: "Queen's Bramblestow"), "Queen's Bramblestow"),
+    (Text("Show the whole map"), ""),
+  ] {
+    tab.click(button)
+    wait(500ms)
+    expect signposted(tab) == name
+  }
+}
+
+test "a tap on the signpost takes a stride" {
+  set_time_limit(120s)
+  tab = open_on_a_phone(21)
+  expect signposted(tab) == "Nether Puddleham"
+  expect turn_between(signposted_bearing(tab), 67.5).abs() < 11.25
+  tab.tap(css(".signpost span"))
+  expect tally(tab)[0] == "1"
 }
