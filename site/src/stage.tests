@@ -1,3 +1,4 @@
+import random
 import test_tabs { BoundingBox, BrowserTab, css, wait }
 import ./player {
   arc_ends, bearing_of, choose_letter, drawn_bearing, free_heel, headline, wait_for_bearing,
@@ -291,4 +292,48 @@ test "a tap on the signpost takes a stride" {
   expect turn_between(signposted_bearing(tab), 67.5).abs() < 11.25
   tab.tap(css(".signpost span"))
   expect tally(tab)[0] == "1"
+}
+
+fn middle(box: BoundingBox) -> BoundingBox {
+  BoundingBox { x: box.x + box.width / 2.0, y: box.y + box.height / 2.0, width: 0.0, height: 0.0 }
+}
+
+// This goes by where the browser has put things. Returns whether a signpost was needed.
+fn expect_the_address_or_a_signpost(tab: BrowserTab) -> Bool {
+  stage = tab.bounding_box(css(".stage"))
+  address = middle(tab.bounding_box(css(".stepping-ring > circle:first-child")))
+  buttons = if tab.is_visible(css(".fit")) { tab.bounding_boxes(css(".fit")) } else { [] }
+  if is_inside(address, stage) and not buttons.any(button => is_inside(address, button)) {
+    expect signposted(tab) == ""
+    return false
+  }
+
+  expect [signposted(tab)] == tab.texts(css(".letter[aria-pressed=true] b"))
+  parts = tab.bounding_boxes(css(".signpost :is(svg, span)"))
+  expect parts.all(part => is_inside(part, stage) and not buttons.any(it => it.overlaps(part)))
+  for from in [middle(tab.bounding_box(css(".orbit"))), middle(parts[0])] {
+    bearing = (address.x - from.x).atan2(from.y - address.y).to_degrees()
+    expect turn_between(bearing, signposted_bearing(tab)).abs() < 2.0
+  }
+
+  true
+}
+
+test "on any screen and from anywhere, the chosen address is either in sight or signposted" {
+  set_time_limit(480s)
+  (address, seed) = each(("18&bag=special", 1), ("24&bag=special", 2), ("1", 3))
+  tab = open_quietly("/?country={address}")
+  sizes = [(240, 427), (390, 750), (428, 427), (780, 360), (1060, 610), (1280, 800)]
+  var rng = random.new(seed), signposts = 0
+  for (width, height) in sizes {
+    tab.resize(width, height)
+    for turn in 0..8 {
+      if turn == 3 { step_at(tab, rng.below(360)) } else if turn > 0 { tab.press("right") }
+      while tab.count(css(".mire")) == 1 { wait(500ms) }
+      wait(500ms)
+      if expect_the_address_or_a_signpost(tab) { signposts += 1 }
+    }
+  }
+
+  expect 10 <= signposts <= 40
 }
