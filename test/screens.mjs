@@ -9,7 +9,7 @@ const widths = [240, 288, 320, 360, 390, 428, 482, 568, 640, 722, 833, 1024, 128
 const heights = [427, 448, 454, 480, 481, 600, 640, 720, 721, 800, 1000]
 
 // This runs in the page.
-function findFaults() {
+async function findFaults() {
   const box = selector => document.querySelector(selector).getBoundingClientRect()
   const isInside = (inner, outer) =>
     inner.left >= outer.left && inner.right <= outer.right &&
@@ -17,7 +17,8 @@ function findFaults() {
 
   const faults = []
   document.querySelector(".stage").scrollIntoView()
-  const [map, circle, fit] = [".stage", ".orbit", ".fit"].map(box)
+  for (let frame = 0; frame < 3; frame++) await new Promise(requestAnimationFrame)
+  const [map, circle, fit, ring] = [".stage", ".orbit", ".fit", ".stepping-ring circle"].map(box)
   if (map.height < 200) faults.push(`the map is ${map.height} px high`)
   if (!isInside(circle, map) || !isInside(circle, new DOMRect(0, 0, innerWidth, innerHeight))) {
     faults.push("the circle is cut off")
@@ -28,6 +29,12 @@ function findFaults() {
   if (fit.width && Math.hypot(fit.x - circle.x - radius, fit.y - circle.y - radius) < radius - 1) {
     faults.push("the button covers the circle")
   }
+
+  const address = new DOMRect(ring.x + ring.width / 2, ring.y + ring.height / 2)
+  const isInSight = isInside(address, map) && !isInside(address, fit)
+  const isSignposted = document.querySelector(".signpost") != null &&
+    [".signpost svg", ".signpost span"].every(part => isInside(box(part), map))
+  if (isInSight == isSignposted) faults.push(`a signpost is ${isInSight ? "needless" : "missing"}`)
 
   for (const button of document.querySelectorAll("button")) {
     if (!button.checkVisibility()) continue
@@ -63,7 +70,11 @@ for (const font of [16, 20, 24]) {
       const report = (width, height, fault) =>
         faults.push(`${address} at ${width} by ${height}, with a font of ${font} px: ${fault}`)
 
+      await tab.resize(240, 427)
       await tab.visit(address)
+      await setTimeout(300)
+      const foot = await tab.run(() => document.querySelector(".orbit").getBoundingClientRect().bottom)
+      if (foot > 427) report(240, 427, "it opens with the map out of sight")
       assert.equal(await tab.run(() => getComputedStyle(document.body).fontSize), `${font}px`)
       for (const width of widths) {
         for (const height of heights) {

@@ -29,6 +29,10 @@ pub view Help() {
       "Next door is too close to step to, so go round by way of the "<b>"dashed red ring"</b>
       ". From anywhere on it, the chosen village is one stride away. The boot's circle turns gold wherever it would deliver."
     </p>
+    <p>
+      "If the chosen village is out of sight, a red arrow names it and points the way. On a small screen, the button with the magnifying glass in the map's corner will "
+      <b>"show the whole map"</b>", and takes no stride."
+    </p>
     <h3>"Only the ground under the heel counts"</h3>
     <ul>
       for ground in Ground.all {

@@ -114,6 +114,13 @@ test "the help says which letter the page chooses" {
   expect tab.has_text(role(:dialog), "While the way is shown, the chosen letter stays chosen")
 }
 
+test "the help tells of the signpost, and the button that shows the whole map" {
+  tab = open_country_one()
+  tab.press("p")
+  expect tab.has_text(role(:dialog), "a red arrow names it and points the way")
+  expect tab.has_text(role(:dialog), "in the map's corner will show the whole map")
+}
+
 test "the way back to the map is in sight, even if the help has to scroll" {
   tab = open_country_one()
   tab.press("p")

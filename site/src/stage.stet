@@ -1,5 +1,6 @@
 // The map that is played on. A press anywhere on it puts the boot down.
 import icons { Icon }
+import page
 import ./drawing/courier { Courier }
 import ./drawing/footprints { Footprints }
 import ./drawing/guides { HintedRoute, SteppingRing }
@@ -8,18 +9,25 @@ import ./drawing/ornaments { Ornaments }
 import ./drawing/paper
 import ./drawing/places { Places }
 import ./drawing/scenery { Scenery }
+import ./drawing/signpost { Sight, Signpost }
 import ./game
 import ./taps
 
 pub view Stage() {
   var shows_whole_map = false
+  var sight: Sight? = none
   live heel = paper.spot(game.round.heel())
 
   // The page may have to scroll, and may have been left at the foot of a report.
   task come_into_sight { Window.scroll_into_view("stage") }
 
+  // The style sheet decides which part of the map shows.
+  task watch_the_stage { await page.watch_rect("#stage", _ => @sight = measure()) }
+  task watch_the_sheet { await page.watch_rect("#sheet", _ => @sight = measure()) }
+
   <div id="stage" class="stage" on.pointerdown={taps.hear(event.button)}>
     <div
+      id="sheet"
       class="sheet"
       class.whole={@shows_whole_map}
       style.--east={@heel.x / paper.scale}
@@ -39,6 +47,10 @@ pub view Stage() {
         <Places round={game.round}/>
         <Footprints prints={game.round.trail.prints}/>
       </svg>
+      // This goes under the boot and its circle, so that it never hides where to press.
+      if @sight is some(sight) and game.target is some(letter) {
+        <Signpost sight={sight} heel={game.round.heel()} letter={game.bag.letters[letter]}/>
+      }
       <svg class="moving" viewBox="0 0 {paper.width} {paper.height}" aria-hidden="true">
         <Orbit round={game.round} watch={game.stopwatch}/>
         if game.hint is some(hint) { <HintedRoute from={game.round.heel()} hint={hint}/> }
@@ -52,6 +64,7 @@ pub view Stage() {
       </svg>
     </div>
     <button
+      id="fit"
       class="icon fit"
       aria-label="Show the whole map"
       aria-pressed={@shows_whole_map}
@@ -61,6 +74,15 @@ pub view Stage() {
       <Icon name={if @shows_whole_map { icons.zoom_in } else { icons.zoom_out }}/>
     </button>
   </div>
+}
+
+fn measure() -> Sight? {
+  button = try page.rect("#fit")
+  Sight {
+    sheet: try page.rect("#sheet"),
+    stage: try page.rect("#stage"),
+    button: if button.width > 0.0 { button } else { none },
+  }
 }
 
 // Rings spread from where a boot has just come down.

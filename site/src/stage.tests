@@ -290,7 +290,9 @@ test "a tap on the signpost takes a stride" {
   tab = open_on_a_phone(21)
   expect signposted(tab) == "Nether Puddleham"
   expect turn_between(signposted_bearing(tab), 67.5).abs() < 11.25
-  tab.tap(css(".signpost span"))
+  (sign, stage) = (middle(tab.bounding_box(css(".signpost span"))), tab.bounding_box(css(".stage")))
+  tab.finger_down(css(".stage"), sign.x - stage.x, sign.y - stage.y)
+  tab.finger_up()
   expect tally(tab)[0] == "1"
 }
 
