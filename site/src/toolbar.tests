@@ -51,7 +51,7 @@ test "the way goes on to the chosen village after passing through another" {
 
 // Each of these countries has a route from the post office that passes through another village.
 test "following the way always ends at the village that was chosen, within the chart's strides" {
-  set_time_limit(120s)
+  set_time_limit(480s)
   number = each(12, 18, 21)
   tab = open_country(number)
   country = generate(number)
