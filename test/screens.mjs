@@ -40,8 +40,8 @@ async function findFaults() {
     if (!button.checkVisibility()) continue
     button.scrollIntoView({ block: "center", inline: "center" })
     const { x, y, width, height } = button.getBoundingClientRect()
-    const found = [-12, 12].map(off => document.elementFromPoint(x + width / 2, y + height / 2 + off))
-    if (!found.every(each => button.contains(each))) faults.push(`can't reach ${button.textContent}`)
+    const isHit = down => button.contains(document.elementFromPoint(x + width / 2, y + down))
+    if (![height / 2 - 12, height / 2 + 12].every(isHit)) faults.push(`can't reach ${button.textContent}`)
   }
 
   return faults
@@ -73,7 +73,8 @@ for (const font of [16, 20, 24]) {
       await tab.resize(240, 427)
       await tab.visit(address)
       await setTimeout(300)
-      const foot = await tab.run(() => document.querySelector(".orbit").getBoundingClientRect().bottom)
+      const foot = await tab.run(() =>
+        document.querySelector(".orbit").getBoundingClientRect().bottom)
       if (foot > 427) report(240, 427, "it opens with the map out of sight")
       assert.equal(await tab.run(() => getComputedStyle(document.body).fontSize), `${font}px`)
       for (const width of widths) {

@@ -188,7 +188,11 @@ test "at any size, the message, the buttons' words and the boot's circle are sho
     for height in [320, 480, 481, 650, 900] {
       if width < 568 and height < 480 { continue }
       tab.resize(width, height)
-      screen = BoundingBox { x: 0.0, y: 0.0, width: F64(width), height: F64(height) }
+
+      // The page may be taller than the window only once the map is down to its least.
+      may_scroll = tab.bounding_box(css(".stage")).height == 200.0
+      foot = if may_scroll { tab.bounding_box(css("main")).height } else { F64(height) }
+      screen = BoundingBox { x: 0.0, y: 0.0, width: F64(width), height: foot }
       for (part, frame) in [
         (".dispatch [role=status] span", ".dispatch [role=status]"),
         (".dispatch button", ".dispatch"),
