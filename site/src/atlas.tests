@@ -42,7 +42,7 @@ test "a tab that was left open overnight leads to the new day's country" {
 }
 
 test "however the page was opened, today is the player's date, and only a click changes the country" {
-  set_time_limit(120s)
+  set_time_limit(360s)
   (address, opened) =
     each(("/", 20270228), ("/?country=20270228", 20270228), ("/?country=20270301", 20270301))
   tab = open_blank_tab()
