@@ -1,7 +1,7 @@
 import test_tabs { BrowserTab, css, open_blank_tab, wait }
 import ./player {
-  drawn_bearing, free_heel, headline, leagues_between, open_country_one, planted_heel, step_at,
-  turn_between, wait_for_bearing, play, short_bearings, switch_speed, tally,
+  drawn_bearing, free_heel, headline, leagues_between, open_country, planted_heel, play,
+  play_to_the_report, short_bearings, step_at, switch_speed, tally, turn_between, wait_for_bearing,
 }
 
 with test_tabs
@@ -16,7 +16,7 @@ fn degrees_swung_in_a_second(tab: BrowserTab) -> F64 {
 
 test "the boot lands where it was drawn, seven leagues off, and the other takes its turn" {
   set_time_limit(120s)
-  tab = open_country_one()
+  tab = open_country(1)
   for (bearing, foot) in [(40, "left"), (200, "right"), (20, "left")] {
     wait_for_bearing(tab, bearing)
     (from, to) = (planted_heel(tab), free_heel(tab))
@@ -29,7 +29,7 @@ test "the boot lands where it was drawn, seven leagues off, and the other takes 
 }
 
 test "the swing is half as fast on a hilltop, and each boot goes its own way round" {
-  tab = open_country_one()
+  tab = open_country(1)
   wait(100ms)
   expect degrees_swung_in_a_second(tab).is_near(50.0, 2.0)
   step_at(tab, 40)
@@ -38,7 +38,7 @@ test "the swing is half as fast on a hilltop, and each boot goes its own way rou
 }
 
 test "a lake refuses the boot, which swings on from there" {
-  tab = open_country_one()
+  tab = open_country(1)
   home = planted_heel(tab)
   step_at(tab, 140)
   expect headline(tab) == "Splash!"
@@ -48,7 +48,7 @@ test "a lake refuses the boot, which swings on from there" {
 
 test "a boot that lingers in a marsh sinks, and the courier goes back" {
   set_time_limit(120s)
-  tab = open_country_one()
+  tab = open_country(1)
   home = planted_heel(tab)
   step_at(tab, 265)
   wait(2400ms)
@@ -64,15 +64,14 @@ test "a boot that lingers in a marsh sinks, and the courier goes back" {
 }
 
 test "a quick foot crosses a marsh" {
-  tab = open_country_one()
-  step_at(tab, 265)
-  step_at(tab, 280)
+  tab = open_country(1)
+  play(tab, [265, 280])
   wait(5s)
   expect headline(tab) == "Delivered to Much Puddlethorpe." and strides_drawn(tab) == 2
 }
 
 test "nobody sinks while the tab is hidden" {
-  tab = open_country_one()
+  tab = open_country(1)
   step_at(tab, 265)
   tab.hide()
   wait(1m)
@@ -82,7 +81,7 @@ test "nobody sinks while the tab is hidden" {
 }
 
 test "a double press, a held key and a right click take no extra stride" {
-  tab = open_country_one()
+  tab = open_country(1)
   wait_for_bearing(tab, 40)
   tab.key_down("space")
   wait(1s)
@@ -95,7 +94,7 @@ test "a double press, a held key and a right click take no extra stride" {
 }
 
 test "the button takes one stride, however long it's held and whichever key presses it" {
-  tab = open_country_one()
+  tab = open_country(1)
   wait_for_bearing(tab, 40)
   tab.hover(css(".stride"))
   tab.pointer_down()
@@ -148,9 +147,8 @@ test "a double tap on the way back to the map takes no stride, but a later tap o
 
 test "a double click on Another country starts the new round at no strides" {
   set_time_limit(180s)
-  tab = open_country_one()
-  play(tab, short_bearings)
-  wait(2s)
+  tab = open_country(1)
+  play_to_the_report(tab, short_bearings)
   tab.hover("Another country")
   for _ in 0..2 {
     tab.pointer_down()
@@ -185,7 +183,7 @@ fn expect_no_stride_for_400_ms(tab: BrowserTab) {
 
 test "whichever button leaves the report, a click takes no stride for the next 400 ms" {
   set_time_limit(480s)
-  tab = open_country_one()
+  tab = open_country(1)
   open_report(tab)
   var exits = 0
   for button in tab.texts(css(":is(.actions, .summary, .toolbar) > button:enabled")) {
@@ -205,7 +203,7 @@ test "whichever button leaves the report, a click takes no stride for the next 4
 
 test "at either speed, a click that closes the help holds off clicks for 400 ms, but never a key" {
   set_time_limit(180s)
-  tab = open_country_one()
+  tab = open_country(1)
   if each(false, true) { switch_speed(tab) }
   for is_outside in [false, true] {
     tab.press("p")
@@ -232,7 +230,7 @@ test "at either speed, a click that closes the help holds off clicks for 400 ms,
 
 test "no run of clicks, keys and reloads makes the page panic" {
   set_time_limit(120s)
-  tab = open_country_one()
+  tab = open_country(1)
   tab.run_random_steps(40)
   expect tab.count(css(".village")) == 7
 }

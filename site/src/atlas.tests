@@ -1,8 +1,5 @@
 import test_tabs { css, open_blank_tab, open_tab, wait }
-import ./player {
-  edition, open_country_one, open_quietly, open_special_bag, par_bearings, planted_heel, step_at,
-  tally,
-}
+import ./player { edition, open_country, par_bearings, planted_heel, play, step_at, tally }
 import ./rules/country { generate }
 
 with test_tabs
@@ -72,7 +69,7 @@ test "a link that names no country gets today's, and an explanation" {
 
 test "a new country has a fresh round and an address of its own, and Back returns" {
   set_time_limit(120s)
-  tab = open_country_one()
+  tab = open_country(1)
   home = planted_heel(tab)
   step_at(tab, 265)
   tab.click("New country")
@@ -89,9 +86,9 @@ test "a new country has a fresh round and an address of its own, and Back return
 test "a record is replaced only by a better round, whichever tab set it" {
   set_time_limit(120s)
   (earlier, best) = each((13, 13), (15, 14))
-  tab = open_country_one()
+  tab = open_country(1)
   tab.store(:local, "seven-leagues.logbook", "\{\"best\":\{\"1\":{earlier},\"2\":5}}")
-  for bearing in par_bearings { step_at(tab, bearing) }
+  play(tab, par_bearings)
   tab.reload()
   expect edition(tab) == "No. 1 · your best is {best}"
   tab.visit("/?country=2")
@@ -99,14 +96,14 @@ test "a record is replaced only by a better round, whichever tab set it" {
 }
 
 test "only bag=special means the special bag" {
-  tab = open_quietly("/?country=1&bag=" + each("other", "", "Special"))
+  tab = open_tab("/?country=1&bag=" + each("other", "", "Special"))
   expect tally(tab) == ["0", "14", "0/7"]
     and tab.attribute("Special bag", "aria-pressed") == "false"
 }
 
 test "switching keeps the country, and New country and Today's keep the bag" {
   set_time_limit(180s)
-  tab = open_special_bag()
+  tab = open_country(1, bag: :special)
   expect tally(tab)[2] == "0/8" and tab.attribute("Special bag", "aria-pressed") == "true"
   map = (tab.texts(css(".village")), tab.attribute(css(".land"), "d"))
   for address in ["/?country=1", "/?country=1&bag=special"] {

@@ -1,14 +1,14 @@
-import test_tabs { BrowserTab, css, wait }
+import test_tabs { BrowserTab, wait }
 import ./player {
-  drawn_bearing, edition, headline, open_country_one, par_bearings, step_at, switch_speed, tally,
-  turn_between, chosen, open_special_bag, play, choose_letter, terms_shown, open_quietly,
+  choose_letter, chosen, drawn_bearing, edition, headline, line, open_country, par_bearings, play,
+  step_at, switch_speed, tally, terms_shown, turn_between,
 }
 
 with test_tabs
 
 // Stands in the marsh next to the post office, with everything taking `slowness` times as long.
 fn in_the_marsh(slowness: Int) -> BrowserTab {
-  tab = open_country_one()
+  tab = open_country(1)
   step_at(tab, 265)
   if slowness == 2 { switch_speed(tab) }
   tab
@@ -63,7 +63,7 @@ test "a press is ignored within 600 ms of sinking" {
 
 test "however slow the device, the boot moves only five degrees from one frame to the next" {
   frames_a_second = each(2, 10, 20)
-  tab = open_country_one()
+  tab = open_country(1)
   step_at(tab, 40)
   tab.set_frame_rate(frames_a_second)
   wait(1s)
@@ -76,9 +76,9 @@ test "however slow the device, the boot moves only five degrees from one frame t
 
 test "a round at half speed sets a record" {
   set_time_limit(120s)
-  tab = open_country_one()
+  tab = open_country(1)
   switch_speed(tab)
-  for bearing in par_bearings { step_at(tab, bearing, slowness: 2) }
+  play(tab, par_bearings, slowness: 2)
   expect tally(tab) == ["14", "14", "7/7"] and edition(tab) == "No. 1 · your best is 14"
 }
 
@@ -94,7 +94,7 @@ test "starting again starts the swing from the south, and hears a press at once"
 
 test "the express is chosen ahead of the nearest letter, until it's delivered" {
   set_time_limit(120s)
-  tab = open_special_bag()
+  tab = open_country(1, bag: :special)
   expect chosen(tab) == "Queen's Bramblestow"
   play(tab, [276, 300])
   expect headline(tab) == "Delivered to Less Puddlethorpe." and chosen(tab) == "Queen's Bramblestow"
@@ -110,7 +110,7 @@ test "the express is chosen ahead of the nearest letter, until it's delivered" {
 
 test "the express is given up as a splash makes it late, but can be chosen again" {
   set_time_limit(180s)
-  tab = open_special_bag()
+  tab = open_country(1, bag: :special)
   play(tab, [140, 140, 140])
   expect headline(tab) == "Splash!" and chosen(tab) == "Queen's Bramblestow"
   expect terms_shown(tab)[1] == "Express, due by 4 (1 stride left)"
@@ -130,7 +130,7 @@ test "the express is given up as a splash makes it late, but can be chosen again
 
 test "another letter stays chosen as the express turns late, and the line says so just then" {
   set_time_limit(180s)
-  tab = open_special_bag()
+  tab = open_country(1, bag: :special)
   choose_letter(tab, "Great Kettleford")
   for words in ["Splash!", "Splash!", "Splash!", "Splash! The express is late.", "Splash!"] {
     step_at(tab, 140)
@@ -140,7 +140,7 @@ test "another letter stays chosen as the express turns late, and the line says s
 
 test "a delivery that makes the express late is followed by the nearest letter" {
   set_time_limit(120s)
-  tab = open_special_bag()
+  tab = open_country(1, bag: :special)
   play(tab, [140, 140, 276, 300])
   expect tally(tab)[0] == "4" and chosen(tab) == "Much Puddlethorpe"
   expect headline(tab) == "Delivered to Less Puddlethorpe. The express is late."
@@ -150,7 +150,7 @@ test "a delivery that makes the express late is followed by the nearest letter" 
 
 test "a stride back can make the express late" {
   set_time_limit(120s)
-  tab = open_special_bag()
+  tab = open_country(1, bag: :special)
   play(tab, [140, 140, 265])
   expect headline(tab) == "Marsh!" and chosen(tab) == "Queen's Bramblestow"
   wait(2600ms)
@@ -163,30 +163,30 @@ test "a stride back can make the express late" {
 
 test "a stride that makes the express late leaves the way alone, and the line says that it's late" {
   set_time_limit(180s)
-  tab = open_special_bag()
+  tab = open_country(1, bag: :special)
   tab.press("h")
   play(tab, [140, 140, 140, 40])
   expect headline(tab) == "Firm ground. The express is late."
     and chosen(tab) == "Queen's Bramblestow"
-  expect tab.has_text(css(".dispatch [role=status]"), "Press in the green wedge.")
+  expect line(tab).contains("Press in the green wedge.")
 }
 
 test "the way goes on to an express that turns late a stride short of its village" {
   set_time_limit(180s)
-  tab = open_quietly("/?country=9&bag=special")
+  tab = open_country(9, bag: :special)
   play(tab, [83, 83, 83, 83])
   tab.click("Show the way")
   step_at(tab, 312)
   expect tally(tab)[0] == "5" and chosen(tab) == "Nether Thistleford"
   expect headline(tab).ends_with(" The express is late.")
-  expect tab.has_text(css(".dispatch [role=status]"), "Press in the green wedge.")
+  expect line(tab).contains("Press in the green wedge.")
   step_at(tab, 300)
   expect headline(tab).starts_with("Delivered to Nether Thistleford.") and tally(tab)[0] == "9"
 }
 
 test "a stride that makes the express late gives it up only if the way is hidden" {
   set_time_limit(180s)
-  tab = open_special_bag()
+  tab = open_country(1, bag: :special)
   play(tab, [140, 140, 140, 285])
   expect headline(tab).ends_with(" The express is late.") and chosen(tab) == "Short Ganderby"
 

@@ -1,12 +1,12 @@
-import test_tabs { BrowserTab, css, role, wait }
+import test_tabs { BrowserTab, role, wait }
 import ./player {
-  drawn_bearing, free_heel, headline, open_country_one, step_at, switch_speed, tally, turn_between,
+  drawn_bearing, free_heel, headline, open_country, step_at, switch_speed, tally, turn_between,
 }
 
 with test_tabs
 
 test "the help stops the swing and the marsh, and they go on from where they were" {
-  tab = open_country_one()
+  tab = open_country(1)
   step_at(tab, 265)
   wait(1s)
   tab.press("p")
@@ -23,14 +23,14 @@ test "the help stops the swing and the marsh, and they go on from where they wer
 }
 
 test "the help gives the marsh's time and the routes' leeway" {
-  tab = open_country_one()
+  tab = open_country(1)
   tab.press("p")
   expect tab.has_text(role(:dialog), "Sinks in 2.5 seconds")
   expect tab.has_text(role(:dialog), "if each press is 50 ms early or late")
 }
 
 test "the help's times double as soon as half speed is ticked, and halve when it's unticked" {
-  tab = open_country_one()
+  tab = open_country(1)
   tab.press("p")
   for (seconds, ms) in [("5", "100"), ("2.5", "50")] {
     tab.click("Play at half speed")
@@ -53,7 +53,7 @@ fn times_given(tab: BrowserTab) -> List<F64> {
 }
 
 test "at either speed, every time in the help is what a player would measure" {
-  tab = open_country_one()
+  tab = open_country(1)
   step_at(tab, 265)
   tab.press("p")
   if each(false, true) { tab.click("Play at half speed") }
@@ -72,7 +72,7 @@ test "at either speed, every time in the help is what a player would measure" {
 }
 
 test "half speed slows the swing and the sinking alike, and is remembered" {
-  tab = open_country_one()
+  tab = open_country(1)
   step_at(tab, 265)
   switch_speed(tab)
   wait(4800ms)
@@ -88,7 +88,7 @@ test "half speed slows the swing and the sinking alike, and is remembered" {
 }
 
 test "Space ticks half speed while the help is open, and takes no stride" {
-  tab = open_country_one()
+  tab = open_country(1)
   tab.press("p")
   tab.press_in("Play at half speed", "space")
   expect tab.is_checked("Play at half speed") and tally(tab)[0] == "0"
@@ -99,7 +99,7 @@ test "Space ticks half speed while the help is open, and takes no stride" {
 }
 
 test "the help explains all three kinds of terms" {
-  tab = open_country_one()
+  tab = open_country(1)
   tab.press("p")
   for words in ["One boot only.", "Express.", "with a fine of 3", "Awaits a reply."] {
     expect tab.has_text(role(:dialog), words)
@@ -107,7 +107,7 @@ test "the help explains all three kinds of terms" {
 }
 
 test "the help says which letter the page chooses" {
-  tab = open_country_one()
+  tab = open_country(1)
   tab.press("p")
   expect tab.has_text(role(:dialog), "chooses the express until it's delivered or late")
   expect tab.has_text(role(:dialog), "and after that the nearest letter")
@@ -115,14 +115,14 @@ test "the help says which letter the page chooses" {
 }
 
 test "the help tells of the signpost, and the button that shows the whole map" {
-  tab = open_country_one()
+  tab = open_country(1)
   tab.press("p")
   expect tab.has_text(role(:dialog), "a red arrow names it and points the way")
   expect tab.has_text(role(:dialog), "in the map's corner will show the whole map")
 }
 
 test "the way back to the map is in sight, even if the help has to scroll" {
-  tab = open_country_one()
+  tab = open_country(1)
   tab.press("p")
   for (width, height) in [(1280, 800), (360, 640), (780, 360)] {
     tab.resize(width, height)

@@ -1,11 +1,11 @@
 import test_tabs
-import ./player { open_country_one }
+import ./player { open_country }
 
 with test_tabs
 
 test "holding any shortcut does just what one press does" {
   key = commands[each(0..commands.size)].keys
-  tab = open_country_one()
+  tab = open_country(1)
   before = tab.screen()
   tab.key_down(key)
   pressed = tab.screen()

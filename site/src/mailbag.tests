@@ -1,13 +1,14 @@
 import test_tabs { BrowserTab, css, open_blank_tab, wait }
 import ./player {
-  choose_letter, chosen, headline, open_country_one, open_quietly, open_special_bag, play,
-  special_bearings, terms_shown, planted_heel, leagues_between, spot_of, step_at, tally,
+  choose_letter, chosen, headline, leagues_between, line, open_country, planted_heel, play,
+  special_bearings, spot_of, step_at, tally, terms_shown,
 }
+import ./rules/bag { BagKind }
 
 with test_tabs
 
 test "each letter gives its village's distance on the map" {
-  tab = open_country_one()
+  tab = open_country(1)
   expect tab.texts(css(".whereabouts"))[..2] == ["3.9 leagues", "18.1 leagues"]
 
   step_at(tab, 40)
@@ -20,7 +21,7 @@ test "each letter gives its village's distance on the map" {
 }
 
 test "the tally counts strides, splashes and the way back from a marsh" {
-  tab = open_country_one()
+  tab = open_country(1)
   expect tally(tab) == ["0", "14", "0/7"]
   step_at(tab, 140)
   expect tally(tab) == ["1", "14", "0/7"]
@@ -30,11 +31,11 @@ test "the tally counts strides, splashes and the way back from a marsh" {
 }
 
 test "a click or an arrow key chooses the village to make for, and takes no stride" {
-  tab = open_country_one()
+  tab = open_country(1)
   expect chosen(tab) == "Short Ganderby"
   tab.press("left")
   expect chosen(tab) == "Less Puddlethorpe"
-  tab.click(css(".letter b", text: "Great Kettleford"))
+  choose_letter(tab, "Great Kettleford")
   tab.press("right")
   expect chosen(tab) == "Little Kettleford" and tally(tab)[0] == "0"
 
@@ -44,9 +45,8 @@ test "a click or an arrow key chooses the village to make for, and takes no stri
 }
 
 test "any village takes its letter, and then the nearest one is chosen" {
-  tab = open_country_one()
-  step_at(tab, 265)
-  step_at(tab, 280)
+  tab = open_country(1)
+  play(tab, [265, 280])
   expect tally(tab) == ["2", "14", "1/7"] and tab.is_visible("6 letters to go.")
   expect tab.texts(css(".letter[aria-disabled=true] b")) == ["Much Puddlethorpe"]
   expect tab.texts(css(".village:has(.tick)")) == ["Much Puddlethorpe"]
@@ -56,9 +56,9 @@ test "any village takes its letter, and then the nearest one is chosen" {
 }
 
 test "Space still strides after the letter that has the focus is delivered" {
-  tab = open_country_one()
-  tab.click(css(".letter b", text: "Much Puddlethorpe"))
-  for bearing in [265, 280, 270] { step_at(tab, bearing) }
+  tab = open_country(1)
+  choose_letter(tab, "Much Puddlethorpe")
+  play(tab, [265, 280, 270])
   expect tally(tab) == ["3", "14", "1/7"]
 
   // Nor can that letter be chosen again.
@@ -67,7 +67,7 @@ test "Space still strides after the letter that has the focus is delivered" {
 }
 
 test "the bag doesn't scroll sideways in a window of 800 by 390" {
-  tab = open_country_one()
+  tab = open_country(1)
   tab.resize(800, 390)
   expect not tab.overflows_horizontally(css(".mailbag"))
 }
@@ -75,7 +75,8 @@ test "the bag doesn't scroll sideways in a window of 800 by 390" {
 // Country 24 has Queen's Thistlethorpe, and no name is longer.
 test "at any size, a letter's words fit it, and only a row of letters scrolls sideways" {
   set_time_limit(120s)
-  tab = open_quietly(each("/?country=1", "/?country=24", "/?country=24&bag=special"))
+  (number, kind) = each((1, BagKind.ordinary), (24, BagKind.ordinary), (24, BagKind.special))
+  tab = open_country(number, bag: kind)
   var too_wide = List<Text>()
   for width in [320, 568, 800, 832, 833, 1280] {
     for height in [320, 390, 480, 481, 900] {
@@ -94,7 +95,7 @@ test "at any size, a letter's words fit it, and only a row of letters scrolls si
 
 test "the special bag shows its terms, and an early visit to the post office delivers nothing" {
   set_time_limit(120s)
-  tab = open_special_bag()
+  tab = open_country(1, bag: :special)
   expect tally(tab) == ["0", "18", "0/8"]
   expect terms_shown(tab) == [
     "Left boot only",
@@ -130,16 +131,15 @@ test "the special bag shows its terms, and an early visit to the post office del
 
 test "the reply can be chosen only once the letter that awaits it is delivered" {
   set_time_limit(120s)
-  tab = open_special_bag()
+  tab = open_country(1, bag: :special)
   play(tab, special_bearings[..8])
   tab.reload()
   expect tally(tab) == ["8", "18", "5/8"] and tab.count(css(".post-office .envelope")) == 1
   expect terms_shown(tab)[1] == "Express, due by 4 (on time)"
     and terms_shown(tab)[4] == "Takes the reply"
-  tab.click(css(".letter b", text: "Post Office"))
+  choose_letter(tab, "Post Office")
   tab.reload()
-  expect tab.texts(css(".letter[aria-pressed=true] b")) == ["Post Office"]
-  expect spot_of(tab, css(".stepping-ring")) == spot_of(tab, css(".post-office"))
+  expect chosen(tab) == "Post Office"
 
   tab.click("Start again")
   expect tab.texts(css(".letter[aria-disabled=true] b")) == ["Post Office"]
@@ -154,7 +154,7 @@ test "the reply can be chosen only once the letter that awaits it is delivered" 
 
 test "a phone shows the terms too" {
   set_time_limit(120s)
-  tab = open_special_bag()
+  tab = open_country(1, bag: :special)
   for (width, height) in [(360, 640), (780, 360)] {
     tab.resize(width, height)
     boxes = tab.bounding_boxes(css(".letter strong, .terms"))
@@ -164,7 +164,7 @@ test "a phone shows the terms too" {
 
 test "a country with no verified way to its post office has no reply" {
   set_time_limit(120s)
-  tab = open_quietly("/?country=1407&bag=special")
+  tab = open_country(1407, bag: :special)
   expect tally(tab)[2] == "0/7" and terms_shown(tab).size == 3
 }
 
@@ -183,7 +183,7 @@ test "on a phone, the special bag opens with the express chosen, in sight, and n
   expect chosen(tab) == "Queen's Bramblestow" and is_chosen_in_sight(tab)
   expect headline(tab)
     == "Eight letters to deliver, seven leagues at a stride. The express for Queen's Bramblestow is due by 4."
-  expect tab.has_text(css(".dispatch [role=status]"), "Press Space or tap the map")
+  expect line(tab).contains("Press Space or tap the map")
 
   tab.click("Special bag")
   expect chosen(tab) == "Short Ganderby" and is_chosen_in_sight(tab)
@@ -192,7 +192,7 @@ test "on a phone, the special bag opens with the express chosen, in sight, and n
 
 test "the express comes into sight even if the last round's chosen letter had the same place" {
   set_time_limit(180s)
-  tab = open_country_one()
+  tab = open_country(1)
   tab.resize(390, 800)
   choose_letter(tab, "Queen's Bramblestow")
   for button in ["Special bag", "New country", "Start again"] {

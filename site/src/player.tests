@@ -1,22 +1,18 @@
 // Plays the page as a person does, by watching the boot and pressing when it's in the right place.
 import test_tabs { BrowserTab, css, open_blank_tab, wait }
 import ./drawing/paper { Spot }
+import ./rules/bag { BagKind }
 
 // The sound is off, since it would need Chromium.
-pub fn open_quietly(address: Str) -> BrowserTab {
+//
+// Most tests play country 1, whose post office is on a hilltop. A stride from it, there's meadow at
+// 40 degrees, a lake at 140, a marsh at 265 and more hill at 340.
+pub fn open_country(number: Int, bag: BagKind = :ordinary) -> BrowserTab {
   tab = open_blank_tab()
   tab.store(:local, "seven-leagues.settings", `{"has_sound":false}`)
-  tab.visit(address)
+  tab.visit(if bag == :special { "/?country={number}&bag=special" } else { "/?country={number}" })
   tab
 }
-
-pub fn open_country(number: Int) -> BrowserTab { open_quietly("/?country={number}") }
-
-pub fn open_special_bag() -> BrowserTab { open_quietly("/?country=1&bag=special") }
-
-// The post office here is on a hilltop. A stride from it, there's meadow at 40 degrees, a lake at
-// 140, a marsh at 265 and more hill at 340.
-pub fn open_country_one() -> BrowserTab { open_country(1) }
 
 // Where something is on the map. Its transform reads "translate(X Y)".
 pub fn spot_of(tab: BrowserTab, target: Str) -> Spot {
@@ -69,6 +65,10 @@ pub fn step_at(tab: BrowserTab, bearing: Int, slowness: Int = 1) {
   tab.press("space")
 }
 
+pub fn play(tab: BrowserTab, bearings: [Int], slowness: Int = 1) {
+  for bearing in bearings { step_at(tab, bearing, slowness: slowness) }
+}
+
 pub fn switch_speed(tab: BrowserTab) {
   tab.click("How to play")
   tab.click("Play at half speed")
@@ -80,10 +80,14 @@ pub fn edition(tab: BrowserTab) -> Text { tab.texts(css(".edition")).join("") }
 
 pub fn headline(tab: BrowserTab) -> Text { tab.texts(css(".dispatch strong")).join("") }
 
-// The chosen letter's village, which has to be the one with the ring round it.
+// The whole line under the map, which begins with the headline.
+pub fn line(tab: BrowserTab) -> Text { tab.texts(css(".dispatch [role=status]")).join("") }
+
+// The chosen letter's addressee, which has to be the place with the ring round it.
 pub fn chosen(tab: BrowserTab) -> Text {
   name = tab.texts(css(".letter[aria-pressed=true] b")).join(" and ")
-  expect spot_of(tab, css(".stepping-ring")) == spot_of(tab, css(".village", text: name))
+  address = css(".village, .post-office", text: name)
+  expect spot_of(tab, css(".stepping-ring")) == spot_of(tab, address)
   name
 }
 
@@ -104,11 +108,6 @@ pub const par_bearings: List<Int> = [
   24, 27, 267, 315, 168, 168, 27, 24, 279, 246, 213, 168, 57, 267,
 ]
 
-pub fn play_to_the_report(tab: BrowserTab) {
-  for bearing in par_bearings { step_at(tab, bearing) }
-  wait(2s)
-}
-
 // A round of country 1 in 12 strides, whose legs are 2, 2, 2, 1, 1, 2 and 2.
 pub const short_bearings: List<Int> = [246, 312, 42, 252, 60, 330, 66, 102, 180, 216, 30, 54]
 
@@ -117,8 +116,10 @@ pub const special_bearings: List<Int> = [
   276, 300, 54, 330, 60, 102, 78, 204, 192, 234, 234, 318, 84, 42, 210,
 ]
 
-pub fn play(tab: BrowserTab, bearings: [Int]) {
-  for bearing in bearings { step_at(tab, bearing) }
+// Plays the last presses of a round, and waits out the pause before its report.
+pub fn play_to_the_report(tab: BrowserTab, bearings: [Int]) {
+  play(tab, bearings)
+  wait(2s)
 }
 
 // The letters' terms, which have to be the same in the bag as on the map.

@@ -1,26 +1,25 @@
 import test_tabs { css, open_tab, wait }
 import ./drawing/paper
 import ./player {
-  edition, headline, play, special_bearings, open_special_bag, legs_reported, open_country_one,
-  par_bearings, planted_heel, play_to_the_report, short_bearings, spot_of, step_at, tally,
+  edition, headline, legs_reported, open_country, par_bearings, planted_heel, play,
+  play_to_the_report, short_bearings, special_bearings, spot_of, step_at, tally,
 }
 
 with test_tabs
 
 test "the report adds up a round that had a splash and a sinking" {
   set_time_limit(120s)
-  tab = open_country_one()
-  step_at(tab, 140)
-  step_at(tab, 265)
+  tab = open_country(1)
+  play(tab, [140, 265])
   wait(3s)
-  play_to_the_report(tab)
+  play_to_the_report(tab, par_bearings)
 
   expect tally(tab) == ["17", "14", "7/7"] and tab.is_focused(css("h2", text: "First-class post"))
   expect tab.texts(css(".summary > p")) == [
     "You finished 3 over par, and walked 112 leagues where a crow would have flown 87. Your strides include 1 splash.",
   ]
   expect tab.texts(css(".caption")) == ["The Barony of Hither, 17 strides, 3 over par"]
-  expect tab.texts(css(".edition")) == ["No. 1 · your best is 17"]
+  expect edition(tab) == "No. 1 · your best is 17"
   expect tab.texts(css(".summary td")).chunks(3).map(row => row.join(" ")) == [
     "Little Kettleford 14.1 5", "King's Bramblestow 12.8 2", "Short Ganderby 14.6 2",
     "Great Kettleford 14.5 2", "Queen's Bramblestow 13.1 2", "Much Puddlethorpe 14.0 2",
@@ -30,17 +29,16 @@ test "the report adds up a round that had a splash and a sinking" {
 
 test "a splash before the first stride counts in the first leg, and not in the leagues" {
   set_time_limit(120s)
-  tab = open_country_one()
+  tab = open_country(1)
   step_at(tab, 140)
-  for bearing in short_bearings { step_at(tab, bearing) }
-  wait(2s)
+  play_to_the_report(tab, short_bearings)
   expect tally(tab)[0] == "13" and legs_reported(tab) == "3, 2, 2, 1, 1, 2, 2"
   expect tab.has_text(css(".summary > p"), "walked 84 leagues")
 }
 
 test "a splash just after a delivery, or just before one, counts in the leg that it's in" {
   set_time_limit(120s)
-  tab = open_country_one()
+  tab = open_country(1)
   for i, bearing in short_bearings {
     if i == 2 { step_at(tab, 200) }
     if i == 11 { step_at(tab, 320) }
@@ -54,7 +52,7 @@ test "a splash just after a delivery, or just before one, counts in the leg that
 
 test "the map shows each stride where it was taken, in its boot's color" {
   set_time_limit(120s)
-  tab = open_country_one()
+  tab = open_country(1)
   var heels: List<paper.Spot> = [planted_heel(tab)]
   for bearing in par_bearings {
     step_at(tab, bearing)
@@ -64,9 +62,9 @@ test "the map shows each stride where it was taken, in its boot's color" {
   wait(2s)
   expect tab.count(css(".stride-line")) == 14
   for stride in 1..=14 {
-    line = css(".stride-line:nth-of-type({stride})")
-    expect tab.attribute(line, "d") == paper.line_through(heels[stride - 1..=stride])
-    expect tab.attribute(line, "stroke") == if stride % 2 == 1 { "#b5342a" } else { "#23508c" }
+    drawn = css(".stride-line:nth-of-type({stride})")
+    expect tab.attribute(drawn, "d") == paper.line_through(heels[stride - 1..=stride])
+    expect tab.attribute(drawn, "stroke") == if stride % 2 == 1 { "#b5342a" } else { "#23508c" }
     expect spot_of(tab, css(".stride-number", text: "{stride}")) == heels[stride]
   }
 
@@ -78,8 +76,8 @@ test "the map shows each stride where it was taken, in its boot's color" {
 
 test "presses after the last letter do nothing, and starting again cancels the report" {
   set_time_limit(240s)
-  tab = open_country_one()
-  for bearing in par_bearings { step_at(tab, bearing) }
+  tab = open_country(1)
+  play(tab, par_bearings)
   wait(500ms)
   tab.press("space")
   tab.press("h")
@@ -89,16 +87,16 @@ test "presses after the last letter do nothing, and starting again cancels the r
   tab.click("Start again")
   wait(5s)
   expect tab.count(css("#keepsake")) == 0 and tally(tab) == ["0", "14", "0/7"]
-  play_to_the_report(tab)
+  play_to_the_report(tab, par_bearings)
   expect tab.texts(css(".caption")) == ["The Barony of Hither, 14 strides, level with par"]
 }
 
 test "the saved map is a picture by itself, and owns up to hints" {
   set_time_limit(120s)
-  tab = open_country_one()
+  tab = open_country(1)
   tab.press("h")
   tab.press("h")
-  play_to_the_report(tab)
+  play_to_the_report(tab, par_bearings)
   tab.click("Save the map")
   [file] = tab.downloads() else panic("there isn't one download")
   picture = file.text()
@@ -108,14 +106,14 @@ test "the saved map is a picture by itself, and owns up to hints" {
   expect picture.split_text("stride-line").list().size == 15
 
   // A round with hints sets no record.
-  expect tab.texts(css(".edition")) == ["No. 1"]
+  expect edition(tab) == "No. 1"
 }
 
 test "a finished round is remembered, can be shared, and leads on to another" {
   set_time_limit(120s)
-  tab = open_country_one()
-  play_to_the_report(tab)
-  expect tab.texts(css(".edition")) == ["No. 1 · your best is 14"]
+  tab = open_country(1)
+  play_to_the_report(tab, par_bearings)
+  expect edition(tab) == "No. 1 · your best is 14"
 
   tab.click("Copy a challenge")
   challenge = tab.copied() else ""
@@ -126,14 +124,13 @@ test "a finished round is remembered, can be shared, and leads on to another" {
 
   tab.click("Another country")
   expect tab.count(css("#keepsake")) == 0 and tally(tab)[0] == "0"
-  expect not tab.has_text(css(".edition"), "your best")
+  expect not edition(tab).contains("your best")
 }
 
 test "at any size, the table of legs fits its width" {
   set_time_limit(120s)
-  tab = open_country_one()
-  for bearing in short_bearings { step_at(tab, bearing) }
-  wait(2s)
+  tab = open_country(1)
+  play_to_the_report(tab, short_bearings)
   for (width, height) in [(800, 390), (568, 320), (320, 640), (833, 481), (1280, 800)] {
     tab.resize(width, height)
     expect not tab.overflows_horizontally(css(".summary, .summary *"))
@@ -144,8 +141,7 @@ test "at any size, the table of legs fits its width" {
 test "a special round has eight legs and a best of its own, and is shared as special" {
   set_time_limit(180s)
   tab = open_tab("/?country=1&bag=special")
-  play(tab, special_bearings)
-  wait(2s)
+  play_to_the_report(tab, special_bearings)
   expect tab.texts(css(".summary td")).chunks(3).map(row => row[0]) == [
     "Less Puddlethorpe", "Queen's Bramblestow", "King's Bramblestow", "Great Kettleford",
     "Little Kettleford", "Post Office", "Much Puddlethorpe", "Short Ganderby",
@@ -170,24 +166,22 @@ test "a special round has eight legs and a best of its own, and is shared as spe
 
 test "an ordinary round's report offers the special bag" {
   set_time_limit(120s)
-  tab = open_country_one()
-  play(tab, short_bearings)
-  wait(2s)
+  tab = open_country(1)
+  play_to_the_report(tab, short_bearings)
   tab.click("Try the special bag")
   expect tab.address() == "/?country=1&bag=special" and tally(tab) == ["0", "18", "0/8"]
 }
 
 test "a late express is fined in its leg, and the report and its map say so, after a reload too" {
   set_time_limit(180s)
-  tab = open_special_bag()
+  tab = open_country(1, bag: :special)
   play(tab, [140] + special_bearings[..3])
   expect tally(tab)[0] == "4"
   step_at(tab, special_bearings[3])
   expect tally(tab)[0] == "8"
   expect headline(tab)
     == "Delivered to Queen's Bramblestow. The express was late, so there's a fine of 3."
-  play(tab, special_bearings[4..])
-  wait(2s)
+  play_to_the_report(tab, special_bearings[4..])
   for _ in 0..2 {
     expect tally(tab)[0] == "19" and legs_reported(tab) == "3, 5, 1, 1, 2, 2, 2, 3"
     expect tab.texts(css(".summary > p")) == [

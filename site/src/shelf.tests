@@ -2,8 +2,8 @@ import random
 import test_tabs { BrowserTab, css, open_tab, wait }
 import ./keys
 import ./player {
-  drawn_bearing, edition, headline, legs_reported, open_country_one, open_special_bag, planted_heel,
-  choose_letter, chosen, play, short_bearings, special_bearings, step_at, tally,
+  choose_letter, chosen, drawn_bearing, edition, headline, legs_reported, line, open_country,
+  planted_heel, play, play_to_the_report, short_bearings, special_bearings, step_at, tally,
 }
 import ./rules/bag { Bag }
 import ./rules/round { Move }
@@ -32,7 +32,7 @@ fn report_shown(tab: BrowserTab) -> (List<Text?>, List<Text>) {
 
 test "a round goes on after a reload, and once it's finished opens at the same report" {
   set_time_limit(120s)
-  tab = open_country_one()
+  tab = open_country(1)
   expect not tab.is_visible(picked_up)
   play(tab, [246, 312, 200])
   left = round_shown(tab)
@@ -41,8 +41,7 @@ test "a round goes on after a reload, and once it's finished opens at the same r
   expect tab.texts(css(".letter[aria-disabled=true] b")) == ["Much Puddlethorpe"]
   expect tab.is_visible("Put the left boot down") and drawn_bearing(tab).is_near(132.0, 3.0)
 
-  play(tab, short_bearings[2..])
-  wait(2s)
+  play_to_the_report(tab, short_bearings[2..])
   expect tally(tab)[0] == "13" and edition(tab) == "No. 1 · your best is 13"
   expect legs_reported(tab) == "2, 3, 2, 1, 1, 2, 2" and not tab.is_visible(picked_up)
   report = report_shown(tab)
@@ -60,14 +59,14 @@ test "a round goes on after a reload, and once it's finished opens at the same r
 
 test "a round that was left in a marsh comes back sunk, and the stride back counts once" {
   set_time_limit(120s)
-  tab = open_country_one()
+  tab = open_country(1)
   home = planted_heel(tab)
   step_at(tab, 265)
   for _ in 0..2 {
     tab.reload()
     expect planted_heel(tab) == home and tally(tab)[0] == "2"
     expect tab.is_visible("Put the left boot down")
-    expect tab.has_text(css(".dispatch [role=status]"), "You left it in a marsh")
+    expect line(tab).contains("You left it in a marsh")
   }
 
   step_at(tab, 340)
@@ -77,12 +76,11 @@ test "a round that was left in a marsh comes back sunk, and the stride back coun
 
 test "a round in which the way was asked for comes back with it hidden, and sets no record" {
   set_time_limit(120s)
-  tab = open_country_one()
+  tab = open_country(1)
   for _ in 0..each(1, 2) { tab.press("h") }
   tab.reload()
   expect tab.count(css(".hint")) == 0
-  play(tab, short_bearings)
-  wait(2s)
+  play_to_the_report(tab, short_bearings)
   for _ in 0..2 {
     expect tab.has_text(css(".caption"), "12 strides, 2 under par, with the way shown")
     expect edition(tab) == "No. 1"
@@ -92,7 +90,7 @@ test "a round in which the way was asked for comes back with it hidden, and sets
 
 test "Back picks a round up, and Start again throws away only that country's" {
   set_time_limit(120s)
-  tab = open_country_one()
+  tab = open_country(1)
   step_at(tab, 246)
   tab.click("New country")
   tab.press("right")
@@ -109,8 +107,8 @@ test "Back picks a round up, and Start again throws away only that country's" {
 
 test "Today's and a link each pick a round up, with the village that was chosen" {
   set_time_limit(120s)
-  tab = open_country_one()
-  tab.click(css(".letter b", text: "Great Kettleford"))
+  tab = open_country(1)
+  choose_letter(tab, "Great Kettleford")
   first = round_shown(tab)
   tab.click("Today's")
   tab.press("space")
@@ -124,7 +122,7 @@ test "Today's and a link each pick a round up, with the village that was chosen"
 
 test "two tabs on different countries each keep their round" {
   set_time_limit(120s)
-  (first, second) = (open_country_one(), open_tab("/?country=2"))
+  (first, second) = (open_country(1), open_tab("/?country=2"))
   step_at(first, 246)
   second.press("space")
   step_at(first, 312)
@@ -137,7 +135,7 @@ test "two tabs on different countries each keep their round" {
 
 test "two tabs on one country each play their own, and the one that played last is kept whole" {
   set_time_limit(120s)
-  (first, second) = (open_country_one(), open_tab("/?country=1"))
+  (first, second) = (open_country(1), open_tab("/?country=1"))
   step_at(first, 246)
   second.press("h")
   step_at(second, 140)
@@ -162,7 +160,7 @@ test "two tabs on one country each play their own, and the one that played last 
 
 test "an idle tab's choice of letter and way leaves another's round, but its stride replaces it" {
   set_time_limit(240s)
-  (first, second) = (open_country_one(), open_tab("/?country=1"))
+  (first, second) = (open_country(1), open_tab("/?country=1"))
   play(first, short_bearings[..11])
   second.press("right")
   second.press("h")
@@ -188,7 +186,7 @@ fn moves_kept(tab: BrowserTab, bag: Frozen<Bag>) -> List<Move> {
 test "whatever two tabs do, only play and Start again change the strides that are kept" {
   set_time_limit(480s)
   bag = ordinary_bag(1)
-  tabs = [open_country_one(), open_tab("/?country=1")]
+  tabs = [open_country(1), open_tab("/?country=1")]
   var rng = random.new(1), times_behind = 0
   for _ in 0..20 {
     tab = tabs[rng.below(2)]
@@ -225,7 +223,7 @@ test "whatever two tabs do, only play and Start again change the strides that ar
 
 test "a tab's choices are still kept if another has only chosen, or only come back from a marsh" {
   set_time_limit(240s)
-  first = open_country_one()
+  first = open_country(1)
   first.store(:local, country_ones_key, `{"moves":[{"press":265}],"target":0,"was_hinted":false}`)
   first.reload()
   second = open_tab("/?country=1")
@@ -238,7 +236,7 @@ test "a tab's choices are still kept if another has only chosen, or only come ba
 
 test "asking for the way when storage is full, and then leaving, doesn't win back a record" {
   set_time_limit(120s)
-  tab = open_country_one()
+  tab = open_country(1)
   step_at(tab, 246)
   tab.set_storage_full(true)
   tab.press("h")
@@ -248,7 +246,7 @@ test "asking for the way when storage is full, and then leaving, doesn't win bac
 
 test "a tab that can't store its choice of letter leaves the round that's kept" {
   set_time_limit(120s)
-  first = open_country_one()
+  first = open_country(1)
   step_at(first, 246)
   second = open_tab("/?country=1")
   second.set_storage_full(true)
@@ -259,7 +257,7 @@ test "a tab that can't store its choice of letter leaves the round that's kept" 
 
 test "an idle tab's choice doesn't displace a round that couldn't be stored" {
   set_time_limit(120s)
-  (first, second) = (open_country_one(), open_tab("/?country=1"))
+  (first, second) = (open_country(1), open_tab("/?country=1"))
   first.set_storage_full(true)
   step_at(first, 246)
   first.set_storage_full(false)
@@ -270,7 +268,7 @@ test "an idle tab's choice doesn't displace a round that couldn't be stored" {
 
 test "a finished round that's overwritten with nonsense is dropped, and its best stays" {
   set_time_limit(120s)
-  tab = open_country_one()
+  tab = open_country(1)
   play(tab, short_bearings)
   tab.store(:local, country_ones_key, "nonsense")
   tab.reload()
@@ -279,7 +277,7 @@ test "a finished round that's overwritten with nonsense is dropped, and its best
 
 test "a kept round that's unreadable or impossible is dropped, and no other is harmed" {
   set_time_limit(120s)
-  tab = open_country_one()
+  tab = open_country(1)
   first_screen = tab.screen()
   readable = `{"moves":[{"press":265},"sinking"],"target":0,"was_hinted":false}`
   tab.store(:local, "seven-leagues.round.2", `{"moves":[{"press":0}],"target":6,"was_hinted":true}`)
@@ -306,7 +304,7 @@ test "a kept round that's unreadable or impossible is dropped, and no other is h
 
 test "play goes on when storage is full, and an earlier state of the round never comes back" {
   set_time_limit(120s)
-  tab = open_country_one()
+  tab = open_country(1)
   step_at(tab, 246)
   tab.set_storage_full(true)
   play(tab, [312, 200])
@@ -324,7 +322,7 @@ test "play goes on when storage is full, and an earlier state of the round never
 
 test "a round that can't be stored still survives New country and Back, until it's started again" {
   set_time_limit(120s)
-  tab = open_country_one()
+  tab = open_country(1)
   tab.set_storage_full(true)
   step_at(tab, 246)
   for strides in ["1", "0"] {
@@ -337,7 +335,7 @@ test "a round that can't be stored still survives New country and Back, until it
 
 test "each bag keeps its own round, and switching counts as leaving" {
   set_time_limit(180s)
-  tab = open_country_one()
+  tab = open_country(1)
   step_at(tab, 246)
   tab.click("Special bag")
   expect tally(tab)[0] == "0"
@@ -347,15 +345,14 @@ test "each bag keeps its own round, and switching counts as leaving" {
   tab.click("Special bag")
   expect tally(tab)[0] == "2"
 
-  play(tab, special_bearings)
-  wait(2s)
+  play_to_the_report(tab, special_bearings)
   expect tally(tab)[0] == "20" and legs_reported(tab) == "4, 5, 1, 1, 2, 2, 2, 3"
   expect tab.has_text(css(".summary > p"), "walked 119 leagues")
 }
 
 test "what was stored before is the ordinary bag's, and nothing done to the special one touches it" {
   set_time_limit(180s)
-  tab = open_special_bag()
+  tab = open_country(1, bag: :special)
   kept = `{"moves":[{"press":246}],"target":0,"was_hinted":false}`
   tab.store(:local, country_ones_key, kept)
   tab.store(:local, "seven-leagues.logbook", `{"best":{"1":13}}`)
@@ -374,7 +371,7 @@ test "what was stored before is the ordinary bag's, and nothing done to the spec
 
 test "with storage full, each bag's round still lasts as long as the page does" {
   set_time_limit(120s)
-  tab = open_country_one()
+  tab = open_country(1)
   tab.set_storage_full(true)
   step_at(tab, 246)
   tab.click("Special bag")
@@ -386,13 +383,13 @@ test "with storage full, each bag's round still lasts as long as the page does" 
 
 test "the stride back for leaving in a marsh can make the express late, and that's said" {
   set_time_limit(180s)
-  tab = open_special_bag()
+  tab = open_country(1, bag: :special)
   play(tab, [140, 140, 265])
   for _ in 0..2 {
     tab.reload()
     expect tally(tab)[0] == "4" and chosen(tab) == "Short Ganderby"
     expect headline(tab) == "{picked_up} The express is late."
-    expect tab.has_text(css(".dispatch [role=status]"), "You left it in a marsh")
+    expect line(tab).contains("You left it in a marsh")
   }
 
   choose_letter(tab, "Queen's Bramblestow")
@@ -403,7 +400,7 @@ test "the stride back for leaving in a marsh can make the express late, and that
 
 test "any other special round comes back with the letter that was chosen" {
   set_time_limit(180s)
-  tab = open_special_bag()
+  tab = open_country(1, bag: :special)
   (splash, marsh) = (`{"press":140},`, `{"press":265}`)
   for (moves, target, name, postscript) in [
     (Text(""), 0, "Short Ganderby", ""),

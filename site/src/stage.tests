@@ -1,17 +1,17 @@
 import random
 import test_tabs { BoundingBox, BrowserTab, css, wait }
 import ./player {
-  arc_ends, bearing_of, choose_letter, drawn_bearing, free_heel, headline, wait_for_bearing,
-  leagues_between, open_country_one, open_special_bag, play, planted_heel, spot_of, step_at, tally,
-  open_quietly, turn_between,
+  arc_ends, bearing_of, choose_letter, chosen, drawn_bearing, free_heel, headline, leagues_between,
+  line, open_country, planted_heel, play, spot_of, step_at, tally, turn_between, wait_for_bearing,
 }
 import ./drawing/outline { outline }
 import ./rules/country { generate }
+import ./rules/bag { BagKind }
 
 with test_tabs
 
 test "each village is drawn at its address, under its own name" {
-  tab = open_country_one()
+  tab = open_country(1)
   villages = generate(1).villages
   expect tab.texts(css(".village")) == villages.map(village => village.name)
   for village in villages {
@@ -21,7 +21,7 @@ test "each village is drawn at its address, under its own name" {
 }
 
 test "each kind of ground is drawn from its own layer, and a village at its true size" {
-  tab = open_country_one()
+  tab = open_country(1)
   terrain = generate(1).terrain
   expect tab.attribute(css(".land"), "d") == outline(terrain.water, :uncovered)
   expect tab.attribute(css(".marshes"), "d") == outline(terrain.marsh, :above(0))
@@ -31,7 +31,7 @@ test "each kind of ground is drawn from its own layer, and a village at its true
 }
 
 test "a stride leaves a print in its boot's color, and the circle turns gold over a village" {
-  tab = open_country_one()
+  tab = open_country(1)
   expect tab.count(css(".orbit .delivery")) == 0
   step_at(tab, 24)
   print = css(".print:last-of-type")
@@ -59,7 +59,7 @@ fn drawn_circle(tab: BrowserTab) -> List<Text> {
 }
 
 test "the boot's circle is drawn, degree by degree, as the ground that a heel would find" {
-  tab = open_country_one()
+  tab = open_country(1)
   country = generate(1)
   expect drawn_circle(tab) == List.filled_by(360, bearing => {
     ground = country.terrain.ground_at(country.post_office.stepped(bearing))
@@ -69,7 +69,7 @@ test "the boot's circle is drawn, degree by degree, as the ground that a heel wo
 
 test "at every moment in a marsh, the circle is just what the boot has yet to pass" {
   set_time_limit(120s)
-  tab = open_country_one()
+  tab = open_country(1)
   step_at(tab, 265)
 
   // The right boot swings counterclockwise. It has 250 degrees, of which 15 are in the bounce.
@@ -87,7 +87,7 @@ test "at every moment in a marsh, the circle is just what the boot has yet to pa
 }
 
 test "a splash is shown where the heel was" {
-  tab = open_country_one()
+  tab = open_country(1)
   wait_for_bearing(tab, 140)
   heel = free_heel(tab)
   tab.press("space")
@@ -95,7 +95,7 @@ test "a splash is shown where the heel was" {
 }
 
 test "the ring round a sinking boot runs out as its time does" {
-  tab = open_country_one()
+  tab = open_country(1)
   step_at(tab, 265)
   for degrees_gone in [90.0, 180.0, 270.0] {
     wait(625ms)
@@ -114,11 +114,10 @@ fn is_inside(inner: BoundingBox, outer: BoundingBox) -> Bool {
 test "on a phone, the map follows the courier, and can be shown whole without taking a stride" {
   set_time_limit(120s)
   (width, height) = each((360, 640), (780, 360))
-  tab = open_country_one()
+  tab = open_country(1)
   tab.set_reduced_motion(true)
   tab.resize(width, height)
-  step_at(tab, 290)
-  step_at(tab, 290)
+  play(tab, [290, 290])
 
   screen = BoundingBox { x: 0.0, y: 0.0, width: F64(width), height: F64(height) }
   stage = tab.bounding_box(css(".stage"))
@@ -136,7 +135,7 @@ test "on a phone, the map follows the courier, and can be shown whole without ta
 // test/screens.mjs tries larger fonts, which a page test can't set.
 test "a small screen has 200 px of map, and scrolls to its buttons, but not for a stride" {
   set_time_limit(240s)
-  tab = if each(false, true) { open_special_bag() } else { open_country_one() }
+  tab = open_country(1, bag: each(:ordinary, :special))
   tab.set_reduced_motion(true)
   for (width, height) in [(240, 427), (288, 448), (320, 454)] {
     tab.resize(width, height)
@@ -159,7 +158,7 @@ test "a small screen has 200 px of map, and scrolls to its buttons, but not for 
 
 test "a map that follows the courier holds the whole circle, even on the coast" {
   set_time_limit(240s)
-  tab = open_country_one()
+  tab = open_country(1)
   tab.set_reduced_motion(true)
   tab.resize(390, 750)
   for walk in [[180], [40, 100, 90], [276, 300, 270, 270], [24, 0, 330]] {
@@ -170,7 +169,7 @@ test "a map that follows the courier holds the whole circle, even on the coast" 
 }
 
 test "a narrow window shows the whole message and the whole button" {
-  tab = open_country_one()
+  tab = open_country(1)
   tab.resize(600, 500)
   screen = BoundingBox { x: 0.0, y: 0.0, width: 600.0, height: 500.0 }
   expect is_inside(tab.bounding_box(css(".stride")), screen)
@@ -181,7 +180,7 @@ test "a narrow window shows the whole message and the whole button" {
 // The sizes are those of real screens, and those on each side of where the layout changes.
 test "at any size, the message, the buttons' words and the boot's circle are shown whole" {
   set_time_limit(120s)
-  tab = if each(false, true) { open_special_bag() } else { open_country_one() }
+  tab = open_country(1, bag: each(:ordinary, :special))
   tab.set_reduced_motion(true)
   var cut_off = List<Text>()
   for width in [320, 375, 568, 600, 683, 832, 833, 1024, 1280] {
@@ -213,7 +212,7 @@ test "at any size, the message, the buttons' words and the boot's circle are sho
 }
 
 test "a message of several lines neither moves the map nor hides part of it for good" {
-  tab = open_country_one()
+  tab = open_country(1)
   tab.resize(1280, 800)
   expect not tab.is_visible("Show the whole map")
   tab.resize(1060, 610)
@@ -226,13 +225,10 @@ test "a message of several lines neither moves the map nor hides part of it for 
 
 test "the wrong boot delivers nothing, and the line, the circle and the ring all say so" {
   set_time_limit(120s)
-  tab = open_special_bag()
+  tab = open_country(1, bag: :special)
   choose_letter(tab, "Short Ganderby")
   expect tab.texts(css(".stepping-ring text")) == List.filled(3, Text("right boot here"))
-  expect tab.has_text(
-    css(".dispatch [role=status]"),
-    "Land the right boot on the dashed ring, and the left delivers.",
-  )
+  expect line(tab).contains("Land the right boot on the dashed ring, and the left delivers.")
 
   // Little Kettleford would take the right boot from here, and Short Ganderby wouldn't.
   step_at(tab, 20)
@@ -242,7 +238,7 @@ test "the wrong boot delivers nothing, and the line, the circle and the ring all
   expect headline(tab) == "Short Ganderby wants the left boot."
   for _ in 0..2 {
     expect leagues_between(planted_heel(tab), village) < 1.5 and tally(tab) == ["2", "18", "0/8"]
-    expect tab.has_text(css(".dispatch [role=status]"), "Short Ganderby wants the left boot.")
+    expect line(tab).contains("Short Ganderby wants the left boot.")
     tab.reload()
   }
 
@@ -251,9 +247,9 @@ test "the wrong boot delivers nothing, and the line, the circle and the ring all
   step_at(tab, 240)
   expect headline(tab) == "Delivered to Short Ganderby." and tally(tab) == ["5", "18", "1/8"]
 
-  tab.click(css(".letter b", text: "Much Puddlethorpe"))
+  choose_letter(tab, "Much Puddlethorpe")
   expect tab.texts(css(".stepping-ring text"))[0] == "left boot here"
-  tab.click(css(".letter b", text: "Little Kettleford"))
+  choose_letter(tab, "Little Kettleford")
   expect tab.count(css(".stepping-ring text")) == 0
 }
 
@@ -266,16 +262,11 @@ fn signposted_bearing(tab: BrowserTab) -> F64 {
   transform.replace("rotate(", "").replace(")", "").to_float() else panic("can't read {transform}")
 }
 
-fn open_on_a_phone(number: Int) -> BrowserTab {
-  tab = open_quietly("/?country={number}&bag=special")
-  tab.resize(390, 750)
-  wait(500ms)
-  tab
-}
-
 test "the map points to the chosen address and names it, just while it's out of sight" {
   set_time_limit(120s)
-  tab = open_on_a_phone(3401)
+  tab = open_country(3401, bag: :special)
+  tab.resize(390, 750)
+  wait(500ms)
   expect signposted(tab) == "Queen's Bramblestow"
   expect turn_between(signposted_bearing(tab), 270.0).abs() < 11.25
   for (button, name) in [
@@ -291,7 +282,9 @@ test "the map points to the chosen address and names it, just while it's out of 
 
 test "a tap on the signpost takes a stride" {
   set_time_limit(120s)
-  tab = open_on_a_phone(21)
+  tab = open_country(21, bag: :special)
+  tab.resize(390, 750)
+  wait(500ms)
   expect signposted(tab) == "Nether Puddleham"
   expect turn_between(signposted_bearing(tab), 67.5).abs() < 11.25
   (sign, stage) = (middle(tab.bounding_box(css(".signpost span"))), tab.bounding_box(css(".stage")))
@@ -314,7 +307,7 @@ fn expect_the_address_or_a_signpost(tab: BrowserTab) -> Bool {
     return false
   }
 
-  expect [signposted(tab)] == tab.texts(css(".letter[aria-pressed=true] b"))
+  expect signposted(tab) == chosen(tab)
   parts = tab.bounding_boxes(css(".signpost :is(svg, span)"))
   expect parts.all(part => is_inside(part, stage) and not buttons.any(it => it.overlaps(part)))
   for from in [middle(tab.bounding_box(css(".orbit"))), middle(parts[0])] {
@@ -327,8 +320,9 @@ fn expect_the_address_or_a_signpost(tab: BrowserTab) -> Bool {
 
 test "on any screen and from anywhere, the chosen address is either in sight or signposted" {
   set_time_limit(480s)
-  (address, seed) = each(("18&bag=special", 1), ("24&bag=special", 2), ("1", 3))
-  tab = open_quietly("/?country={address}")
+  (number, kind, seed) =
+    each((18, BagKind.special, 1), (24, BagKind.special, 2), (1, BagKind.ordinary, 3))
+  tab = open_country(number, bag: kind)
   sizes = [(240, 427), (390, 750), (428, 427), (780, 360), (1060, 610), (1280, 800)]
   var rng = random.new(seed), signposts = 0
   for (width, height) in sizes {

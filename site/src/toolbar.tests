@@ -1,15 +1,15 @@
 import test_tabs { BrowserTab, css, open_tab, wait }
 import ./player {
-  arc_ends, bearing_of, follow_hint, leagues_between, spot_of, turn_between, headline, open_country,
-  drawn_bearing, edition, hinted_aim, open_special_bag, play, short_bearings, wait_for_bearing,
-  chosen, open_country_one, open_quietly, par_bearings, planted_heel, step_at, tally,
+  arc_ends, bearing_of, choose_letter, chosen, drawn_bearing, edition, follow_hint, headline,
+  hinted_aim, leagues_between, open_country, par_bearings, planted_heel, play, short_bearings,
+  spot_of, step_at, tally, turn_between, wait_for_bearing,
 }
 import ./rules/country { generate }
 
 with test_tabs
 
 test "the way that is shown leads to the chosen village, for a player who is early or late" {
-  tab = open_country_one()
+  tab = open_country(1)
   expect tab.count(css(".hint")) == 0
   tab.click("Show the way")
   expect tab.is_visible("Press in the green wedge. This way takes about 2 strides.")
@@ -24,10 +24,10 @@ test "the way that is shown leads to the chosen village, for a player who is ear
 }
 
 test "the way is to whichever village is chosen, in marks that are a stride apart" {
-  tab = open_country_one()
+  tab = open_country(1)
   tab.press("h")
   for name in tab.texts(css(".letter b")) {
-    tab.click(css(".letter b", text: name))
+    choose_letter(tab, name)
     var from = planted_heel(tab)
     for place in 1..=tab.count(css(".hint circle")) {
       mark = spot_of(tab, css(".hint circle:nth-of-type({place})"))
@@ -41,7 +41,7 @@ test "the way is to whichever village is chosen, in marks that are a stride apar
 
 test "the way goes on to the chosen village after passing through another" {
   tab = open_country(11)
-  tab.click(css(".letter b", text: "Long Emberby"))
+  choose_letter(tab, "Long Emberby")
   tab.press("h")
   for _ in 0..2 { follow_hint(tab) }
   expect headline(tab) == "Delivered to Queen's Quillwick."
@@ -58,10 +58,10 @@ test "following the way always ends at the village that was chosen, within the c
   var deliveries = 0
   for village in country.villages {
     tab.click("Start again")
-    tab.click(css(".letter b", text: village.name))
+    choose_letter(tab, village.name)
     tab.press("h")
     for _ in 0..Int(village.chart.advice_at(country.post_office).strides) {
-      expect tab.texts(css(".letter[aria-pressed=true] b")) == [village.name]
+      expect chosen(tab) == village.name
       follow_hint(tab)
       if headline(tab) == "Delivered to {village.name}." { break }
     }
@@ -74,7 +74,7 @@ test "following the way always ends at the village that was chosen, within the c
 }
 
 test "the green wedge reaches five degrees to each side of the aim" {
-  tab = open_country_one()
+  tab = open_country(1)
   tab.press("h")
   aim = bearing_of(tab, spot_of(tab, css(".hint circle:first-of-type")))
   edges = arc_ends(tab, css(".hint path:first-of-type")).map(end => bearing_of(tab, end))
@@ -82,8 +82,8 @@ test "the green wedge reaches five degrees to each side of the aim" {
 }
 
 test "in a marsh, the wedge and the gold arc go once the boot has passed them" {
-  tab = open_country_one()
-  tab.click(css(".letter b", text: "Much Puddlethorpe"))
+  tab = open_country(1)
+  choose_letter(tab, "Much Puddlethorpe")
   tab.press("h")
   step_at(tab, 265)
 
@@ -96,7 +96,7 @@ test "in a marsh, the wedge and the gold arc go once the boot has passed them" {
 }
 
 test "holding H shows the way, and goes on showing it" {
-  tab = open_country_one()
+  tab = open_country(1)
   tab.key_down("h")
   tab.key_repeat("h")
   expect tab.count(css(".hint")) == 1
@@ -104,10 +104,10 @@ test "holding H shows the way, and goes on showing it" {
 
 test "starting again, even from a marsh, leaves nothing of the last round" {
   set_time_limit(120s)
-  tab = open_country_one()
+  tab = open_country(1)
   (first_screen, home) = (tab.screen(), planted_heel(tab))
   tab.press("h")
-  for bearing in [140, 265, 280, 100] { step_at(tab, bearing) }
+  play(tab, [140, 265, 280, 100])
   expect headline(tab) == "Marsh!" and tally(tab) == ["4", "14", "1/7"]
 
   tab.click("Start again")
@@ -116,8 +116,8 @@ test "starting again, even from a marsh, leaves nothing of the last round" {
   expect tab.count(css(".print")) == 1 and tab.count(css(".hint")) == 0
 
   // The hint was in the last round, so this one can set a record.
-  for bearing in par_bearings { step_at(tab, bearing) }
-  expect tab.texts(css(".edition")) == ["No. 1 · your best is 14"]
+  play(tab, par_bearings)
+  expect edition(tab) == "No. 1 · your best is 14"
 }
 
 test "the sound can be turned off, and stays off" {
@@ -131,18 +131,17 @@ test "the sound can be turned off, and stays off" {
 test "a round that makes every sound plays to its end" {
   set_time_limit(120s)
   tab = open_tab("/?country=1")
-  step_at(tab, 140)
-  step_at(tab, 265)
+  play(tab, [140, 265])
   wait(3s)
-  for bearing in par_bearings { step_at(tab, bearing) }
+  play(tab, par_bearings)
   expect tab.is_visible("Sound is on") and tally(tab) == ["17", "14", "7/7"]
 }
 
 test "the way delivers by the proper boot, from a village that the wrong one is standing in" {
   set_time_limit(120s)
-  tab = open_special_bag()
+  tab = open_country(1, bag: :special)
   play(tab, [20, 230])
-  tab.click(css(".letter b", text: "Short Ganderby"))
+  choose_letter(tab, "Short Ganderby")
   tab.click("Show the way")
   expect headline(tab) == "Short Ganderby wants the left boot."
   var strides = 0
@@ -178,7 +177,7 @@ fn follow_the_way_late(tab: BrowserTab) -> List<Text> {
 
 test "a player who is always 50 ms late follows the way through the special bag with no fine" {
   set_time_limit(480s)
-  tab = open_special_bag()
+  tab = open_country(1, bag: :special)
   headlines = follow_the_way_late(tab)
   expect headlines[..4].has("Delivered to Queen's Bramblestow.")
   expect headlines.has("Delivered to Little Kettleford. There's a reply for the post office.")
@@ -196,7 +195,7 @@ test "the way that the special bag opens with brings no fine in other countries 
   set_time_limit(480s)
   (number, express, letters) =
     each((2, "New Cobbleford", 8), (3, "Little Otterham", 8), (1407, "Short Rookstow", 7))
-  tab = open_quietly("/?country={number}&bag=special")
+  tab = open_country(number, bag: :special)
   expect chosen(tab) == express
   presses = follow_the_way_late(tab).size
   expect tally(tab)[0] == "{presses}" and tally(tab)[2] == "{letters}/{letters}"

@@ -47,7 +47,7 @@ test "a rank goes by strides over par" {
   expect rank(23, 14) == "The scenic route"
 }
 
-// A slow model of the special bag, from the ticket's words, beside a player who is often astray.
+// A slow model of the special bag's terms in README.md, beside a player who is often astray.
 test "random play of the special bag keeps to each letter's terms, and its legs add up" {
   special = special_bag(each(1, 2, 3))
   :express(due) = special.letters[2].terms else panic("the third letter isn't express")

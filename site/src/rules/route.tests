@@ -45,7 +45,8 @@ test "par is the least of all the orders that the letters could be taken in" {
   expect official_round(bag).score() == least
 }
 
-// The same for a special bag, by the ticket's words. It's none if every order has a fine.
+// The same for a special bag, with the terms that README.md gives spelled out. It's none if every
+// order has a fine.
 fn fewest_on_time(bag: Bag, from: Point, score: Int, left: [Int]) -> Int? {
   if left.is_empty() { return score }
   totals = left.filter_map(chosen => {
