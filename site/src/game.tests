@@ -1,10 +1,83 @@
-import test_tabs { BrowserTab, wait }
+import test_tabs { BrowserTab, css, wait }
 import ./player {
-  choose_letter, chosen, drawn_bearing, edition, headline, line, open_country, par_bearings, play,
-  step_at, switch_speed, tally, terms_shown, turn_between,
+  choose_letter, chosen, drawn_bearing, edition, free_heel, headline, leagues_between, line,
+  open_country, par_bearings, planted_heel, play, step_at, strides_drawn, switch_speed, tally,
+  terms_shown, turn_between, wait_for_bearing,
 }
 
 with test_tabs
+
+fn degrees_swung_in_a_second(tab: BrowserTab) -> F64 {
+  from = drawn_bearing(tab)
+  wait(1s)
+  turn_between(from, drawn_bearing(tab))
+}
+
+test "the boot lands where it was drawn, seven leagues off, and the other takes its turn" {
+  set_time_limit(120s)
+  tab = open_country(1)
+  for (bearing, foot) in [(40, "left"), (200, "right"), (20, "left")] {
+    wait_for_bearing(tab, bearing)
+    (from, to) = (planted_heel(tab), free_heel(tab))
+    expect leagues_between(from, to).is_near(7.0, 0.01)
+    tab.click("Put the {foot} boot down")
+    expect planted_heel(tab) == to and free_heel(tab) == from
+  }
+
+  expect strides_drawn(tab) == 3
+}
+
+test "the swing is half as fast on a hilltop, and each boot goes its own way round" {
+  tab = open_country(1)
+  wait(100ms)
+  expect degrees_swung_in_a_second(tab).is_near(50.0, 2.0)
+  step_at(tab, 40)
+  expect headline(tab) == "Firm ground."
+  expect degrees_swung_in_a_second(tab).is_near(-100.0, 3.0)
+}
+
+test "a lake refuses the boot, which swings on from there" {
+  tab = open_country(1)
+  home = planted_heel(tab)
+  step_at(tab, 140)
+  expect headline(tab) == "Splash!"
+  expect planted_heel(tab) == home and strides_drawn(tab) == 0
+  expect tab.is_visible("Put the left boot down") and drawn_bearing(tab).is_near(140.0, 2.0)
+}
+
+test "a boot that lingers in a marsh sinks, and the courier goes back" {
+  set_time_limit(120s)
+  tab = open_country(1)
+  home = planted_heel(tab)
+  step_at(tab, 265)
+  wait(2400ms)
+  expect headline(tab) == "Marsh!" and tab.count(css(".mire")) == 1
+  wait(200ms)
+  expect tab.is_visible("You scrambled back to firm ground, which took 1 stride.")
+  expect planted_heel(tab) == home and tab.count(css(".mire")) == 0
+
+  // The press that came just too late isn't taken as a new stride.
+  tab.press("space")
+  wait(10s)
+  expect strides_drawn(tab) == 2 and tab.is_visible("Put the left boot down")
+}
+
+test "a quick foot crosses a marsh" {
+  tab = open_country(1)
+  play(tab, [265, 280])
+  wait(5s)
+  expect headline(tab) == "Delivered to Much Puddlethorpe." and strides_drawn(tab) == 2
+}
+
+test "nobody sinks while the tab is hidden" {
+  tab = open_country(1)
+  step_at(tab, 265)
+  tab.hide()
+  wait(1m)
+  tab.show()
+  wait(1s)
+  expect headline(tab) == "Marsh!"
+}
 
 // Stands in the marsh next to the post office, with everything taking `slowness` times as long.
 fn in_the_marsh(slowness: Int) -> BrowserTab {
@@ -90,6 +163,24 @@ test "starting again starts the swing from the south, and hears a press at once"
   expect drawn_bearing(tab).is_near(180.0, 0.5)
   tab.press("space")
   expect tally(tab)[0] == "1"
+}
+
+test "starting again, even from a marsh, leaves nothing of the last round" {
+  set_time_limit(120s)
+  tab = open_country(1)
+  (first_screen, home) = (tab.screen(), planted_heel(tab))
+  tab.press("h")
+  play(tab, [140, 265, 280, 100])
+  expect headline(tab) == "Marsh!" and tally(tab) == ["4", "14", "1/7"]
+
+  tab.click("Start again")
+  wait(5s)
+  expect tab.screen() == first_screen and planted_heel(tab) == home
+  expect tab.count(css(".print")) == 1 and tab.count(css(".hint")) == 0
+
+  // The hint was in the last round, so this one can set a record.
+  play(tab, par_bearings)
+  expect edition(tab) == "No. 1 · your best is 14"
 }
 
 test "the express is chosen ahead of the nearest letter, until it's delivered" {

@@ -1,4 +1,4 @@
-import test_tabs
+import test_tabs { css }
 import ./player { open_country }
 
 with test_tabs
@@ -14,4 +14,11 @@ test "holding any shortcut does just what one press does" {
     tab.key_repeat(key)
     expect tab.screen() == pressed
   }
+}
+
+test "holding H shows the way, and goes on showing it" {
+  tab = open_country(1)
+  tab.key_down("h")
+  tab.key_repeat("h")
+  expect tab.count(css(".hint")) == 1
 }

@@ -34,6 +34,8 @@ pub fn arc_ends(tab: BrowserTab, target: Str) -> List<Spot> {
 pub fn planted_heel(tab: BrowserTab) -> Spot { spot_of(tab, css(".planted-heel")) }
 pub fn free_heel(tab: BrowserTab) -> Spot { spot_of(tab, css(".free-heel")) }
 
+pub fn strides_drawn(tab: BrowserTab) -> Int { tab.count(css(".print")) - 1 }
+
 pub fn leagues_between(a: Spot, b: Spot) -> F64 { (a.x - b.x).hypot(a.y - b.y) / 20.0 }
 
 // The compass bearing of the free heel, as it's drawn.

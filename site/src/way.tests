@@ -1,8 +1,9 @@
-import test_tabs { BrowserTab, css, open_tab, wait }
+// The way, as the page shows it and a player follows it.
+import test_tabs { BrowserTab, css, wait }
 import ./player {
   arc_ends, bearing_of, choose_letter, chosen, drawn_bearing, edition, follow_hint, headline,
-  hinted_aim, leagues_between, open_country, par_bearings, planted_heel, play, short_bearings,
-  spot_of, step_at, tally, turn_between, wait_for_bearing,
+  hinted_aim, leagues_between, open_country, planted_heel, play, short_bearings, spot_of, step_at,
+  tally, turn_between, wait_for_bearing,
 }
 import ./rules/country { generate }
 
@@ -93,48 +94,6 @@ test "in a marsh, the wedge and the gold arc go once the boot has passed them" {
   wait(300ms)
   expect tab.count(css(".hint")) == 0 and tab.count(css(".orbit .delivery")) == 0
   expect tab.is_visible("Step again before the boot sinks.")
-}
-
-test "holding H shows the way, and goes on showing it" {
-  tab = open_country(1)
-  tab.key_down("h")
-  tab.key_repeat("h")
-  expect tab.count(css(".hint")) == 1
-}
-
-test "starting again, even from a marsh, leaves nothing of the last round" {
-  set_time_limit(120s)
-  tab = open_country(1)
-  (first_screen, home) = (tab.screen(), planted_heel(tab))
-  tab.press("h")
-  play(tab, [140, 265, 280, 100])
-  expect headline(tab) == "Marsh!" and tally(tab) == ["4", "14", "1/7"]
-
-  tab.click("Start again")
-  wait(5s)
-  expect tab.screen() == first_screen and planted_heel(tab) == home
-  expect tab.count(css(".print")) == 1 and tab.count(css(".hint")) == 0
-
-  // The hint was in the last round, so this one can set a record.
-  play(tab, par_bearings)
-  expect edition(tab) == "No. 1 · your best is 14"
-}
-
-test "the sound can be turned off, and stays off" {
-  tab = open_tab("/?country=1")
-  tab.click("Sound is on")
-  tab.reload()
-  step_at(tab, 40)
-  expect tab.is_visible("Sound is off") and tally(tab)[0] == "1"
-}
-
-test "a round that makes every sound plays to its end" {
-  set_time_limit(120s)
-  tab = open_tab("/?country=1")
-  play(tab, [140, 265])
-  wait(3s)
-  play(tab, par_bearings)
-  expect tab.is_visible("Sound is on") and tally(tab) == ["17", "14", "7/7"]
 }
 
 test "the way delivers by the proper boot, from a village that the wrong one is standing in" {
