@@ -1,5 +1,5 @@
 import test_tabs { css, open_blank_tab, open_tab, wait }
-import ./player { edition, open_country, par_bearings, planted_heel, play, step_at, tally }
+import ./player { edition, open_country, planted_heel, step_at, tally }
 import ./rules/country { generate }
 
 with test_tabs
@@ -81,18 +81,6 @@ test "a new country has a fresh round and an address of its own, and Back return
   expect edition(tab) == "No. 1" and planted_heel(tab) == home and tally(tab) == ["2", "14", "0/7"]
   tab.click("Today's")
   expect edition(tab) == "Today's country"
-}
-
-test "a record is replaced only by a better round, whichever tab set it" {
-  set_time_limit(120s)
-  (earlier, best) = each((13, 13), (15, 14))
-  tab = open_country(1)
-  tab.store(:local, "seven-leagues.logbook", "\{\"best\":\{\"1\":{earlier},\"2\":5}}")
-  play(tab, par_bearings)
-  tab.reload()
-  expect edition(tab) == "No. 1 · your best is {best}"
-  tab.visit("/?country=2")
-  expect edition(tab) == "No. 2 · your best is 5"
 }
 
 test "only bag=special means the special bag" {

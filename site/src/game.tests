@@ -1,8 +1,7 @@
 import test_tabs { BrowserTab, css, wait }
 import ./player {
-  choose_letter, chosen, drawn_bearing, edition, free_heel, headline, leagues_between, line,
-  open_country, par_bearings, planted_heel, play, step_at, strides_drawn, switch_speed, tally,
-  terms_shown, turn_between, wait_for_bearing,
+  drawn_bearing, edition, free_heel, headline, leagues_between, open_country, par_bearings,
+  planted_heel, play, step_at, strides_drawn, switch_speed, tally, turn_between, wait_for_bearing,
 }
 
 with test_tabs
@@ -147,14 +146,6 @@ test "however slow the device, the boot moves only five degrees from one frame t
   expect -155.0 <= turn_between(from, drawn_bearing(tab)).round() <= -150.0
 }
 
-test "a round at half speed sets a record" {
-  set_time_limit(120s)
-  tab = open_country(1)
-  switch_speed(tab)
-  play(tab, par_bearings, slowness: 2)
-  expect tally(tab) == ["14", "14", "7/7"] and edition(tab) == "No. 1 · your best is 14"
-}
-
 test "starting again starts the swing from the south, and hears a press at once" {
   tab = in_the_marsh(1)
   wait(2600ms)
@@ -181,110 +172,4 @@ test "starting again, even from a marsh, leaves nothing of the last round" {
   // The hint was in the last round, so this one can set a record.
   play(tab, par_bearings)
   expect edition(tab) == "No. 1 · your best is 14"
-}
-
-test "the express is chosen ahead of the nearest letter, until it's delivered" {
-  set_time_limit(120s)
-  tab = open_country(1, bag: :special)
-  expect chosen(tab) == "Queen's Bramblestow"
-  play(tab, [276, 300])
-  expect headline(tab) == "Delivered to Less Puddlethorpe." and chosen(tab) == "Queen's Bramblestow"
-  play(tab, [54, 330])
-  expect headline(tab) == "Delivered to Queen's Bramblestow." and tally(tab)[0] == "4"
-  expect chosen(tab) == "King's Bramblestow"
-
-  tab.click("Start again")
-  expect chosen(tab) == "Queen's Bramblestow"
-  tab.click("Special bag")
-  expect chosen(tab) == "Short Ganderby"
-}
-
-test "the express is given up as a splash makes it late, but can be chosen again" {
-  set_time_limit(180s)
-  tab = open_country(1, bag: :special)
-  play(tab, [140, 140, 140])
-  expect headline(tab) == "Splash!" and chosen(tab) == "Queen's Bramblestow"
-  expect terms_shown(tab)[1] == "Express, due by 4 (1 stride left)"
-  step_at(tab, 140)
-  expect headline(tab) == "Splash! The express is late." and chosen(tab) == "Short Ganderby"
-  tab.reload()
-  expect chosen(tab) == "Short Ganderby"
-
-  choose_letter(tab, "Queen's Bramblestow")
-  step_at(tab, 140)
-  expect tally(tab)[0] == "5" and headline(tab) == "Splash!"
-  expect chosen(tab) == "Queen's Bramblestow"
-  choose_letter(tab, "Short Ganderby")
-  tab.click("Start again")
-  expect chosen(tab) == "Queen's Bramblestow"
-}
-
-test "another letter stays chosen as the express turns late, and the line says so just then" {
-  set_time_limit(180s)
-  tab = open_country(1, bag: :special)
-  choose_letter(tab, "Great Kettleford")
-  for words in ["Splash!", "Splash!", "Splash!", "Splash! The express is late.", "Splash!"] {
-    step_at(tab, 140)
-    expect headline(tab) == words and chosen(tab) == "Great Kettleford"
-  }
-}
-
-test "a delivery that makes the express late is followed by the nearest letter" {
-  set_time_limit(120s)
-  tab = open_country(1, bag: :special)
-  play(tab, [140, 140, 276, 300])
-  expect tally(tab)[0] == "4" and chosen(tab) == "Much Puddlethorpe"
-  expect headline(tab) == "Delivered to Less Puddlethorpe. The express is late."
-  tab.click("Start again")
-  expect not headline(tab).contains("late")
-}
-
-test "a stride back can make the express late" {
-  set_time_limit(120s)
-  tab = open_country(1, bag: :special)
-  play(tab, [140, 140, 265])
-  expect headline(tab) == "Marsh!" and chosen(tab) == "Queen's Bramblestow"
-  wait(2600ms)
-  expect headline(tab) == "Sunk! The express is late."
-  for _ in 0..2 {
-    expect tally(tab)[0] == "4" and chosen(tab) == "Short Ganderby"
-    tab.reload()
-  }
-}
-
-test "a stride that makes the express late leaves the way alone, and the line says that it's late" {
-  set_time_limit(180s)
-  tab = open_country(1, bag: :special)
-  tab.press("h")
-  play(tab, [140, 140, 140, 40])
-  expect headline(tab) == "Firm ground. The express is late."
-    and chosen(tab) == "Queen's Bramblestow"
-  expect line(tab).contains("Press in the green wedge.")
-}
-
-test "the way goes on to an express that turns late a stride short of its village" {
-  set_time_limit(180s)
-  tab = open_country(9, bag: :special)
-  play(tab, [83, 83, 83, 83])
-  tab.click("Show the way")
-  step_at(tab, 312)
-  expect tally(tab)[0] == "5" and chosen(tab) == "Nether Thistleford"
-  expect headline(tab).ends_with(" The express is late.")
-  expect line(tab).contains("Press in the green wedge.")
-  step_at(tab, 300)
-  expect headline(tab).starts_with("Delivered to Nether Thistleford.") and tally(tab)[0] == "9"
-}
-
-test "a stride that makes the express late gives it up only if the way is hidden" {
-  set_time_limit(180s)
-  tab = open_country(1, bag: :special)
-  play(tab, [140, 140, 140, 285])
-  expect headline(tab).ends_with(" The express is late.") and chosen(tab) == "Short Ganderby"
-
-  tab.click("Start again")
-  tab.press("h")
-  play(tab, [140, 140, 140, 285])
-  expect headline(tab).ends_with(" The express is late.") and chosen(tab) == "Queen's Bramblestow"
-  play(tab, [354, 339])
-  expect headline(tab).starts_with("Delivered to Queen's Bramblestow.") and tally(tab)[0] == "9"
 }

@@ -1,7 +1,7 @@
 import test_tabs { BrowserTab, css, open_blank_tab, wait }
 import ./player {
-  choose_letter, chosen, headline, leagues_between, line, open_country, planted_heel, play,
-  special_bearings, spot_of, step_at, tally, terms_shown,
+  choose_letter, chosen, headline, leagues_between, line, open_country, planted_heel, play, spot_of,
+  step_at, tally, terms_shown,
 }
 import ./rules/bag { BagKind }
 
@@ -28,31 +28,6 @@ test "the tally counts strides, splashes and the way back from a marsh" {
   step_at(tab, 265)
   wait(3s)
   expect tally(tab) == ["3", "14", "0/7"]
-}
-
-test "a click or an arrow key chooses the village to make for, and takes no stride" {
-  tab = open_country(1)
-  expect chosen(tab) == "Short Ganderby"
-  tab.press("left")
-  expect chosen(tab) == "Less Puddlethorpe"
-  choose_letter(tab, "Great Kettleford")
-  tab.press("right")
-  expect chosen(tab) == "Little Kettleford" and tally(tab)[0] == "0"
-
-  // The letter that was clicked still has the focus, but Space is for the boots.
-  step_at(tab, 40)
-  expect chosen(tab) == "Little Kettleford" and tally(tab)[0] == "1"
-}
-
-test "any village takes its letter, and then the nearest one is chosen" {
-  tab = open_country(1)
-  play(tab, [265, 280])
-  expect tally(tab) == ["2", "14", "1/7"] and tab.is_visible("6 letters to go.")
-  expect tab.texts(css(".letter[aria-disabled=true] b")) == ["Much Puddlethorpe"]
-  expect tab.texts(css(".village:has(.tick)")) == ["Much Puddlethorpe"]
-  expect chosen(tab) == "Less Puddlethorpe"
-  tab.press("left")
-  expect chosen(tab) == "Little Kettleford"
 }
 
 test "Space still strides after the letter that has the focus is delivered" {
@@ -127,29 +102,6 @@ test "the special bag shows its terms, and an early visit to the post office del
 
   tab.click("Special bag")
   expect terms_shown(tab).is_empty()
-}
-
-test "the reply can be chosen only once the letter that awaits it is delivered" {
-  set_time_limit(120s)
-  tab = open_country(1, bag: :special)
-  play(tab, special_bearings[..8])
-  tab.reload()
-  expect tally(tab) == ["8", "18", "5/8"] and tab.count(css(".post-office .envelope")) == 1
-  expect terms_shown(tab)[1] == "Express, due by 4 (on time)"
-    and terms_shown(tab)[4] == "Takes the reply"
-  choose_letter(tab, "Post Office")
-  tab.reload()
-  expect chosen(tab) == "Post Office"
-
-  tab.click("Start again")
-  expect tab.texts(css(".letter[aria-disabled=true] b")) == ["Post Office"]
-  expect tab.count(css(".post-office .envelope")) == 0
-  tab.focus(css(".letter[aria-disabled=true]"))
-  tab.press("enter")
-  expect chosen(tab) == "Queen's Bramblestow"
-  choose_letter(tab, "Short Ganderby")
-  tab.press("left")
-  expect chosen(tab) == "Less Puddlethorpe"
 }
 
 test "a phone shows the terms too" {

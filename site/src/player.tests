@@ -1,5 +1,5 @@
 // Plays the page as a person does, by watching the boot and pressing when it's in the right place.
-import test_tabs { BrowserTab, css, open_blank_tab, wait }
+import test_tabs { BoundingBox, BrowserTab, css, open_blank_tab, wait }
 import ./drawing/paper { Spot }
 import ./rules/bag { BagKind }
 
@@ -37,6 +37,13 @@ pub fn free_heel(tab: BrowserTab) -> Spot { spot_of(tab, css(".free-heel")) }
 pub fn strides_drawn(tab: BrowserTab) -> Int { tab.count(css(".print")) - 1 }
 
 pub fn leagues_between(a: Spot, b: Spot) -> F64 { (a.x - b.x).hypot(a.y - b.y) / 20.0 }
+
+pub fn is_inside(inner: BoundingBox, outer: BoundingBox) -> Bool {
+  inner.x >= outer.x
+    and inner.x + inner.width <= outer.x + outer.width
+    and inner.y >= outer.y
+    and inner.y + inner.height <= outer.y + outer.height
+}
 
 // The compass bearing of the free heel, as it's drawn.
 pub fn drawn_bearing(tab: BrowserTab) -> F64 { bearing_of(tab, free_heel(tab)) }

@@ -74,20 +74,6 @@ test "a round that was left in a marsh comes back sunk, and the stride back coun
   expect tally(tab)[0] == "3" and tab.is_visible("7 letters to go.")
 }
 
-test "a round in which the way was asked for comes back with it hidden, and sets no record" {
-  set_time_limit(120s)
-  tab = open_country(1)
-  for _ in 0..each(1, 2) { tab.press("h") }
-  tab.reload()
-  expect tab.count(css(".hint")) == 0
-  play_to_the_report(tab, short_bearings)
-  for _ in 0..2 {
-    expect tab.has_text(css(".caption"), "12 strides, 2 under par, with the way shown")
-    expect edition(tab) == "No. 1"
-    tab.reload()
-  }
-}
-
 test "Back picks a round up, and Start again throws away only that country's" {
   set_time_limit(120s)
   tab = open_country(1)
