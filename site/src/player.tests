@@ -1,7 +1,10 @@
 // Plays the page as a person does, by watching the boot and pressing when it's in the right place.
+import json
 import test_tabs { BoundingBox, BrowserTab, css, open_blank_tab, wait }
 import ./drawing/paper { Spot }
 import ./rules/bag { BagKind }
+import ./rules/diary { Diary }
+import ./rules/round { Move }
 
 // The sound is off, since it would need Chromium.
 //
@@ -12,6 +15,17 @@ pub fn open_country(number: Int, bag: BagKind = :ordinary) -> BrowserTab {
   tab.store(:local, "seven-leagues.settings", `{"has_sound":false}`)
   tab.visit(if bag == :special { "/?country={number}&bag=special" } else { "/?country={number}" })
   tab
+}
+
+// Where the browser keeps country 1's rounds.
+pub const ordinary_key = "seven-leagues.round.1"
+pub const special_key = "seven-leagues.round.1-special"
+
+// Stores a round as another tab would, with the letter at `place` chosen. shelf.tests has some as
+// literal text, to pin their form.
+pub fn store_round(tab: BrowserTab, key: Str, presses: [Int], place: Int?) {
+  moves = presses.map(bearing => Move.press(bearing))
+  tab.store(:local, key, json.encode(Diary { moves, target: place, was_hinted: false }))
 }
 
 // Where something is on the map. Its transform reads "translate(X Y)".

@@ -3,7 +3,8 @@ import test_tabs { BrowserTab, css, open_tab, wait }
 import ./keys
 import ./player {
   choose_letter, chosen, drawn_bearing, edition, headline, legs_reported, line, open_country,
-  planted_heel, play, play_to_the_report, short_bearings, special_bearings, step_at, tally,
+  ordinary_key, planted_heel, play, play_to_the_report, short_bearings, special_bearings,
+  special_key, step_at, store_round, tally,
 }
 import ./rules/bag { Bag }
 import ./rules/round { Move }
@@ -161,11 +162,9 @@ test "an idle tab's choice of letter and way leaves another's round, but its str
   expect tally(first) == ["1", "14", "0/7"] and chosen(first) == "King's Bramblestow"
 }
 
-const country_ones_key = "seven-leagues.round.1"
-
 // The moves of the round that a new tab would pick up.
 fn moves_kept(tab: BrowserTab, bag: Frozen<Bag>) -> List<Move> {
-  text = tab.stored(:local, country_ones_key) else return []
+  text = tab.stored(:local, ordinary_key) else return []
   json.decode<Diary>(text).pick_up(bag)?.moves else panic("the kept round is impossible")
 }
 
@@ -210,13 +209,13 @@ test "whatever two tabs do, only play and Start again change the strides that ar
 test "a tab's choices are still kept if another has only chosen, or only come back from a marsh" {
   set_time_limit(240s)
   first = open_country(1)
-  first.store(:local, country_ones_key, `{"moves":[{"press":265}],"target":0,"was_hinted":false}`)
+  store_round(first, ordinary_key, [265], 0)
   first.reload()
   second = open_tab("/?country=1")
   first.press("left")
   second.press("right")
   second.press("h")
-  expect first.stored(:local, country_ones_key)
+  expect first.stored(:local, ordinary_key)
     == `{"moves":[{"press":265},"sinking"],"target":1,"was_hinted":true}`
 }
 
@@ -252,11 +251,25 @@ test "an idle tab's choice doesn't displace a round that couldn't be stored" {
   expect tally(first) == ["1", "14", "0/7"]
 }
 
+// Browsers already hold text like this, so its form can't change.
+test "a finished round is stored with no letter chosen, and opens from that or from a null" {
+  set_time_limit(120s)
+  finished = `{"moves":[{"press":246},{"press":312},{"press":42},{"press":252},{"press":60},{"press":330},{"press":66},{"press":102},{"press":180},{"press":216},{"press":30},{"press":54}],"was_hinted":false}`
+  tab = open_country(1)
+  store_round(tab, ordinary_key, short_bearings, none)
+  expect tab.stored(:local, ordinary_key) == finished
+  for text in [finished, finished.replace("],", `],"target":null,`)] {
+    tab.store(:local, ordinary_key, text)
+    tab.reload()
+    expect tab.texts(css(".caption")) == ["The Barony of Hither, 12 strides, 2 under par"]
+  }
+}
+
 test "a finished round that's overwritten with nonsense is dropped, and its best stays" {
   set_time_limit(120s)
   tab = open_country(1)
   play(tab, short_bearings)
-  tab.store(:local, country_ones_key, "nonsense")
+  tab.store(:local, ordinary_key, "nonsense")
   tab.reload()
   expect tally(tab)[0] == "0" and edition(tab) == "No. 1 · your best is 12"
 }
@@ -276,12 +289,12 @@ test "a kept round that's unreadable or impossible is dropped, and no other is h
     readable.replace(`"sinking"`, `{"press":85}`),
     readable.replace(`"target":0`, `"target":7`),
   ] {
-    tab.store(:local, country_ones_key, text)
+    tab.store(:local, ordinary_key, text)
     tab.reload()
     expect tab.screen() == first_screen
   }
 
-  tab.store(:local, country_ones_key, readable)
+  tab.store(:local, ordinary_key, readable)
   tab.reload()
   expect headline(tab) == picked_up and tally(tab)[0] == "2"
   tab.visit("/?country=2")
@@ -340,7 +353,7 @@ test "what was stored before is the ordinary bag's, and nothing done to the spec
   set_time_limit(180s)
   tab = open_country(1, bag: :special)
   kept = `{"moves":[{"press":246}],"target":0,"was_hinted":false}`
-  tab.store(:local, country_ones_key, kept)
+  tab.store(:local, ordinary_key, kept)
   tab.store(:local, "seven-leagues.logbook", `{"best":{"1":13}}`)
   tab.reload()
   expect tally(tab)[0] == "0" and edition(tab) == "No. 1 · special bag"
@@ -349,7 +362,7 @@ test "what was stored before is the ordinary bag's, and nothing done to the spec
   tab.press("h")
   tab.click("Special bag")
   expect tally(tab)[0] == "1" and edition(tab) == "No. 1 · your best is 13"
-  expect tab.count(css(".hint")) == 0 and tab.stored(:local, country_ones_key) == kept
+  expect tab.count(css(".hint")) == 0 and tab.stored(:local, ordinary_key) == kept
 
   play(tab, short_bearings[1..])
   expect edition(tab) == "No. 1 · your best is 12"
@@ -387,15 +400,16 @@ test "the stride back for leaving in a marsh can make the express late, and that
 test "any other special round comes back with the letter that was chosen" {
   set_time_limit(180s)
   tab = open_country(1, bag: :special)
-  (splash, marsh) = (`{"press":140},`, `{"press":265}`)
-  for (moves, target, name, postscript) in [
-    (Text(""), 0, "Short Ganderby", ""),
-    (splash + marsh, 2, "Queen's Bramblestow", ""),
-    (splash.repeat(2) + marsh, 3, "Great Kettleford", " The express is late."),
-    (splash.repeat(3) + marsh, 2, "Queen's Bramblestow", ""),
-  ] {
-    kept = `{"moves":[` + moves + "],\"target\":{target},\"was_hinted\":false}"
-    tab.store(:local, "{country_ones_key}-special", kept)
+  (splash, marsh) = (140, 265)
+  rounds: List<(List<Int>, Int, Str, Str)> = [
+    ([], 0, "Short Ganderby", ""),
+    ([splash, marsh], 2, "Queen's Bramblestow", ""),
+    ([splash, splash, marsh], 3, "Great Kettleford", " The express is late."),
+    ([splash, splash, splash, marsh], 2, "Queen's Bramblestow", ""),
+  ]
+
+  for (presses, place, name, postscript) in rounds {
+    store_round(tab, special_key, presses, place)
     tab.reload()
     expect chosen(tab) == name and headline(tab) == picked_up + postscript
   }

@@ -1,7 +1,7 @@
 import test_tabs { BrowserTab, css, open_blank_tab, wait }
 import ./player {
-  open_country, play_to_the_report, short_bearings, strides_drawn, switch_speed, tally,
-  wait_for_bearing,
+  open_country, ordinary_key, play_to_the_report, short_bearings, special_key, store_round,
+  strides_drawn, switch_speed, tally, wait_for_bearing,
 }
 
 with test_tabs
@@ -87,10 +87,8 @@ test "a double click on Another country starts the new round at no strides" {
 
 // Opens country 1 at the report of a round that was kept.
 fn open_report(tab: BrowserTab) {
-  moves = short_bearings.map(bearing => "\{\"press\":{bearing}}").join(",")
-  kept = `{"moves":[` + moves + `],"target":null,"was_hinted":false}`
-  tab.store(:local, "seven-leagues.round.1", kept)
-  tab.store(:local, "seven-leagues.round.1-special", none)
+  store_round(tab, ordinary_key, short_bearings, none)
+  tab.store(:local, special_key, none)
   tab.visit("/?country=1")
 }
 
