@@ -67,6 +67,12 @@ test "a link that names no country gets today's, and an explanation" {
   expect tab.is_visible("That link doesn't name a country, so here is today's.")
 }
 
+test "a link that names no country still has its special bag" {
+  tab = open_tab("/?country=narnia&bag=special")
+  expect edition(tab) == "Today's country · special bag"
+  expect tab.is_visible("That link doesn't name a country, so here is today's.")
+}
+
 test "a new country has a fresh round and an address of its own, and Back returns" {
   set_time_limit(120s)
   tab = open_country(1)

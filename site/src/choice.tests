@@ -160,3 +160,17 @@ test "a stride that makes the express late gives it up only if the way is hidden
   play(tab, [354, 339])
   expect headline(tab).starts_with("Delivered to Queen's Bramblestow.") and tally(tab)[0] == "9"
 }
+
+test "an express that turned late while the way was shown stays chosen once it's hidden" {
+  set_time_limit(180s)
+  tab = open_country(1, bag: :special)
+  tab.click("Show the way")
+  play(tab, [140, 140, 140, 285])
+  tab.click("Show the way")
+  expect tab.count(css(".hint")) == 0 and terms_shown(tab)[1] == "Express, due by 4 (late)"
+  expect chosen(tab) == "Queen's Bramblestow"
+  step_at(tab, 354)
+  expect tally(tab)[0] == "5" and chosen(tab) == "Queen's Bramblestow"
+  tab.reload()
+  expect tally(tab)[0] == "5" and chosen(tab) == "Queen's Bramblestow"
+}

@@ -109,6 +109,7 @@ test "the saved map is a picture by itself, and owns up to hints" {
   expect edition(tab) == "No. 1"
 }
 
+// test/clipboard.mjs tries a browser that refuses to copy, which a page test can't.
 test "a finished round is remembered, can be shared, and leads on to another" {
   set_time_limit(120s)
   tab = open_country(1)
@@ -125,6 +126,17 @@ test "a finished round is remembered, can be shared, and leads on to another" {
   tab.click("Another country")
   expect tab.count(css("#keepsake")) == 0 and tally(tab)[0] == "0"
   expect not edition(tab).contains("your best")
+}
+
+test "a round that's level with par has its rank, and its splashes are counted" {
+  set_time_limit(120s)
+  tab = open_country(1)
+  play_to_the_report(tab, [140, 140] + short_bearings)
+  expect tab.texts(css(".summary > :is(h2, p)")) == [
+    "Royal Courier",
+    "You finished level with par, and walked 84 leagues where a crow would have flown 69. Your strides include 2 splashes.",
+  ]
+  expect legs_reported(tab) == "4, 2, 2, 1, 1, 2, 2"
 }
 
 test "at any size, the table of legs fits its width" {

@@ -251,7 +251,25 @@ test "an idle tab's choice doesn't displace a round that couldn't be stored" {
   expect tally(first) == ["1", "14", "0/7"]
 }
 
-// Browsers already hold text like this, so its form can't change.
+// This test and the next have the text that browsers already hold, so its form can't change.
+test "a kept round whose last letter is a late express is fined, and sets its record" {
+  set_time_limit(120s)
+  tab = open_country(1, bag: :special)
+  tab.store(
+    :local,
+    "seven-leagues.round.1-special",
+    `{"moves":[{"press":315},{"press":63},{"press":219},{"press":42},{"press":45},{"press":243},{"press":24},{"press":282},{"press":186},{"press":351},{"press":159},{"press":135},{"press":198},{"press":357},{"press":228},{"press":264},{"press":57},{"press":273},{"press":342}],"target":2,"was_hinted":false}`,
+  )
+  tab.reload()
+  expect tally(tab)[0] == "19" and line(tab) == "{picked_up} 1 letter to go."
+
+  step_at(tab, 63)
+  expect line(tab)
+    == "The bag is empty! The express was late, so there's a fine of 3. Every letter is delivered."
+  expect tally(tab)[0] == "23"
+  expect tab.stored(:local, "seven-leagues.logbook") == `{"best":{"1-special":23}}`
+}
+
 test "a finished round is stored with no letter chosen, and opens from that or from a null" {
   set_time_limit(120s)
   finished = `{"moves":[{"press":246},{"press":312},{"press":42},{"press":252},{"press":60},{"press":330},{"press":66},{"press":102},{"press":180},{"press":216},{"press":30},{"press":54}],"was_hinted":false}`

@@ -195,6 +195,24 @@ test "the map points to the chosen address and names it, just while it's out of 
   }
 }
 
+test "the signpost and the line lead to the post office once the reply is chosen" {
+  set_time_limit(180s)
+  tab = open_country(1, bag: :special)
+  tab.resize(360, 640)
+  expect tab.texts(css("li:last-child .letter :is(b, .whereabouts)"))
+    == ["Post Office", "not written yet"]
+  play(tab, [276, 300, 54, 330, 60, 102, 78, 204])
+  choose_letter(tab, "Post Office")
+  wait(500ms)
+  expect signposted(tab) == "Post Office"
+  expect turn_between(signposted_bearing(tab), 202.5).abs() < 11.25
+
+  step_at(tab, 192)
+  wait(500ms)
+  expect signposted(tab) == ""
+  expect line(tab).ends_with("From the dashed red ring, the post office is one stride away.")
+}
+
 test "a tap on the signpost takes a stride" {
   set_time_limit(120s)
   tab = open_country(21, bag: :special)
