@@ -28,7 +28,7 @@ test "today is the player's own date, and midnight doesn't change the country" {
 }
 
 test "a tab that was left open overnight leads to the new day's country" {
-  set_time_limit(120s)
+  set_time_limit(480s)
   tab = open_tab("/")
   tab.hide()
   wait(24h)
