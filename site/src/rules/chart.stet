@@ -1,6 +1,7 @@
 // A chart says how to reach one address from anywhere in the country, even if every press is a
-// little early or late. This file has the check that a chart has to pass, and the proof that the
-// check is enough. survey.stet draws charts up, and nothing has to trust it.
+// little early or late. This file has the check that a chart has to pass, and the proof that each
+// stride of one that passes gets nearer. letter.stet carries that over to a letter's terms, and
+// promise.stet to a whole route. survey.stet draws charts up, and nothing has to trust it.
 import ./geometry { Bearing, Point, cell_side, league, stride, turned }
 import ./grid { Cell, cell_at, columns, rows }
 import ./terrain { Terrain }
@@ -110,32 +111,6 @@ fn Chart.is_nearer(self, terrain: Terrain, cell: Cell, strides: u8, can_deliver:
   terrain.is_all_firm(cell)
     and (@advice[cell.index()].strides < strides
       or (can_deliver and is_all_in_village(cell, @address)))
-}
-
-// Whether a courier who follows the chart, and is off by each of `errors` in turn, gets to the
-// village and lands only on firm ground on the way.
-pub spec fn arrives(chart: Chart, terrain: Terrain, heel: Point, errors: [Int]) -> Bool {
-  if not cell_at(heel).is_on_map() { return false }
-  if is_in_village(heel, chart.address) { return true }
-  error = errors.first() else return false
-  next = heel.stepped(turned(chart.advice_at(heel).aim, error))
-  terrain.ground_at(next).is_firm() and arrives(chart, terrain, next, errors[1..])
-}
-
-pub proof fn a_sound_chart_leads_there(chart: Chart, terrain: Terrain, heel: Point, errors: [Int]) {
-  require chart.is_sound(terrain), terrain.ground_at(heel) != :water
-  require errors.size >= chart.advice_at(heel).strides
-  require every error in errors { -slack <= error <= slack }
-  claim arrives(chart, terrain, heel, errors)
-
-  if not is_in_village(heel, chart.address) {
-    there_is_a_stride_to_take(chart, terrain, chart, true, heel)
-    the_stride_gets_nearer(chart, terrain, chart, true, heel, errors[0])
-    next = heel.stepped(turned(chart.advice_at(heel).aim, errors[0]))
-    if not is_in_village(next, chart.address) {
-      a_sound_chart_leads_there(chart, terrain, next, errors[1..])
-    }
-  }
 }
 
 pub proof fn there_is_a_stride_to_take(

@@ -51,6 +51,8 @@ pub fn Letter.is_verified(self, terrain: Terrain) -> Bool {
       or (@for_left.starts_anywhere(terrain) and @for_right.starts_anywhere(terrain)))
 }
 
+// A stride that's aimed by the chart lands on firm ground, and either delivers the letter or leaves
+// fewer to go. Every proof about the way and about par rests on this.
 pub proof fn a_charted_stride_is_progress(
   letter: Letter,
   terrain: Terrain,
