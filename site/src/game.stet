@@ -7,9 +7,10 @@ import ./rules/choice
 import ./rules/country { generate }
 import ./rules/diary { Diary }
 import ./rules/geometry { Point }
+import ./rules/par
 import ./rules/round { Landing, Round }
-import ./rules/route
 import ./rules/stopwatch { Stopwatch }
+import ./rules/way
 import ./settings
 import ./shelf
 import ./sound
@@ -44,14 +45,14 @@ pub var stopwatch = Stopwatch()
 
 pub live bag = @round.bag
 pub live country = @bag.country
-pub live official_round = route.official_round(@bag)
+pub live official_round = par.official_round(@bag)
 pub live par = @official_round.score()
 pub live waiting = @round.waiting()
 pub live delivered = @bag.letters.size - @round.letters_to_go()
 pub live is_finished = @round.is_finished()
 
 pub live hint = if @is_hinting and @target is some(letter) {
-  route.hint(@round, @stopwatch, letter)
+  way.hint(@round, @stopwatch, letter)
 } else {
   none
 }

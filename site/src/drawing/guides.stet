@@ -2,7 +2,7 @@
 import ../rules/chart { slack, village_radius }
 import ../rules/geometry { Point }
 import ../rules/letter { Letter }
-import ../rules/route { Hint }
+import ../rules/way { Hint }
 import ./inks
 import ./paper { Spot }
 import ./places { Label }

@@ -1,7 +1,20 @@
-// Which letter the page chooses for the player to make for.
-import ./diary { can_choose }
+// Which letter is chosen for the player to make for: which may be, and which the page picks.
 import ./round { Round }
-import ./route { nearest_letter }
+
+// A letter in the bag is chosen until the round is over, and then none is.
+pub fn can_choose(round: Round, target: Int?) -> Bool {
+  if target is some(letter) { round.waiting().has(letter) } else { round.is_finished() }
+}
+
+// The letter in the bag whose address is nearest as the crow flies.
+pub fn nearest_letter(round: Round) -> Int? {
+  claim (result is none) == round.is_finished()
+  claim if result is some(letter) { round.waiting().has(letter) }
+
+  round.waiting().min_by(letter => {
+    round.heel().leagues_to(round.bag.letters[letter].address()).ordered_bits()
+  })
+}
 
 // Whether this letter is an express that's in the bag, with a stride or more left.
 spec fn is_urgent(round: Round, letter: Int) -> Bool {

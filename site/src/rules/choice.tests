@@ -5,6 +5,15 @@ import ./terrain { Terrain }
 // degrees.
 const express = 2
 
+test "the nearest village is one that still has a letter coming" {
+  var round = Round(parkland())
+  expect nearest_letter(round) == 0
+  _ = round.put_down(270)
+  expect nearest_letter(round) == 1
+  _ = round.put_down(180)
+  expect nearest_letter(round) is none
+}
+
 test "the express is preferred to the nearest letter until no strides are left" {
   var round = Round(special_parkland())
   expect round.bag.letters[express].terms == :express(3) and nearest_letter(round) == 0

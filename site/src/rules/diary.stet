@@ -2,6 +2,7 @@
 // come back only by being played again under the rules.
 import json { Json }
 import ./bag { Bag }
+import ./choice { can_choose }
 import ./round { Move, Round }
 import ./stopwatch { Stopwatch }
 
@@ -48,10 +49,6 @@ pub fn Diary.is_level_with(self, kept: Diary?, bag: Frozen<Bag>) -> Bool {
 }
 
 fn Diary.moves_on_return(self, bag: Frozen<Bag>) -> List<Move> { @pick_up(bag)?.moves else [] }
-
-pub fn can_choose(round: Round, target: Int?) -> Bool {
-  if target is some(letter) { round.waiting().has(letter) } else { round.is_finished() }
-}
 
 // A round is just as it was left, unless it was under way in a marsh. Then it has paid for the way
 // back to firm ground, and has the same letters to deliver.

@@ -2,7 +2,8 @@
 // play by the same `count_frame`, `press`, `sink` and `pick_up` that it does.
 import json
 import ./bag { Bag }
-import ./diary { Diary, Rerun, can_choose, comes_back_as, replayed }
+import ./choice { can_choose }
+import ./diary { Diary, Rerun, comes_back_as, replayed }
 import ./round { Move, Round }
 import ./stopwatch { Stopwatch }
 

@@ -6,10 +6,11 @@ import ./chart { slack }
 import ./choice { chosen_after, preferred_letter }
 import ./geometry { turned }
 import ./letter { a_charted_stride_is_progress }
+import ./par { can_go_next }
 import ./round { Round }
-import ./route { can_go_next, hint }
 import ./stopwatch { Stopwatch }
 import ./swing { leeway_is_within_slack }
+import ./way { hint }
 
 // How many milliseconds late a press is, or early if it's negative.
 pub type Lateness = Int where -50 <= it <= 50
