@@ -10,7 +10,7 @@ const how_to_press = "Press Space or tap the map to put the boot down."
 const any_boot = "Land on the dashed red ring, and its village is one stride away."
 
 pub view Dispatch() {
-  live terms = if game.target is some(letter) {
+  live terms = if game.chosen is some(letter) {
     game.bag.letters[letter].terms
   } else {
     Terms.ordinary

@@ -28,7 +28,7 @@ pub var news = News.set_out
 pub var has_turned_late = false
 
 // The chosen letter. Any other in the bag is delivered just as well.
-pub var target = choice.preferred_letter(@round)
+pub var chosen = choice.preferred_letter(@round)
 
 // Where the latest press came down, even if that was in water.
 pub var last_touch: Point? = none
@@ -51,7 +51,7 @@ pub live waiting = @round.waiting()
 pub live delivered = @bag.letters.size - @round.letters_to_go()
 pub live is_finished = @round.is_finished()
 
-pub live hint = if @is_hinting and @target is some(letter) {
+pub live hint = if @is_hinting and @chosen is some(letter) {
   way.hint(@round, @stopwatch, letter)
 } else {
   none
@@ -65,7 +65,7 @@ pub live bearing = @swing.bearing_at(@swung_ms)
 // in the bag, which the proof of the hints takes for granted.
 tested claim not @swing.has_sunk_at(@swung_ms)
 tested claim if @hint is not none { @was_hinted }
-tested claim if @target is some(letter) { @waiting.has(letter) } else { @is_finished }
+tested claim if @chosen is some(letter) { @waiting.has(letter) } else { @is_finished }
 
 task follow_the_address {
   restart on atlas.number, atlas.bag_kind
@@ -121,8 +121,8 @@ pub fn put_down() {
 
 // Call this after each move, with the round as it was.
 fn follow_move(before: Round) {
-  chosen = @target else panic("a letter is chosen until the round is over")
-  @target = choice.chosen_after(before, @round, chosen, @is_hinting)
+  place = @chosen else panic("a letter is chosen until the round is over")
+  @chosen = choice.chosen_after(before, @round, place, @is_hinting)
   @has_turned_late = choice.has_turned_late(before, @round)
 }
 
@@ -139,7 +139,7 @@ fn keep_move() { shelf.keep(@number, @bag.kind, as_diary()) }
 fn keep_choices() { shelf.keep_choices(@number, @bag, as_diary()) }
 
 fn as_diary() -> Diary {
-  Diary { moves: @round.moves, target: @target, was_hinted: @was_hinted }
+  Diary { moves: @round.moves, chosen: @chosen, was_hinted: @was_hinted }
 }
 
 // Picks up the round that was kept for this bag, or else starts one.
@@ -149,7 +149,7 @@ fn arrive(bag: Frozen<Bag>) {
   @round = diary.pick_up(bag) else return
   has_sunk = @round.moves.size > diary.moves.size
   @news = :picked_up(has_sunk)
-  @target = diary.target
+  @chosen = diary.chosen
   if has_sunk and diary.as_left(bag) is some(left) { follow_move(left) }
   @was_hinted = diary.was_hinted
   @is_reporting = @is_finished
@@ -160,7 +160,7 @@ fn set_out(bag: Frozen<Bag>) {
   @outings += 1
   @news = :set_out
   @has_turned_late = false
-  @target = choice.preferred_letter(@round)
+  @chosen = choice.preferred_letter(@round)
   @last_touch = none
   @is_hinting = false
   @was_hinted = false
@@ -177,14 +177,14 @@ pub fn toggle_hints() {
 }
 
 pub fn choose(letter: Int) {
-  if @target == letter or not @waiting.has(letter) { return }
-  @target = letter
+  if @chosen == letter or not @waiting.has(letter) { return }
+  @chosen = letter
   keep_choices()
 }
 
 // Chooses the next or the previous letter in the bag.
 pub fn choose_along(places: Int) {
-  at = @waiting.find(@target else return) else return
+  at = @waiting.find(@chosen else return) else return
   choose(@waiting[(at + places).floor_mod(@waiting.size)])
 }
 

@@ -18,9 +18,9 @@ pub view Mailbag() {
   // On a phone, the letters are in a row that scrolls. A new round may choose the same place in it
   // as the last, since the express is always third.
   task show_chosen_letter {
-    restart on game.target, game.outings
+    restart on game.chosen, game.outings
 
-    place = game.target else return
+    place = game.chosen else return
     await next_draw()
     letter = document.query_selector("#letter-{place}") else return
 
@@ -44,7 +44,7 @@ view Letter(place: Int) {
   // This isn't made `disabled`, because a disabled button that has the focus can swallow Space.
   <button
     class="plain letter"
-    aria-pressed={game.target == place}
+    aria-pressed={game.chosen == place}
     class.delivered={@is_delivered}
     aria-disabled={not @is_in_bag}
     on.click={game.choose(place)}

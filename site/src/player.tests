@@ -25,7 +25,7 @@ pub const special_key = "seven-leagues.round.1-special"
 // literal text, to pin their form.
 pub fn store_round(tab: BrowserTab, key: Str, presses: [Int], place: Int?) {
   moves = presses.map(bearing => Move.press(bearing))
-  tab.store(:local, key, json.encode(Diary { moves, target: place, was_hinted: false }))
+  tab.store(:local, key, json.encode(Diary { moves, chosen: place, was_hinted: false }))
 }
 
 // Where something is on the map. Its transform reads "translate(X Y)".

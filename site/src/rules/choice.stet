@@ -2,8 +2,8 @@
 import ./round { Round }
 
 // A letter in the bag is chosen until the round is over, and then none is.
-pub fn can_choose(round: Round, target: Int?) -> Bool {
-  if target is some(letter) { round.waiting().has(letter) } else { round.is_finished() }
+pub fn can_choose(round: Round, chosen: Int?) -> Bool {
+  if chosen is some(letter) { round.waiting().has(letter) } else { round.is_finished() }
 }
 
 // The letter in the bag whose address is nearest as the crow flies.

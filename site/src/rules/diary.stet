@@ -6,21 +6,26 @@ import ./choice { can_choose }
 import ./round { Move, Round }
 import ./stopwatch { Stopwatch }
 
-// `target` is the chosen letter, and a finished round has none.
-pub data Diary { moves: List<Move>, target: Int?, was_hinted: Bool }
-pub Diary is Json { is_saved = true }
+// `chosen` is a letter's place in the bag, and a finished round has none. Browsers already hold it
+// under another name.
+pub data Diary { moves: List<Move>, chosen: Int?, was_hinted: Bool }
+
+pub Diary is Json {
+  is_saved = true
+  chosen as "target"
+}
 
 // The round as it comes back, or none if the rules couldn't have produced this diary.
 pub fn Diary.pick_up(self, bag: Frozen<Bag>) -> Round? {
   spec rerun = replayed(bag, @moves)
-  claim (result is not none) == (rerun is some(left) and can_choose(left.round, @target))
+  claim (result is not none) == (rerun is some(left) and can_choose(left.round, @chosen))
   claim if result is some(back) and rerun is some(left) { comes_back_as(left.round, back) }
   claim if result is some(back) {
     replayed(bag, back.moves) is some(again) and identical(again.round, back)
   }
 
   left = try replay(bag, @moves)
-  if not can_choose(left.round, @target) { return none }
+  if not can_choose(left.round, @chosen) { return none }
 
   // Only an unfinished round in a marsh can sink.
   sunk = left.after(:sinking) else return left.round

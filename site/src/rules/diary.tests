@@ -4,8 +4,8 @@ import ./terrain { Terrain }
 
 const meadows = parkland()
 
-fn diary(moves: List<Move>, target: Int? = 1) -> Diary {
-  Diary { moves, target, was_hinted: false }
+fn diary(moves: List<Move>, chosen: Int? = 1) -> Diary {
+  Diary { moves, chosen, was_hinted: false }
 }
 
 test "a round comes back as it was left, from any moment of random play" (seed: u64) {
@@ -29,7 +29,7 @@ fn play_and_pick_up(bag: Frozen<Bag>, seed: u64) -> Round {
     _ = watch.press(edit round)
     var expected = copy round
     if round.ground() == :marsh and not round.is_finished() { _ = expected.scramble_back() }
-    back = diary(round.moves, target: round.waiting().first()).pick_up(bag)
+    back = diary(round.moves, chosen: round.waiting().first()).pick_up(bag)
       else panic("a real round was dropped")
     expect (back.trail, back.splashes, back.moves)
       == (expected.trail, expected.splashes, expected.moves)
@@ -52,7 +52,7 @@ test "the strides back from a marsh count once, however often the round is picke
 test "a round that finished in a marsh doesn't sink" {
   boggy = parkland(Terrain { ..park(), marsh: disc(11.6, 24.9, 0.5) })
   round =
-    diary([:press(270), :press(190)], target: none).pick_up(boggy) else panic("it was dropped")
+    diary([:press(270), :press(190)], chosen: none).pick_up(boggy) else panic("it was dropped")
   expect round.ground() == :marsh and round.score() == 2
 }
 
@@ -60,15 +60,15 @@ test "nothing sinks on firm ground, and nothing follows the last delivery" {
   expect diary([:sinking]).pick_up(meadows) is none
   expect diary([:press(90), :sinking, :sinking]).pick_up(meadows) is none
   whole: List<Move> = [:press(270), :press(180)]
-  expect diary(whole, target: none).pick_up(meadows) is not none
-  expect diary(whole + [each(Move.press(0), Move.sinking)], target: none).pick_up(meadows) is none
+  expect diary(whole, chosen: none).pick_up(meadows) is not none
+  expect diary(whole + [each(Move.press(0), Move.sinking)], chosen: none).pick_up(meadows) is none
 }
 
 test "the chosen village has to be one whose letter is in the bag" {
-  expect diary([:press(270)], target: 1).pick_up(meadows) is not none
-  expect diary([:press(270)], target: each(none, some(-1), some(0), some(2))).pick_up(meadows)
+  expect diary([:press(270)], chosen: 1).pick_up(meadows) is not none
+  expect diary([:press(270)], chosen: each(none, some(-1), some(0), some(2))).pick_up(meadows)
     is none
-  expect diary([:press(270), :press(180)], target: 1).pick_up(meadows) is none
+  expect diary([:press(270), :press(180)], chosen: 1).pick_up(meadows) is none
 }
 
 test "a press in a marsh has to come after the bounce, and before the sinking" {
@@ -89,17 +89,17 @@ test "splashes from a marsh have to come in the swing's order, and a bounce apar
 
 test "a reply can't have been chosen before it was in the bag" {
   bag = special_parkland()
-  expect diary([], target: 5).pick_up(bag) is none
-  expect diary([:press(115)], target: 5).pick_up(bag) is not none
+  expect diary([], chosen: 5).pick_up(bag) is none
+  expect diary([:press(115)], chosen: 5).pick_up(bag) is not none
 }
 
 test "a diary is level with one that comes back the same, and an unplayed one with no round at all" {
   bag = parkland()
-  unplayed = Diary { moves: [], target: 0, was_hinted: false }
+  unplayed = Diary { moves: [], chosen: 0, was_hinted: false }
   in_marsh = Diary { ..unplayed, moves: [:press(90)] }
-  sunk = Diary { moves: [:press(90), :sinking], target: 1, was_hinted: true }
+  sunk = Diary { moves: [:press(90), :sinking], chosen: 1, was_hinted: true }
   impossible = Diary { ..unplayed, moves: [:sinking] }
-  expect sunk.is_level_with(Diary { ..sunk, target: 0 }, bag)
+  expect sunk.is_level_with(Diary { ..sunk, chosen: 0 }, bag)
   expect sunk.is_level_with(in_marsh, bag) and in_marsh.is_level_with(sunk, bag)
   expect not unplayed.is_level_with(sunk, bag) and not sunk.is_level_with(unplayed, bag)
   for dropped in [some(impossible), none] {

@@ -7,17 +7,17 @@ import ./diary { Diary, Rerun, comes_back_as, replayed }
 import ./round { Move, Round }
 import ./stopwatch { Stopwatch }
 
-pub type Event = frame(gap: u32, is_slow: Bool) | press | leave_and_return(target: Int?)
+pub type Event = frame(gap: u32, is_slow: Bool) | press | leave_and_return(chosen: Int?)
 
 // Whatever has happened in a round, its diary is never refused, and brings back that round.
 pub fn play(bag: Frozen<Bag>, events: [Event]) -> Round {
-  claim every target: Int? {
+  claim every chosen: Int? {
     every was_hinted: Bool {
-      if Diary { moves: result.moves, target, was_hinted }.pick_up(bag) returns found {
+      if Diary { moves: result.moves, chosen, was_hinted }.pick_up(bag) returns found {
         if found is some(back) {
           comes_back_as(result, back)
         } else {
-          not can_choose(result, target)
+          not can_choose(result, chosen)
         }
       }
     }
@@ -35,8 +35,8 @@ pub fn play(bag: Frozen<Bag>, events: [Event]) -> Round {
         }
       }
       :press => press(edit round, edit watch)
-      :leave_and_return(target) => {
-        diary = Diary { moves: copy round.moves, target, was_hinted: false }
+      :leave_and_return(chosen) => {
+        diary = Diary { moves: copy round.moves, chosen, was_hinted: false }
         round = diary.pick_up(bag) else continue
         watch = Stopwatch()
       }

@@ -179,19 +179,19 @@ pub type Landing = splash | stood(Ground) | delivered(letter: Int)
 
 // What would come of putting the free boot down now.
 pub fn Round.landing(self, bearing: Bearing) -> Landing {
-  spec target = @trail.planted().stepped(bearing)
-  claim (result == :splash) == (@bag.ground_at(target.heel) == :water)
-  claim if result is :stood(under) { under == @bag.ground_at(target.heel) }
+  spec next = @trail.planted().stepped(bearing)
+  claim (result == :splash) == (@bag.ground_at(next.heel) == :water)
+  claim if result is :stood(under) { under == @bag.ground_at(next.heel) }
   claim if result is :delivered(letter) { 0 <= letter < @bag.letters.size }
   claim every i, letter in @bag.letters {
-    (result == :delivered(i)) == (result != :splash and letter.suits(target) and @is_in_bag(i))
+    (result == :delivered(i)) == (result != :splash and letter.suits(next) and @is_in_bag(i))
   }
 
   // The post office takes either heel, once the letter that the reply answers is delivered.
   claim every i, letter in @bag.letters {
     if letter.terms is :reply(to) and result != :splash and not @is_delivered(i) {
       (result == :delivered(i))
-        == (@is_delivered(to) and is_in_village(target.heel, @bag.country.post_office))
+        == (@is_delivered(to) and is_in_village(next.heel, @bag.country.post_office))
     }
   }
 
@@ -208,9 +208,9 @@ pub fn Round.landing(self, bearing: Bearing) -> Landing {
 // Water refuses the boot, so the same one goes on swinging.
 pub fn Round.put_down(edit self, bearing: Bearing) -> Landing {
   require not @is_finished()
-  spec target = old @trail.planted().stepped(bearing)
-  claim (result == :splash) == (@bag.ground_at(target.heel) == :water)
-  claim if result == :splash { @trail == old @trail } else { @trail.planted() == target }
+  spec next = old @trail.planted().stepped(bearing)
+  claim (result == :splash) == (@bag.ground_at(next.heel) == :water)
+  claim if result == :splash { @trail == old @trail } else { @trail.planted() == next }
   claim if result != :splash { @trail.strides() == old @trail.strides() + 1 }
   claim if result is :stood(under) { under == @ground() }
 
