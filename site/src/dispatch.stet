@@ -10,8 +10,8 @@ const how_to_press = "Press Space or tap the map to put the boot down."
 const any_boot = "Land on the dashed red ring, and its village is one stride away."
 
 pub view Dispatch() {
-  live terms = if game.chosen is some(letter) {
-    game.bag.letters[letter].terms
+  live terms = if game.chosen is some(place) {
+    game.bag.letters[place].terms
   } else {
     Terms.ordinary
   }
@@ -54,12 +54,12 @@ pub view Dispatch() {
   </div>
 }
 
-// `chosen` has the terms of the letter that the dashed ring is for.
-fn wording(news: News, round: Round, chosen: Terms) -> (Text, Text) {
+// `terms` are the chosen letter's, which the dashed ring is for.
+fn wording(news: News, round: Round, terms: Terms) -> (Text, Text) {
   to_go = "{round.letters_to_go().with_noun("letter", "letters")} to go."
   refusal = wanted_boot(round)
   match news {
-    :set_out => (opening(round.bag), "{how_to_press} {ring_advice(chosen) else any_boot}")
+    :set_out => (opening(round.bag), "{how_to_press} {ring_advice(terms) else any_boot}")
     :picked_up(has_sunk) => (
       "Your round has been picked up again.",
       if has_sunk {
@@ -83,15 +83,15 @@ fn wording(news: News, round: Round, chosen: Terms) -> (Text, Text) {
     :landed(:stood(_)) => (
       refusal else "Firm ground.",
       "Take your time. "
-        + (ring_advice(chosen)
+        + (ring_advice(terms)
           else "From anywhere on the dashed red ring, its village is one stride away."),
     )
-    :landed(:delivered(letter)) if round.is_finished() =>
-      ("The bag is empty!" + postscript(round, letter), "Every letter is delivered.")
-    :landed(:delivered(letter)) if round.bag.letters[letter].terms is :reply(_) =>
+    :landed(:delivered(place)) if round.is_finished() =>
+      ("The bag is empty!" + postscript(round, place), "Every letter is delivered.")
+    :landed(:delivered(place)) if round.bag.letters[place].terms is :reply(_) =>
       ("Delivered to the post office.", to_go)
-    :landed(:delivered(letter)) =>
-      ("Delivered to {round.bag.letters[letter].addressee}." + postscript(round, letter), to_go)
+    :landed(:delivered(place)) =>
+      ("Delivered to {round.bag.letters[place].addressee}." + postscript(round, place), to_go)
     :sank(strides) => (
       "Sunk!",
       "You scrambled back to firm ground, which took {strides.with_noun("stride", "strides")}.",
@@ -127,12 +127,12 @@ fn wanted_boot(round: Round) -> Text? {
   "{letter.addressee} wants the {round.swing().foot.name} boot."
 }
 
-fn postscript(round: Round, letter: Int) -> Text {
-  if round.is_late(letter) {
+fn postscript(round: Round, place: Int) -> Text {
+  if round.is_late(place) {
     return " The express was late, so there's a fine of {round.fine()}."
   }
 
-  if round.bag.letters[letter].terms == :awaits_reply {
+  if round.bag.letters[place].terms == :awaits_reply {
     " There's a reply for the post office."
   } else {
     ""

@@ -51,8 +51,8 @@ pub live waiting = @round.waiting()
 pub live delivered = @bag.letters.size - @round.letters_to_go()
 pub live is_finished = @round.is_finished()
 
-pub live hint = if @is_hinting and @chosen is some(letter) {
-  way.hint(@round, @stopwatch, letter)
+pub live hint = if @is_hinting and @chosen is some(place) {
+  way.hint(@round, @stopwatch, place)
 } else {
   none
 }
@@ -65,7 +65,7 @@ pub live bearing = @swing.bearing_at(@swung_ms)
 // in the bag, which the proof of the hints takes for granted.
 tested claim not @swing.has_sunk_at(@swung_ms)
 tested claim if @hint is not none { @was_hinted }
-tested claim if @chosen is some(letter) { @waiting.has(letter) } else { @is_finished }
+tested claim if @chosen is some(place) { @waiting.has(place) } else { @is_finished }
 
 task follow_the_address {
   restart on atlas.number, atlas.bag_kind
@@ -176,16 +176,16 @@ pub fn toggle_hints() {
   keep_choices()
 }
 
-pub fn choose(letter: Int) {
-  if @chosen == letter or not @waiting.has(letter) { return }
-  @chosen = letter
+pub fn choose(place: Int) {
+  if @chosen == place or not @waiting.has(place) { return }
+  @chosen = place
   keep_choices()
 }
 
 // Chooses the next or the previous letter in the bag.
-pub fn choose_along(places: Int) {
+pub fn choose_along(steps: Int) {
   at = @waiting.find(@chosen else return) else return
-  choose(@waiting[(at + places).floor_mod(@waiting.size)])
+  choose(@waiting[(at + steps).floor_mod(@waiting.size)])
 }
 
 fn sink() {

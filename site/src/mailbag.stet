@@ -31,7 +31,9 @@ pub view Mailbag() {
   }
 
   <ul class="mailbag" aria-label="Letters">
-    for i, _ in game.bag.letters key i { <li id="letter-{i}"><Letter place={i}/></li> }
+    for place, _ in game.bag.letters key place {
+      <li id="letter-{place}"><Letter place={place}/></li>
+    }
   </ul>
 }
 

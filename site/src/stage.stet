@@ -41,15 +41,15 @@ pub view Stage() {
       >
         <Scenery country={game.country}/>
         <Ornaments/>
-        if game.chosen is some(letter) {
-          <SteppingRing letter={game.bag.letters[letter]} sites={game.country.sites()}/>
+        if game.chosen is some(place) {
+          <SteppingRing letter={game.bag.letters[place]} sites={game.country.sites()}/>
         }
         <Places round={game.round}/>
         <Footprints prints={game.round.trail.prints}/>
       </svg>
       // This goes under the boot and its circle, so that it never hides where to press.
-      if @sight is some(sight) and game.chosen is some(letter) {
-        <Signpost sight={sight} heel={game.round.heel()} letter={game.bag.letters[letter]}/>
+      if @sight is some(sight) and game.chosen is some(place) {
+        <Signpost sight={sight} heel={game.round.heel()} letter={game.bag.letters[place]}/>
       }
       <svg class="moving" viewBox="0 0 {paper.width} {paper.height}" aria-hidden="true">
         <Orbit round={game.round} watch={game.stopwatch}/>

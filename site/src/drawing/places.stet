@@ -22,16 +22,16 @@ pub view Places(round: Round) {
       }
       <Label text="Post Office" y={label_height(@country.value, @country.post_office)}/>
     </g>
-    for i, village in @country.villages key i {
+    for place, village in @country.villages key place {
       <g class="village" transform={paper.spot(village.address()).translation()}>
-        <Address is_waiting={round.is_in_bag(i)}>
-          <Cottages is_waiting={round.is_in_bag(i)}/>
+        <Address is_waiting={round.is_in_bag(place)}>
+          <Cottages is_waiting={round.is_in_bag(place)}/>
         </Address>
         <Label text={village.name} y={label_height(@country.value, village.address())}/>
       </g>
     }
-    for i, letter in round.bag.letters key i {
-      words = terms.describe(round, i) else continue
+    for place, letter in round.bag.letters key place {
+      words = terms.describe(round, place) else continue
       name_height = label_height(@country.value, letter.address())
       <g class="terms" transform={paper.spot(letter.address()).translation()} font-style="italic">
         <Label text={words} y={name_height + 15.0.copysign(name_height)} color={inks.plum}/>

@@ -1,4 +1,5 @@
-// The letters that a round has to deliver, and the country that they're for.
+// The letters that a round has to deliver, and the country that they're for. Other code knows a
+// letter by its `place` in the bag, which counts from 0.
 import ./chart { are_apart, is_in_village }
 import ./country { Country, Village }
 import ./geometry { Point }
@@ -49,7 +50,10 @@ pub fn Bag.new(country: Frozen<Country>, kind: BagKind) -> Bag {
   claim result.letters.size
     == country.villages.size
       + if result.letters.any(letter => letter.terms == :awaits_reply) { 1 } else { 0 }
-  claim every i, village in country.villages { result.letters[i].address() == village.address() }
+  claim every place, village in country.villages {
+    result.letters[place].address() == village.address()
+  }
+
   claim if kind == :ordinary {
     every letter in result.letters { letter.terms == :ordinary }
   }
@@ -90,8 +94,8 @@ fn with_terms(country: Country, place: Int) -> Letter? {
 }
 
 fn by_its_chart(village: Village, terms: Terms) -> Letter {
-  Village { name, letter, chart } = village
-  Letter { addressee: name, contents: letter, terms, for_left: chart, for_right: chart }
+  Village { name, contents, chart } = village
+  Letter { addressee: name, contents, terms, for_left: chart, for_right: chart }
 }
 
 fn express(country: Country, place: Int) -> Letter {

@@ -3,32 +3,30 @@ import ./round { Round }
 
 // A letter in the bag is chosen until the round is over, and then none is.
 pub fn can_choose(round: Round, chosen: Int?) -> Bool {
-  if chosen is some(letter) { round.waiting().has(letter) } else { round.is_finished() }
+  if chosen is some(place) { round.waiting().has(place) } else { round.is_finished() }
 }
 
 // The letter in the bag whose address is nearest as the crow flies.
 pub fn nearest_letter(round: Round) -> Int? {
   claim (result is none) == round.is_finished()
-  claim if result is some(letter) { round.waiting().has(letter) }
+  claim if result is some(place) { round.waiting().has(place) }
 
-  round.waiting().min_by(letter => {
-    round.heel().leagues_to(round.bag.letters[letter].address()).ordered_bits()
+  round.waiting().min_by(place => {
+    round.heel().leagues_to(round.bag.letters[place].address()).ordered_bits()
   })
 }
 
 // Whether this letter is an express that's in the bag, with a stride or more left.
-spec fn is_urgent(round: Round, letter: Int) -> Bool {
-  round.is_in_bag(letter)
-    and round.bag.letters[letter].terms is :express(due)
-    and round.score() < due
+spec fn is_urgent(round: Round, place: Int) -> Bool {
+  round.is_in_bag(place) and round.bag.letters[place].terms is :express(due) and round.score() < due
 }
 
 // The express, while it's in the bag and isn't late.
 fn urgent_letter(round: Round) -> Int? {
-  claim every letter: Int { (result == letter) == is_urgent(round, letter) }
+  claim every place: Int { (result == place) == is_urgent(round, place) }
 
   round.waiting().first_where(
-    letter => round.bag.letters[letter].terms is :express(_) and not round.is_late(letter)
+    place => round.bag.letters[place].terms is :express(_) and not round.is_late(place)
   )
 }
 

@@ -11,7 +11,8 @@ pub const letter_count = 7
 
 pub type CountryNumber = Int where 1 <= it <= 99_999_999
 
-pub data Village { name: Text, letter: Text, chart: Frozen<Chart> }
+// `contents` is what's in its letter.
+pub data Village { name: Text, contents: Text, chart: Frozen<Chart> }
 
 pub fn Village.address(self) -> Point { @chart.address }
 
@@ -64,12 +65,12 @@ fn attempt(edit rng: random.Rng) -> Country? {
   sites = landscape.choose_sites(edit rng, (letter_count + 1) / 2)
   terrain = landscape.shape_terrain(edit rng, sites)
   site_names = names.for_neighbors(edit rng, sites.size / 2)
-  letters = names.letters(edit rng, letter_count)
+  mail = names.for_letters(edit rng, letter_count)
 
   var villages = List<Village>()
-  for i, letter in letters {
+  for i, contents in mail {
     chart = try survey(terrain, sites[i + 1])
-    villages.push(Village { name: site_names[i + 1], letter, chart: Frozen.of(chart) })
+    villages.push(Village { name: site_names[i + 1], contents, chart: Frozen.of(chart) })
   }
 
   Country.verified(names.for_country(edit rng), terrain, sites[0], villages)

@@ -61,7 +61,7 @@ test "a courier who is always as early or as late as allowed still finds every v
 
 test "a country is refused if a route is flooded, or its post office is" {
   chart = survey(park(), at_leagues(16.0, 18.0)) else panic("the park has no chart")
-  villages = [Village { name: "Aby", letter: "A bill", chart: Frozen.of(chart) }]
+  villages = [Village { name: "Aby", contents: "A bill", chart: Frozen.of(chart) }]
   expect Country.verified("Park", park(), at_leagues(20.0, 18.0), villages) is not none
   expect Country.verified("Park", park(), at_leagues(20.0, 11.0), villages) is none
 
@@ -73,7 +73,7 @@ test "a country is refused if one heel could deliver two letters, or one needs n
   (east, is_fair) = each((12.9, true), (13.1, false), (16.0, false), (19.1, true), (23.0, false))
   villages = [16.0, east].map(x => {
     chart = survey(park(), at_leagues(x, 18.0)) else panic("the park has no chart")
-    Village { name: "Aby", letter: "A bill", chart: Frozen.of(chart) }
+    Village { name: "Aby", contents: "A bill", chart: Frozen.of(chart) }
   })
 
   expect (Country.verified("Park", park(), at_leagues(22.0, 18.0), villages) is not none) == is_fair

@@ -12,13 +12,13 @@ pub fn legs(round: Round) -> List<Leg> {
   claim if round.is_finished() { result.sum(leg => leg.strides) == round.score() }
 
   var deliveries = List<(Int, Int)>()
-  for letter, delivery in round.delivered_on {
+  for place, delivery in round.delivered_on {
     invariant every (stride, _) in deliveries { stride <= round.trail.strides() }
-    invariant every earlier in 0..letter {
+    invariant every earlier in 0..place {
       if round.delivered_on[earlier] is some(stride) { deliveries.has((stride, earlier)) }
     }
 
-    if delivery is some(stride) { deliveries.push((stride, letter)) }
+    if delivery is some(stride) { deliveries.push((stride, place)) }
   }
 
   deliveries.sort()
@@ -29,11 +29,11 @@ pub fn legs(round: Round) -> List<Leg> {
   }
 
   var found = List<Leg>(), from = round.bag.country.post_office, score_before = 0
-  for at, (stride, index) in deliveries {
+  for at, (stride, place) in deliveries {
     invariant found.sum(leg => leg.strides) == score_before
     invariant score_before == if at == 0 { 0 } else { round.score_after(deliveries[at - 1].0) }
 
-    letter = round.bag.letters[index]
+    letter = round.bag.letters[place]
     crow_leagues = from.leagues_to(letter.address())
     score = round.score_after(stride)
     found.push(Leg { village: letter.addressee, crow_leagues, strides: score - score_before })

@@ -26,8 +26,8 @@ test "a round of presses at random moments adds up to what was announced" (seed:
 
     landing = watch.press(edit round) else continue
     strides_this_leg += 1
-    if landing is :delivered(letter) {
-      announced.push((bag.letters[letter].addressee, strides_this_leg))
+    if landing is :delivered(place) {
+      announced.push((bag.letters[place].addressee, strides_this_leg))
       strides += replace(edit strides_this_leg, 0)
     }
   }
@@ -75,11 +75,11 @@ test "random play of the special bag keeps to each letter's terms, and its legs 
         else => true
       }
 
-      if site is some(letter) and is_allowed and not order.has(letter) {
-        if letter == 2 and score > due { score += 3 }
-        order.push(letter)
+      if site is some(place) and is_allowed and not order.has(place) {
+        if place == 2 and score > due { score += 3 }
+        order.push(place)
         scores.push(score)
-        expect landing == :delivered(letter)
+        expect landing == :delivered(place)
       } else {
         expect landing is :stood(_)
       }

@@ -6,7 +6,7 @@ import ./geometry { Point, turned }
 import ./terrain { Terrain }
 import ./trail { Foot, Print }
 
-// An express is due by a score. A reply comes into the bag when the letter that it's to is
+// An express is due by a score. A reply comes into the bag when the letter at the place `to` is
 // delivered.
 pub type Terms = ordinary | boot(Foot) | express(due: Int) | awaits_reply | reply(to: Int)
 

@@ -58,4 +58,4 @@ pub fn for_country(edit rng: Rng) -> Text {
   "The {realms[rng.below(realms.size)]} of {lands[rng.below(lands.size)]}"
 }
 
-pub fn letters(edit rng: Rng, count: Size) -> List<Text> { rng.sample(mail, count) }
+pub fn for_letters(edit rng: Rng, count: Size) -> List<Text> { rng.sample(mail, count) }

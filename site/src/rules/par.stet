@@ -43,32 +43,32 @@ fn search(so_far: Round, edit best: Round?) {
     can_go_next(so_far, if has_express { 2 } else { waiting[0] })
   }
 
-  for at, letter in waiting {
+  for at, place in waiting {
     invariant if old best is not none or so_far.is_finished() { best is not none }
     invariant every tried in 0..at {
       if can_go_next(so_far, waiting[tried]) { best is not none }
     }
 
-    next = after_delivering(copy so_far, letter)
+    next = after_delivering(copy so_far, place)
     if next.fine() == 0 { search(next, edit best) }
   }
 }
 
-fn after_delivering(take round: Round, letter: Int) -> Round {
-  proved require round.is_in_bag(letter) and has_kept_to_firm_ground(round) and round.fine() == 0
+fn after_delivering(take round: Round, place: Int) -> Round {
+  proved require round.is_in_bag(place) and has_kept_to_firm_ground(round) and round.fine() == 0
   claim result.bag == old round.bag and has_kept_to_firm_ground(result)
-  claim if can_go_next(old round, letter) { result.fine() == 0 and has_time_for_express(result) }
+  claim if can_go_next(old round, place) { result.fine() == 0 and has_time_for_express(result) }
 
-  while not round.is_delivered(letter) {
-    invariant if can_go_next(old round, letter) { round.fine() == 0 and can_go_next(round, letter) }
+  while not round.is_delivered(place) {
+    invariant if can_go_next(old round, place) { round.fine() == 0 and can_go_next(round, place) }
 
     proof a_charted_stride_is_progress(
-      round.bag.letters[letter],
+      round.bag.letters[place],
       round.bag.country.terrain,
       round.trail.planted(),
       0,
     )
-    _ = round.put_down(round.advice(letter).aim)
+    _ = round.put_down(round.advice(place).aim)
   }
 
   round
@@ -76,16 +76,16 @@ fn after_delivering(take round: Round, letter: Int) -> Round {
 
 // Whether its own route would still get any express that's in the bag there on time.
 spec fn has_time_for_express(round: Round) -> Bool {
-  every i, letter in round.bag.letters {
-    if letter.terms is :express(due) and not round.is_delivered(i) {
-      round.score() + round.strides_left(i) <= due
+  every place, letter in round.bag.letters {
+    if letter.terms is :express(due) and not round.is_delivered(place) {
+      round.score() + round.strides_left(place) <= due
     }
   }
 }
 
 // Whether making for this letter is sure to bring no fine.
 pub spec fn can_go_next(round: Round, next: Int) -> Bool {
-  has_time_for_express(round) and every i, letter in round.bag.letters {
-    letter.terms is not :express(_) or round.is_delivered(i) or i == next
+  has_time_for_express(round) and every place, letter in round.bag.letters {
+    letter.terms is not :express(_) or round.is_delivered(place) or place == next
   }
 }

@@ -7,8 +7,8 @@ test "a whole bag is delivered by following the hints, however early or late eac
   for (first, second) in [(-50, -50), (50, 50), (-50, 50), (0, 7)] {
     errors: List<Lateness> = List.filled_by(24, i => if i % 2 == 0 { first } else { second })
     var round = Round(bag), watch = Stopwatch()
-    for letter in 0..bag.letters.size {
-      if round.is_in_bag(letter) { follow_the_hints(edit round, edit watch, letter, errors) }
+    for place in 0..bag.letters.size {
+      if round.is_in_bag(place) { follow_the_hints(edit round, edit watch, place, errors) }
     }
 
     expect round.is_finished() and round.splashes.is_empty()

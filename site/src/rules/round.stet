@@ -28,8 +28,8 @@ pub type Round {
   // No boot ever stands in water.
   claim every print in @trail.prints { @bag.ground_at(print.heel) != :water }
   // A letter is delivered only by a heel that suits it, and a reply only after what it answers.
-  claim every i, letter in @bag.letters {
-    if @delivered_on[i] is some(stride) {
+  claim every place, letter in @bag.letters {
+    if @delivered_on[place] is some(stride) {
       1 <= stride <= @trail.strides()
         and letter.suits(@trail.prints[stride])
         and if letter.terms is :reply(to) {
@@ -38,19 +38,21 @@ pub type Round {
     }
   }
   // The first such heel delivers any letter that was in the bag from the start.
-  claim every i, letter in @bag.letters {
+  claim every place, letter in @bag.letters {
     every stride, print in @trail.prints {
       if letter.suits(print) and letter.terms is not :reply(_) {
-        @delivered_on[i] is some(first) and first <= stride
+        @delivered_on[place] is some(first) and first <= stride
       }
     }
   }
   // There's a fine just when the express was delivered after it was due.
   claim if @fined_on is some(stride) {
-    any i, letter in @bag.letters { letter.terms is :express(_) and @delivered_on[i] == stride }
+    any place, letter in @bag.letters {
+      letter.terms is :express(_) and @delivered_on[place] == stride
+    }
   }
-  claim every i, letter in @bag.letters {
-    if letter.terms is :express(due) and @delivered_on[i] is some(stride) {
+  claim every place, letter in @bag.letters {
+    if letter.terms is :express(due) and @delivered_on[place] is some(stride) {
       (@fined_on == stride) == (stride + @splashes.count(print => print < stride) > due)
     }
   }
@@ -63,7 +65,7 @@ pub type Round {
   claim every method { @bag == old @bag and @splashes.starts_with(old @splashes) }
   claim every method { @trail.prints.starts_with(old @trail.prints) }
   claim every method {
-    every i, stride in old @delivered_on { stride is none or @delivered_on[i] == stride }
+    every place, stride in old @delivered_on { stride is none or @delivered_on[place] == stride }
   }
 
 spec fn has_letters_left(delivered_on: [Int?], stride: Int) -> Bool {
@@ -94,21 +96,21 @@ pub fn Round.swing(self) -> Swing {
   Swing { foot: @trail.planted().foot.other(), from, ground: @ground() }
 }
 
-pub fn Round.is_delivered(self, letter: Int) -> Bool { @delivered_on[letter] is not none }
+pub fn Round.is_delivered(self, place: Int) -> Bool { @delivered_on[place] is not none }
 
-pub fn Round.is_in_bag(self, letter: Int) -> Bool {
-  if not 0 <= letter < @bag.letters.size or @is_delivered(letter) { return false }
-  if @bag.letters[letter].terms is :reply(to) { @is_delivered(to) } else { true }
+pub fn Round.is_in_bag(self, place: Int) -> Bool {
+  if not 0 <= place < @bag.letters.size or @is_delivered(place) { return false }
+  if @bag.letters[place].terms is :reply(to) { @is_delivered(to) } else { true }
 }
 
 // The letters that are in the bag, in order and once each.
 pub fn Round.waiting(self) -> List<Int> {
-  claim result == range_list(0, @bag.letters.size).filter(letter => @is_in_bag(letter))
+  claim result == range_list(0, @bag.letters.size).filter(place => @is_in_bag(place))
   claim result.is_empty() == @is_finished()
 
   var waiting = List<Int>()
-  for letter, _ in @bag.letters {
-    if @is_in_bag(letter) { waiting.push(letter) }
+  for place, _ in @bag.letters {
+    if @is_in_bag(place) { waiting.push(place) }
   }
 
   // While a reply is unwritten, the letter that it answers is in the bag.
@@ -116,8 +118,8 @@ pub fn Round.waiting(self) -> List<Int> {
     if letter.terms is :reply(to) { @is_delivered(to) or @is_in_bag(to) }
   }
 
-  prove every letter in 0..@bag.letters.size {
-    if @is_in_bag(letter) { waiting.has(letter) }
+  prove every place in 0..@bag.letters.size {
+    if @is_in_bag(place) { waiting.has(place) }
   }
 
   waiting
@@ -127,7 +129,7 @@ pub fn Round.waiting(self) -> List<Int> {
 pub fn Round.letters_to_go(self) -> Int { @delivered_on.count(stride => stride is none) }
 
 pub fn Round.is_finished(self) -> Bool {
-  claim result == every letter in 0..@bag.letters.size { @is_delivered(letter) }
+  claim result == every place in 0..@bag.letters.size { @is_delivered(place) }
 
   @delivered_on.all(stride => stride is not none)
 }
@@ -136,24 +138,22 @@ pub fn Round.is_finished(self) -> Bool {
 pub fn Round.wrong_footed(self) -> Int? {
   other_boot = Print { heel: @heel(), foot: @trail.planted().foot.other() }
   @waiting().first_where(
-    letter => @bag.letters[letter].terms is :boot(_) and @bag.letters[letter].suits(other_boot)
+    place => @bag.letters[place].terms is :boot(_) and @bag.letters[place].suits(other_boot)
   )
 }
 
 // What a letter's chart says to do from here.
-pub fn Round.advice(self, letter: Int) -> Advice {
-  @bag.letters[letter].advice_at(@trail.planted())
-}
+pub fn Round.advice(self, place: Int) -> Advice { @bag.letters[place].advice_at(@trail.planted()) }
 
 // The most strides that it allows from here.
-pub spec fn Round.strides_left(self, letter: Int) -> Int {
-  if @is_delivered(letter) { 0 } else { @advice(letter).strides }
+pub spec fn Round.strides_left(self, place: Int) -> Int {
+  if @is_delivered(place) { 0 } else { @advice(place).strides }
 }
 
 // Whether a letter was delivered late, or would be by the very next stride.
-pub fn Round.is_late(self, letter: Int) -> Bool {
-  :express(due) = @bag.letters[letter].terms else return false
-  if @is_delivered(letter) { @fined_on is not none } else { @score() >= due }
+pub fn Round.is_late(self, place: Int) -> Bool {
+  :express(due) = @bag.letters[place].terms else return false
+  if @is_delivered(place) { @fined_on is not none } else { @score() >= due }
 }
 
 pub fn Round.fine(self) -> Int {
@@ -175,22 +175,23 @@ pub fn Round.score_after(self, stride: Int) -> Int {
   stride + @splashes.count(print => print < stride) + fine
 }
 
-pub type Landing = splash | stood(Ground) | delivered(letter: Int)
+pub type Landing = splash | stood(Ground) | delivered(place: Int)
 
 // What would come of putting the free boot down now.
 pub fn Round.landing(self, bearing: Bearing) -> Landing {
   spec next = @trail.planted().stepped(bearing)
   claim (result == :splash) == (@bag.ground_at(next.heel) == :water)
   claim if result is :stood(under) { under == @bag.ground_at(next.heel) }
-  claim if result is :delivered(letter) { 0 <= letter < @bag.letters.size }
-  claim every i, letter in @bag.letters {
-    (result == :delivered(i)) == (result != :splash and letter.suits(next) and @is_in_bag(i))
+  claim if result is :delivered(place) { 0 <= place < @bag.letters.size }
+  claim every place, letter in @bag.letters {
+    (result == :delivered(place))
+      == (result != :splash and letter.suits(next) and @is_in_bag(place))
   }
 
   // The post office takes either heel, once the letter that the reply answers is delivered.
-  claim every i, letter in @bag.letters {
-    if letter.terms is :reply(to) and result != :splash and not @is_delivered(i) {
-      (result == :delivered(i))
+  claim every place, letter in @bag.letters {
+    if letter.terms is :reply(to) and result != :splash and not @is_delivered(place) {
+      (result == :delivered(place))
         == (@is_delivered(to) and is_in_village(next.heel, @bag.country.post_office))
     }
   }
@@ -198,8 +199,8 @@ pub fn Round.landing(self, bearing: Bearing) -> Landing {
   print = @trail.planted().stepped(bearing)
   ground = @bag.ground_at(print.heel)
   if ground == :water { return :splash }
-  for i, letter in @bag.letters {
-    if letter.suits(print) and @is_in_bag(i) { return :delivered(i) }
+  for place, letter in @bag.letters {
+    if letter.suits(print) and @is_in_bag(place) { return :delivered(place) }
   }
 
   :stood(ground)
@@ -215,8 +216,8 @@ pub fn Round.put_down(edit self, bearing: Bearing) -> Landing {
   claim if result is :stood(under) { under == @ground() }
 
   // Each delivery is announced, and nothing else is announced as one.
-  claim every letter in 0..@bag.letters.size {
-    (result == :delivered(letter)) == (@is_delivered(letter) and not old @is_delivered(letter))
+  claim every place in 0..@bag.letters.size {
+    (result == :delivered(place)) == (@is_delivered(place) and not old @is_delivered(place))
   }
 
   // The marks on the boot's circle, which come from `landing`, tell the truth.
@@ -224,14 +225,14 @@ pub fn Round.put_down(edit self, bearing: Bearing) -> Landing {
   claim every i, print in old @trail.prints { @trail.prints[i] == print }
 
   // A press adds one to the score, and three more just when it delivers the express too late.
-  spec is_overdue = old @landing(bearing) is :delivered(letter)
-    and (old @bag).letters[letter].terms is :express(due)
+  spec is_overdue = old @landing(bearing) is :delivered(place)
+    and (old @bag).letters[place].terms is :express(due)
     and old @score() + 1 > due
   claim @score() == old @score() + if is_overdue { 4 } else { 1 }
   claim @fine() == old @fine() + if is_overdue { 3 } else { 0 }
 
   landing = @landing(bearing)
-  is_fined = landing is :delivered(letter) and @is_late(letter)
+  is_fined = landing is :delivered(place) and @is_late(place)
   @moves.push(:press(bearing))
   if landing == :splash {
     @splashes.push(@trail.strides())
@@ -239,7 +240,7 @@ pub fn Round.put_down(edit self, bearing: Bearing) -> Landing {
     @trail.add(@heel().stepped(bearing))
   }
 
-  if landing is :delivered(letter) { @delivered_on[letter] = @trail.strides() }
+  if landing is :delivered(place) { @delivered_on[place] = @trail.strides() }
   if is_fined { @fined_on = @trail.strides() }
   landing
 }

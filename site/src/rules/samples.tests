@@ -54,7 +54,7 @@ pub fn special_bag(number: CountryNumber) -> Frozen<Bag> {
 
 fn village(terrain: Terrain, name: Str, east: F64, south: F64) -> Village {
   chart = survey(terrain, at_leagues(east, south)) else panic("{name} has no chart")
-  Village { name, letter: "A bill", chart: Frozen.of(chart) }
+  Village { name, contents: "A bill", chart: Frozen.of(chart) }
 }
 
 // Runs the clock until the boot is at a bearing and a press would be heard, and then presses.

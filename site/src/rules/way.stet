@@ -12,9 +12,9 @@ pub data Hint { aim: Bearing, prints: List<Print> }
 
 // There's always a hint on firm ground. In a marsh there's one only if the whole of its leeway
 // comes after the bounce and before the boot sinks, and only until that leeway is over.
-pub fn hint(round: Round, watch: Stopwatch, letter: Int) -> Hint? {
-  require round.is_in_bag(letter)
-  spec charted = round.advice(letter).aim
+pub fn hint(round: Round, watch: Stopwatch, place: Int) -> Hint? {
+  require round.is_in_bag(place)
+  spec charted = round.advice(place).aim
   spec on_time = round.swing().first_reaches(charted)
   spec is_in_time = 1000 * (on_time - 50) >= watch.ready_at and watch.ms() <= on_time + 50 < 2500
   claim (result is not none) == (round.ground().is_firm() or is_in_time)
@@ -24,14 +24,14 @@ pub fn hint(round: Round, watch: Stopwatch, letter: Int) -> Hint? {
   claim if result is some(way) {
     way.prints.first() == round.trail.planted().stepped(way.aim)
       and is_firm_walk(round.bag.value, [round.trail.planted()] + way.prints)
-      and round.bag.letters[letter].suits(way.prints[way.prints.size - 1])
+      and round.bag.letters[place].suits(way.prints[way.prints.size - 1])
   }
 
-  aim = round.advice(letter).aim
+  aim = round.advice(place).aim
   swing = round.swing()
   due = swing.first_reaches(aim)
   if not watch.can_reach(swing, due - leeway_ms, due + leeway_ms) { return none }
-  Hint { aim, prints: follow(round, letter) }
+  Hint { aim, prints: follow(round, place) }
 }
 
 // Whether each print after the first is on firm ground, and a stride from the one before.
@@ -44,17 +44,17 @@ pub spec fn is_firm_walk(bag: Bag, prints: [Print]) -> Bool {
 }
 
 // Where each stride lands if its timing is perfect.
-fn follow(round: Round, index: Int) -> List<Print> {
-  proved require round.is_in_bag(index)
+fn follow(round: Round, place: Int) -> List<Print> {
+  proved require round.is_in_bag(place)
   spec from = round.trail.planted()
-  spec charted = round.bag.letters[index]
+  spec charted = round.bag.letters[place]
   claim terminates
   claim is_firm_walk(round.bag.value, [from] + result)
   claim 1 <= result.size <= charted.advice_at(from).strides
   claim result[0] == from.stepped(charted.advice_at(from).aim)
   claim charted.suits(result[result.size - 1])
 
-  letter = round.bag.letters[index]
+  letter = round.bag.letters[place]
   var prints = List<Print>(), planted = round.trail.planted()
   loop {
     invariant planted == (prints.last() else from)
