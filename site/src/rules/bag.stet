@@ -15,16 +15,23 @@ pub table BagKind | suffix: Str {
   special         | "-special"
 }
 
+// Where the special bag has its terms. The last claim of Bag.new spells these out, so that changing
+// one alone is noticed.
+const left_boot_place = 0
+pub const express_place = 2
+const awaits_reply_place = 4
+const right_boot_place = 5
+
 pub type Bag {
   pub readonly country: Frozen<Country>,
   pub readonly kind: BagKind,
   pub readonly letters: List<Letter>,
 }
   claim every letter in @letters { letter.is_verified(@country.terrain) }
-  // Only the third letter can be express, and its route has a stride to spare.
+  // Only one letter can be express, and its route has a stride to spare.
   claim every place, letter in @letters {
     if letter.terms is :express(due) {
-      place == 2 and due == 1 + letter.for_left.advice_at(@country.post_office).strides
+      place == express_place and due == 1 + letter.for_left.advice_at(@country.post_office).strides
     }
   }
   // A reply is for the post office, and answers a letter that awaits one.
@@ -75,8 +82,8 @@ pub fn Bag.new(country: Frozen<Country>, kind: BagKind) -> Bag {
     letters.push(special else by_its_chart(village, :ordinary))
   }
 
-  if kind == :special and reply_from(country.value, 4) is some(reply) {
-    letters[4].terms = :awaits_reply
+  if kind == :special and reply_from(country.value, awaits_reply_place) is some(reply) {
+    letters[awaits_reply_place].terms = :awaits_reply
     letters.push(reply)
   }
 
@@ -86,9 +93,9 @@ pub fn Bag.new(country: Frozen<Country>, kind: BagKind) -> Bag {
 // Returns none if the letter at this place has no terms, or no route can be verified for them.
 fn with_terms(country: Country, place: Int) -> Letter? {
   match place {
-    0 => for_one_boot(country, place, :left)
-    2 => express(country, place)
-    5 => for_one_boot(country, place, :right)
+    bag.left_boot_place => for_one_boot(country, place, :left)
+    bag.express_place => express(country, place)
+    bag.right_boot_place => for_one_boot(country, place, :right)
     else => none
   }
 }

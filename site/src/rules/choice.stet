@@ -1,4 +1,5 @@
 // Which letter is chosen for the player to make for: which may be, and which the page picks.
+import ./bag { express_place }
 import ./round { Round }
 
 // A letter in the bag is chosen until the round is over, and then none is.
@@ -32,7 +33,12 @@ fn urgent_letter(round: Round) -> Int? {
 
 // What the page chooses whenever the choice falls to it.
 pub fn preferred_letter(round: Round) -> Int? {
-  claim if is_urgent(round, 2) { result == 2 } else { result == nearest_letter(round) }
+  claim if is_urgent(round, express_place) {
+    result == express_place
+  } else {
+    result == nearest_letter(round)
+  }
+
   claim can_choose(round, result)
 
   urgent_letter(round) else return nearest_letter(round)
@@ -41,7 +47,10 @@ pub fn preferred_letter(round: Round) -> Int? {
 // Whether a move used up the express's last stride, and left it in the bag.
 pub fn has_turned_late(before: Round, after: Round) -> Bool {
   claim if identical(after.bag, before.bag) {
-    result == (is_urgent(before, 2) and after.is_in_bag(2) and not is_urgent(after, 2))
+    result
+      == (is_urgent(before, express_place)
+        and after.is_in_bag(express_place)
+        and not is_urgent(after, express_place))
   }
 
   express = urgent_letter(before) else return false
@@ -57,7 +66,7 @@ pub fn chosen_after(before: Round, after: Round, chosen: Int, is_hinting: Bool) 
 
   // A move that delivers nothing leaves the choice alone, unless that's an express turning late
   // with the way hidden.
-  spec is_overtaken = chosen == 2 and has_turned_late(before, after) and not is_hinting
+  spec is_overtaken = chosen == express_place and has_turned_late(before, after) and not is_hinting
   spec has_delivered_nothing = after.delivered_on == before.delivered_on
   claim if is_overtaken and identical(after.bag, before.bag) { result == nearest_letter(after) }
   claim if after.is_in_bag(chosen) and not is_overtaken and has_delivered_nothing {

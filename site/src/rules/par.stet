@@ -1,5 +1,5 @@
 // Par, which is the score of the best round that follows the charts.
-import ./bag { Bag }
+import ./bag { Bag, express_place }
 import ./letter { a_charted_stride_is_progress }
 import ./round { Round }
 
@@ -37,10 +37,11 @@ fn search(so_far: Round, edit best: Round?) {
   waiting = so_far.waiting()
 
   // The express can go next if it's in the bag, and otherwise any letter can.
-  spec has_express = so_far.is_in_bag(2) and so_far.bag.letters[2].terms is :express(_)
-  prove if has_express { waiting.has(2) }
+  spec has_express =
+    so_far.is_in_bag(express_place) and so_far.bag.letters[express_place].terms is :express(_)
+  prove if has_express { waiting.has(express_place) }
   prove if has_time_for_express(so_far) and not so_far.is_finished() {
-    can_go_next(so_far, if has_express { 2 } else { waiting[0] })
+    can_go_next(so_far, if has_express { express_place } else { waiting[0] })
   }
 
   for at, place in waiting {

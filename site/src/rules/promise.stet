@@ -1,7 +1,7 @@
 // The promise that every letter can be delivered with slightly imperfect timing, in a player's own
 // terms. The page never calls these functions. They play by the same `hint`, `count_frame` and
 // `press` that it does, so their claims join the charts' proof, which is in degrees, to the game.
-import ./bag { Bag }
+import ./bag { Bag, express_place }
 import ./chart { slack }
 import ./choice { chosen_after, preferred_letter }
 import ./geometry { turned }
@@ -156,9 +156,9 @@ fn choose_on_course(before: Round, round: Round, place: Int) -> Int? {
   claim is_on_course(round, result)
 
   // An express that can still be reached in time isn't late, since that takes a stride at least.
-  prove if round.is_in_bag(2) { round.strides_left(2) > 0 } by {
+  prove if round.is_in_bag(express_place) { round.strides_left(express_place) > 0 } by {
     a_charted_stride_is_progress(
-      round.bag.letters[2],
+      round.bag.letters[express_place],
       round.bag.country.terrain,
       round.trail.planted(),
       0,
