@@ -20,7 +20,7 @@ view Page() {
   <main class="light" class.is-over={game.is_reporting} on.keydown={keys.hear(event)}>
     <Heading/>
     if game.is_reporting {
-      <Report key="{game.number}{game.bag.kind.suffix}"/>
+      <Report key={game.bag_id.name()}/>
     } else {
       <Stage/>
       <Dispatch/>
@@ -41,7 +41,7 @@ view Heading() {
         <small class="edition">
           if atlas.is_todays { "Today's country" } else { "No. {game.number}" }
           if game.bag.kind == :special { " · special bag" }
-          if logbook.best(game.number, game.bag.kind) is some(best) { " · your best is {best}" }
+          if logbook.best(game.bag_id) is some(best) { " · your best is {best}" }
         </small>
       </p>
     </div>

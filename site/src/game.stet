@@ -2,7 +2,7 @@
 import browser
 import ./atlas
 import ./logbook
-import ./rules/bag { Bag }
+import ./rules/bag { Bag, BagId }
 import ./rules/choice
 import ./rules/country { generate }
 import ./rules/diary { Diary }
@@ -44,6 +44,7 @@ pub var is_reporting = false
 pub var stopwatch = Stopwatch()
 
 pub live bag = @round.bag
+pub live bag_id = BagId { number: @number, kind: @bag.kind }
 pub live country = @bag.country
 pub live official_round = par.official_round(@bag)
 pub live par = @official_round.score()
@@ -115,7 +116,7 @@ pub fn put_down() {
   @news = :landed(landing)
   follow_move(before)
   keep_move()
-  if @is_finished and not @was_hinted { logbook.record(@number, @bag.kind, @round.score()) }
+  if @is_finished and not @was_hinted { logbook.record(@bag_id, @round.score()) }
   sound.play_landing(landing, @round.trail.planted().foot, @delivered)
 }
 
@@ -130,13 +131,13 @@ pub fn pause() { @is_paused = true }
 pub fn resume() { @is_paused = false }
 
 pub fn start_again() {
-  shelf.throw_away(@number, @bag.kind)
+  shelf.throw_away(@bag_id)
   set_out(@bag)
 }
 
 // Every change to the round is kept at once, since a tab can go without warning.
-fn keep_move() { shelf.keep(@number, @bag.kind, as_diary()) }
-fn keep_choices() { shelf.keep_choices(@number, @bag, as_diary()) }
+fn keep_move() { shelf.keep(@bag_id, as_diary()) }
+fn keep_choices() { shelf.keep_choices(@bag_id, @bag, as_diary()) }
 
 fn as_diary() -> Diary {
   Diary { moves: @round.moves, chosen: @chosen, was_hinted: @was_hinted }
@@ -145,7 +146,7 @@ fn as_diary() -> Diary {
 // Picks up the round that was kept for this bag, or else starts one.
 fn arrive(bag: Frozen<Bag>) {
   set_out(bag)
-  diary = shelf.find(@number, bag.kind) else return
+  diary = shelf.find(@bag_id) else return
   @round = diary.pick_up(bag) else return
   has_sunk = @round.moves.size > diary.moves.size
   @news = :picked_up(has_sunk)

@@ -2,19 +2,16 @@
 // being shown.
 import json { Json }
 import storage
-import ./rules/bag { BagKind }
-import ./rules/country { CountryNumber }
+import ./rules/bag { BagId }
 
 data Logbook { best: Map<Text, Int> = Map() }
 Logbook is Json
 
 live logbook = storage.slot("seven-leagues.logbook", Logbook {})
 
-pub fn best(country: CountryNumber, kind: BagKind) -> Int? {
-  @logbook.value.best.get("{country}{kind.suffix}")
-}
+pub fn best(id: BagId) -> Int? { @logbook.value.best.get(id.name()) }
 
-pub fn record(country: CountryNumber, kind: BagKind, score: Int) {
-  key = "{country}{kind.suffix}"
+pub fn record(id: BagId, score: Int) {
+  key = id.name()
   @logbook.change(it => it.best[key] = min(score, it.best.get(key) else score))
 }

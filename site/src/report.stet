@@ -87,13 +87,8 @@ view Summary() {
 fn save_map() {
   map = document.query_selector("#keepsake") else return
   markup = XMLSerializer().serialize_to_string(map)
-  Files.download(
-    Files.from_bytes(
-      "seven-leagues-{game.number}{game.bag.kind.suffix}.svg",
-      "image/svg+xml",
-      markup,
-    )
-  )
+  name = "seven-leagues-{game.bag_id.name()}.svg"
+  Files.download(Files.from_bytes(name, "image/svg+xml", markup))
 }
 
 fn copy_challenge() {

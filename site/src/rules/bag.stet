@@ -1,18 +1,22 @@
 // The letters that a round has to deliver, and the country that they're for. Other code knows a
 // letter by its `place` in the bag, which counts from 0.
 import ./chart { are_apart, is_in_village }
-import ./country { Country, Village }
+import ./country { Country, CountryNumber, Village }
 import ./geometry { Point }
 import ./letter { Letter, Terms }
 import ./survey { survey_one_boot, survey_return }
 import ./terrain { Ground }
 import ./trail { Foot }
 
-// The suffix follows the country's number in the name of anything that's saved. The ordinary bag
-// has none, so it has whatever was saved before there was another.
-pub table BagKind | suffix: Str {
-  ordinary        | ""
-  special         | "-special"
+pub type BagKind = ordinary | special
+
+// Which bag of which country. Each has its own best and its own kept round.
+pub data BagId { number: CountryNumber, kind: BagKind }
+
+// Anything that's saved for the bag goes by this name. An ordinary bag's is just the country's
+// number, so it has whatever was saved before there was another.
+pub fn BagId.name(self) -> Text {
+  if @kind == :special { "{@number}-special" } else { "{@number}" }
 }
 
 // Where the special bag has its terms. The last claim of Bag.new spells these out, so that changing
