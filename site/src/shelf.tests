@@ -251,6 +251,17 @@ test "an idle tab's choice doesn't displace a round that couldn't be stored" {
   expect tally(first) == ["1", "14", "0/7"]
 }
 
+test "another tab's stride displaces a round that couldn't be stored" {
+  set_time_limit(120s)
+  (first, second) = (open_country(1), open_tab("/?country=1"))
+  first.set_storage_full(true)
+  play(first, [246, 312])
+  first.set_storage_full(false)
+  step_at(second, 40)
+  for _ in 0..2 { first.click("Special bag") }
+  expect tally(first) == ["1", "14", "0/7"]
+}
+
 // This test and the next have the text that browsers already hold, so its form can't change.
 test "a kept round whose last letter is a late express is fined, and sets its record" {
   set_time_limit(120s)

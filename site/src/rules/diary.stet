@@ -15,6 +15,8 @@ pub Diary is Json {
   chosen as "target"
 }
 
+pub fn Diary.has_moves(self) -> Bool { not @moves.is_empty() }
+
 // The round as it comes back, or none if the rules couldn't have produced this diary.
 pub fn Diary.pick_up(self, bag: Frozen<Bag>) -> Round? {
   spec rerun = replayed(bag, @moves)
