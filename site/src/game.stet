@@ -147,11 +147,11 @@ fn as_diary() -> Diary {
 fn arrive(bag: Frozen<Bag>) {
   set_out(bag)
   diary = shelf.find(@bag_id) else return
-  @round = diary.pick_up(bag) else return
-  has_sunk = @round.moves.size > diary.moves.size
-  @news = :picked_up(has_sunk)
+  back = diary.pick_up(bag) else return
+  @round = back.round
+  @news = :picked_up(back.before_sinking is not none)
   @chosen = diary.chosen
-  if has_sunk and diary.as_left(bag) is some(left) { follow_move(left) }
+  if back.before_sinking is some(left) { follow_move(left) }
   @was_hinted = diary.was_hinted
   @is_reporting = @is_finished
 }

@@ -165,7 +165,7 @@ test "an idle tab's choice of letter and way leaves another's round, but its str
 // The moves of the round that a new tab would pick up.
 fn moves_kept(tab: BrowserTab, bag: Frozen<Bag>) -> List<Move> {
   text = tab.stored(:local, ordinary_key) else return []
-  json.decode<Diary>(text).pick_up(bag)?.moves else panic("the kept round is impossible")
+  json.decode<Diary>(text).pick_up(bag)?.round.moves else panic("the kept round is impossible")
 }
 
 test "whatever two tabs do, only play and Start again change the strides that are kept" {

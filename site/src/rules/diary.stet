@@ -17,33 +17,43 @@ pub Diary is Json {
 
 pub fn Diary.has_moves(self) -> Bool { not @moves.is_empty() }
 
-// The round as it comes back, or none if the rules couldn't have produced this diary.
-pub fn Diary.pick_up(self, bag: Frozen<Bag>) -> Round? {
+// A round as it comes back. If it has just paid for being left in a marsh, `before_sinking` is how
+// it stood there.
+pub data PickedUp { round: Round, before_sinking: Round? = none }
+
+// Returns none if the rules couldn't have produced this diary.
+pub fn Diary.pick_up(self, bag: Frozen<Bag>) -> PickedUp? {
   spec rerun = replayed(bag, @moves)
   claim (result is not none) == (rerun is some(left) and can_choose(left.round, @chosen))
-  claim if result is some(back) and rerun is some(left) { comes_back_as(left.round, back) }
+  claim if result is some(back) and rerun is some(left) { comes_back_as(left.round, back.round) }
   claim if result is some(back) {
-    replayed(bag, back.moves) is some(again) and identical(again.round, back)
+    replayed(bag, back.round.moves) is some(again) and identical(again.round, back.round)
+  }
+
+  claim if result is some(back) and rerun is some(left) {
+    has_sunk = not left.round.ground().is_firm() and not left.round.is_finished()
+    if back.before_sinking is some(before) {
+      has_sunk and identical(before, left.round)
+    } else {
+      not has_sunk
+    }
   }
 
   left = try replay(bag, @moves)
   if not can_choose(left.round, @chosen) { return none }
 
   // Only an unfinished round in a marsh can sink.
-  sunk = left.after(:sinking) else return left.round
+  sunk = left.after(:sinking) else return PickedUp { round: left.round }
   prove sunk.round.moves[..sunk.round.moves.size - 1] == @moves
-  sunk.round
+  PickedUp { round: sunk.round, before_sinking: left.round }
 }
-
-// The round before it paid for being left in a marsh.
-pub fn Diary.as_left(self, bag: Frozen<Bag>) -> Round? { replay(bag, @moves)?.round }
 
 // Whether this could take the place of what's kept, and neither add a stride nor take one away.
 pub fn Diary.is_level_with(self, kept: Diary?, bag: Frozen<Bag>) -> Bool {
   claim if kept?.moves == @moves { result }
   claim if @pick_up(bag) is some(mine) {
     if kept is some(diary) {
-      if diary.pick_up(bag) is some(theirs) { result == identical(mine, theirs) }
+      if diary.pick_up(bag) is some(theirs) { result == identical(mine.round, theirs.round) }
     } else {
       result == @moves.is_empty()
     }
@@ -55,7 +65,9 @@ pub fn Diary.is_level_with(self, kept: Diary?, bag: Frozen<Bag>) -> Bool {
   other.moves == @moves or other.moves_on_return(bag) == @moves_on_return(bag)
 }
 
-fn Diary.moves_on_return(self, bag: Frozen<Bag>) -> List<Move> { @pick_up(bag)?.moves else [] }
+fn Diary.moves_on_return(self, bag: Frozen<Bag>) -> List<Move> {
+  @pick_up(bag)?.round.moves else []
+}
 
 // A round is just as it was left, unless it was under way in a marsh. Then it has paid for the way
 // back to firm ground, and has the same letters to deliver.

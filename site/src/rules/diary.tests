@@ -29,7 +29,7 @@ fn play_and_pick_up(bag: Frozen<Bag>, seed: u64) -> Round {
     _ = watch.press(edit round)
     var expected = copy round
     if round.ground() == :marsh and not round.is_finished() { _ = expected.scramble_back() }
-    back = diary(round.moves, chosen: round.waiting().first()).pick_up(bag)
+    back = diary(round.moves, chosen: round.waiting().first()).pick_up(bag)?.round
       else panic("a real round was dropped")
     expect (back.trail, back.splashes, back.moves)
       == (expected.trail, expected.splashes, expected.moves)
@@ -43,7 +43,7 @@ fn play_and_pick_up(bag: Frozen<Bag>, seed: u64) -> Round {
 test "the strides back from a marsh count once, however often the round is picked up" {
   var moves: List<Move> = [:press(0), :press(90)]
   for _ in 0..3 {
-    round = diary(moves).pick_up(meadows) else panic("it was dropped")
+    round = diary(moves).pick_up(meadows)?.round else panic("it was dropped")
     expect round.heel() == meadows.country.post_office and round.score() == 3
     moves = round.moves
   }
@@ -51,8 +51,8 @@ test "the strides back from a marsh count once, however often the round is picke
 
 test "a round that finished in a marsh doesn't sink" {
   boggy = parkland(Terrain { ..park(), marsh: disc(11.6, 24.9, 0.5) })
-  round =
-    diary([:press(270), :press(190)], chosen: none).pick_up(boggy) else panic("it was dropped")
+  round = diary([:press(270), :press(190)], chosen: none).pick_up(boggy)?.round
+    else panic("it was dropped")
   expect round.ground() == :marsh and round.score() == 2
 }
 

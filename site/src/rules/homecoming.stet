@@ -15,7 +15,7 @@ pub fn play(bag: Frozen<Bag>, events: [Event]) -> Round {
     every was_hinted: Bool {
       if Diary { moves: result.moves, chosen, was_hinted }.pick_up(bag) returns found {
         if found is some(back) {
-          comes_back_as(result, back)
+          comes_back_as(result, back.round)
         } else {
           not can_choose(result, chosen)
         }
@@ -37,7 +37,7 @@ pub fn play(bag: Frozen<Bag>, events: [Event]) -> Round {
       :press => press(edit round, edit watch)
       :leave_and_return(chosen) => {
         diary = Diary { moves: copy round.moves, chosen, was_hinted: false }
-        round = diary.pick_up(bag) else continue
+        round = diary.pick_up(bag)?.round else continue
         watch = Stopwatch()
       }
     }
