@@ -17,9 +17,9 @@ task mention_a_broken_link {
 }
 
 view Page() {
-  <main class="light" class.is-over={game.is_reporting} on.keydown={keys.hear(event)}>
+  <main class="light" class.is-over={game.outing.is_reporting} on.keydown={keys.hear(event)}>
     <Heading/>
-    if game.is_reporting {
+    if game.outing.is_reporting {
       <Report key={game.bag_id.name()}/>
     } else {
       <Stage/>

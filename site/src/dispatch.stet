@@ -1,5 +1,6 @@
 // The line under the map that says what has just happened, and the button that takes a stride.
-import ./game { News }
+import ./game
+import ./outing { News }
 import ./rules/bag { Bag }
 import ./rules/letter { Terms }
 import ./rules/round { Round }
@@ -10,14 +11,14 @@ const how_to_press = "Press Space or tap the map to put the boot down."
 const any_boot = "Land on the dashed red ring, and its village is one stride away."
 
 pub view Dispatch() {
-  live terms = if game.chosen is some(place) {
+  live terms = if game.outing.chosen is some(place) {
     game.bag.letters[place].terms
   } else {
     Terms.ordinary
   }
 
-  live (headline, detail) = wording(game.news, game.round, @terms)
-  live is_setback = game.news is :landed(:splash) | :sank(_)
+  live (headline, detail) = wording(game.outing.news, game.outing.round, @terms)
+  live is_setback = game.outing.news is :landed(:splash) | :sank(_)
   live advice = if game.hint is some(hint) {
     "Press in the green wedge. This way takes about {hint.prints.size.with_noun("stride", "strides")}."
   } else {
@@ -29,7 +30,7 @@ pub view Dispatch() {
       <p role="status">
         <strong>
           {@headline}
-          if game.has_turned_late { " The express is late." }
+          if game.outing.has_turned_late { " The express is late." }
         </strong>" "
         <span>
           {if @is_setback { @detail } else { @advice }}

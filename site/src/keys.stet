@@ -15,7 +15,7 @@ var listener = shortcuts.Listener()
 
 pub fn hear(event: KeyEvent) {
   // Space takes a stride wherever the focus is, since there's no time to go and find a button.
-  if event.key == " " and not game.is_reporting {
+  if event.key == " " and not game.outing.is_reporting {
     event.prevent_default()
     if not event.repeat { game.put_down() }
     return

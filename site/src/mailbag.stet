@@ -6,7 +6,7 @@ import ./game
 
 pub view Tally() {
   <dl class="tally">
-    <div><dt>"Strides"</dt><dd>{game.round.score()}</dd></div>
+    <div><dt>"Strides"</dt><dd>{game.outing.round.score()}</dd></div>
     <div><dt>"Par"</dt><dd>{game.par}</dd></div>
     <div>
       <dt>"Delivered"</dt><dd>{game.delivered}<small>"/{game.bag.letters.size}"</small></dd>
@@ -18,9 +18,9 @@ pub view Mailbag() {
   // On a phone, the letters are in a row that scrolls. A new round may choose the same place in it
   // as the last, since the express is always third.
   task show_chosen_letter {
-    restart on game.chosen, game.outings
+    restart on game.outing.chosen, game.outings_begun
 
-    place = game.chosen else return
+    place = game.outing.chosen else return
     await next_draw()
     letter = document.query_selector("#letter-{place}") else return
 
@@ -39,14 +39,14 @@ pub view Mailbag() {
 
 view Letter(place: Int) {
   live letter = game.bag.letters[place]
-  live is_delivered = game.round.is_delivered(place)
-  live is_in_bag = game.round.is_in_bag(place)
-  live leagues = game.round.heel().leagues_to(@letter.address())
+  live is_delivered = game.outing.round.is_delivered(place)
+  live is_in_bag = game.outing.round.is_in_bag(place)
+  live leagues = game.outing.round.heel().leagues_to(@letter.address())
 
   // This isn't made `disabled`, because a disabled button that has the focus can swallow Space.
   <button
     class="plain letter"
-    aria-pressed={game.chosen == place}
+    aria-pressed={game.outing.chosen == place}
     class.delivered={@is_delivered}
     aria-disabled={not @is_in_bag}
     on.click={game.choose(place)}
@@ -67,6 +67,6 @@ view Letter(place: Int) {
       }
     </span>
     <i>{@letter.contents}</i>
-    if terms.describe(game.round, place) is some(words) { <strong>{words}</strong> }
+    if terms.describe(game.outing.round, place) is some(words) { <strong>{words}</strong> }
   </button>
 }

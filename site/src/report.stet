@@ -9,13 +9,13 @@ import ./drawing/keepsake { Keepsake }
 import ./game
 import ./rules/itinerary
 
-live score = game.round.score()
+live score = game.outing.round.score()
 live standing = itinerary.against_par(@score, game.par)
 
 live title = "{game.country.name}{if game.bag.kind == :special { " (special bag)" } else { "" }}"
 
 live caption =
-  "{@score} strides, {@standing}{if game.was_hinted { ", with the way shown" } else { "" }}"
+  "{@score} strides, {@standing}{if game.outing.was_hinted { ", with the way shown" } else { "" }}"
 
 pub view Report() {
   var is_comparing = false
@@ -23,7 +23,7 @@ pub view Report() {
   <div class="journey">
     <Zoomable label="The map of your journey" fills={true} wheel_zooms={true}>
       <Keepsake
-        round={game.round}
+        round={game.outing.round}
         title={@title}
         caption={@caption}
         comparison={if @is_comparing { game.official_round.trail.prints } else { [] }}
@@ -42,7 +42,7 @@ pub view Report() {
 }
 
 view Summary() {
-  live legs = itinerary.legs(game.round)
+  live legs = itinerary.legs(game.outing.round)
   live crow_leagues = @legs.sum(leg => leg.crow_leagues)
   live table = data_table.table(
     @legs,
@@ -58,15 +58,15 @@ view Summary() {
   <div class="summary">
     <h2 tabindex="-1" autofocus>{itinerary.rank(@score, game.par)}</h2>
     <p>
-      "You finished {@standing}, and walked {7 * game.round.trail.strides()} leagues where a crow would have flown {@crow_leagues.to_fixed(0)}."
-      if not game.round.splashes.is_empty() {
-        " Your strides include {game.round.splashes.size.with_noun("splash", "splashes")}."
+      "You finished {@standing}, and walked {7 * game.outing.round.trail.strides()} leagues where a crow would have flown {@crow_leagues.to_fixed(0)}."
+      if not game.outing.round.splashes.is_empty() {
+        " Your strides include {game.outing.round.splashes.size.with_noun("splash", "splashes")}."
       }
-      if game.round.fine() > 0 {
-        " The express was late, so your score includes a fine of {game.round.fine()}."
+      if game.outing.round.fine() > 0 {
+        " The express was late, so your score includes a fine of {game.outing.round.fine()}."
       }
     </p>
-    if game.news is :picked_up(_) { <small>"Your round has been picked up again."</small> }
+    if game.outing.news is :picked_up(_) { <small>"Your round has been picked up again."</small> }
     <data_table.Table table={@table} label="The legs of your journey" cards={false}>
       view cell(leg, field) {
         if field == "crow_leagues" {

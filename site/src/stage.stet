@@ -16,7 +16,7 @@ import ./taps
 pub view Stage() {
   var shows_whole_map = false
   var sight: Sight? = none
-  live heel = paper.spot(game.round.heel())
+  live heel = paper.spot(game.outing.round.heel())
 
   // The page may have to scroll, and may have been left at the foot of a report.
   task come_into_sight { Window.scroll_into_view("stage") }
@@ -41,23 +41,25 @@ pub view Stage() {
       >
         <Scenery country={game.country}/>
         <Ornaments/>
-        if game.chosen is some(place) {
+        if game.outing.chosen is some(place) {
           <SteppingRing letter={game.bag.letters[place]} sites={game.country.sites()}/>
         }
-        <Places round={game.round}/>
-        <Footprints prints={game.round.trail.prints}/>
+        <Places round={game.outing.round}/>
+        <Footprints prints={game.outing.round.trail.prints}/>
       </svg>
       // This goes under the boot and its circle, so that it never hides where to press.
-      if @sight is some(sight) and game.chosen is some(place) {
-        <Signpost sight={sight} heel={game.round.heel()} letter={game.bag.letters[place]}/>
+      if @sight is some(sight) and game.outing.chosen is some(place) {
+        <Signpost sight={sight} heel={game.outing.round.heel()} letter={game.bag.letters[place]}/>
       }
       <svg class="moving" viewBox="0 0 {paper.width} {paper.height}" aria-hidden="true">
-        <Orbit round={game.round} watch={game.stopwatch}/>
-        if game.hint is some(hint) { <HintedRoute from={game.round.heel()} hint={hint}/> }
-        <Ripples key={game.round.score()}/>
+        <Orbit round={game.outing.round} watch={game.stopwatch}/>
+        if game.hint is some(hint) {
+          <HintedRoute from={game.outing.round.heel()} hint={hint}/>
+        }
+        <Ripples key={game.outing.round.score()}/>
         <Courier
           planted={@heel}
-          free={paper.spot(game.round.heel().stepped(game.bearing))}
+          free={paper.spot(game.outing.round.heel().stepped(game.bearing))}
           swing={game.swing}
           swung_ms={game.swung_ms}
         />
@@ -87,12 +89,12 @@ fn measure() -> Sight? {
 
 // Rings spread from where a boot has just come down.
 view Ripples() {
-  touch = game.last_touch else return
+  touch = game.outing.last_touch else return
 
   <g
     class="ripples"
-    class.splash={game.news == :landed(:splash)}
-    class.delivery={game.news is :landed(:delivered(_))}
+    class.splash={game.outing.news == :landed(:splash)}
+    class.delivery={game.outing.news is :landed(:delivered(_))}
     transform={paper.spot(touch).translation()}
   >
     <circle r="20"/>

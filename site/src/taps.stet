@@ -6,7 +6,7 @@ import ./game
 // Whether a finger or a mouse has been pressed since the last key.
 var is_pointing = false
 
-live is_map_covered = game.is_paused or game.is_reporting
+live is_map_covered = game.is_paused or game.outing.is_reporting
 
 // These listen on the window, since a key that's pressed in the help never leaves it.
 task notice_how_the_page_is_used {

@@ -15,7 +15,7 @@ pub view Toolbar() {
     <Tool
       icon={icons.compass}
       label="Show the way"
-      aria-pressed={game.is_hinting}
+      aria-pressed={game.outing.is_hinting}
       disabled={game.is_finished}
       on.click={game.toggle_hints()}
     />
