@@ -1,4 +1,5 @@
 @import "stet/look";
+@import "./layouts.css";
 
 @palette { color: #23508c; gray: warm }
 
@@ -36,27 +37,9 @@ body:not(:has(main))::before {
   font-style: italic;
 }
 
-/* The page fills the window. It scrolls only if the map or the letters would be squeezed out. */
 main {
-  position: relative;
-  display: grid;
-  grid-template:
-    "heading map" auto
-    "list map" 1fr
-    "tools map" auto
-    "tools bar" auto
-    / 21rem minmax(0, 1fr);
-  min-height: 100dvh;
   background: var(--paper);
   color: var(--ink);
-}
-
-/* This holds the map's place open. With a min-height on the map itself, Chromium makes its container
-   units 0 whenever that minimum applies. */
-main::before {
-  content: "";
-  grid-area: map;
-  min-height: 200px;
 }
 
 .heading {
@@ -90,56 +73,4 @@ h1 em {
 
 .toasts {
   --toasts-inset: auto 1rem 5.5rem auto;
-}
-
-@media (max-width: 52rem) and (orientation: portrait) {
-  main {
-    --gutter: 0.75rem;
-    grid-template: "heading" "tools" "list" "map" 1fr "bar" / minmax(0, 1fr);
-  }
-
-  main.is-over {
-    grid-template: "heading" "tools" "map" "list" "bar" / minmax(0, 1fr);
-  }
-
-  .heading {
-    gap: 0.1rem;
-    padding-block: 0.5rem 0;
-  }
-
-  h1 {
-    font-size: 1.2rem;
-  }
-
-  .heading p {
-    margin: 0;
-    font-size: 0.85rem;
-  }
-}
-
-/* This is a phone on its side. Large text widens the first column only if the map can spare it. */
-@media (max-height: 30rem) and (orientation: landscape) {
-  main {
-    --gutter: 0.6rem;
-    grid-template-columns: min(18rem, 100% - 140px) minmax(0, 1fr);
-  }
-
-  .heading {
-    gap: 0.1rem;
-    padding-block: 0.4rem 0.2rem;
-  }
-
-  h1 {
-    font-size: 1.1rem;
-  }
-
-  .heading p {
-    font-size: 0.8rem;
-  }
-}
-
-@media (max-width: 15rem) and (max-height: 30rem) {
-  main {
-    --gutter: 0.25rem;
-  }
 }

@@ -44,36 +44,3 @@ p {
 .stride.right {
   background: var(--blue);
 }
-
-@media (max-width: 52rem) and (orientation: portrait) {
-  .dispatch {
-    padding: 0.4rem 0.75rem 0.75rem;
-    border: 0;
-  }
-
-  p {
-    font-size: 0.92rem;
-    text-align: center;
-  }
-}
-
-@media (max-height: 30rem) and (orientation: landscape) {
-  .dispatch {
-    gap: 0.5rem;
-    padding: 0.2rem 0.5rem;
-  }
-
-  .message {
-    flex-basis: 0;
-  }
-
-  p {
-    font-size: 0.75rem;
-  }
-
-  .stride {
-    flex-basis: 6rem;
-    padding-inline: 0.4rem;
-    font-size: 0.85rem;
-  }
-}

@@ -44,16 +44,3 @@ footer {
   align-items: center;
   justify-content: space-between;
 }
-
-/* Here the footer would leave no room to read in. */
-@media (max-width: 13rem) and (max-height: 30rem) {
-  footer {
-    position: static;
-    box-shadow: none;
-  }
-
-  footer button {
-    height: auto;
-    white-space: normal;
-  }
-}

@@ -1,4 +1,4 @@
-// The page as a whole, on screens of many sizes.
+// The page as a whole, on screens of many sizes. layouts.css says which layouts there are.
 import test_tabs { BoundingBox, css, wait }
 import ./player { headline, is_inside, open_country, step_at, tally }
 

@@ -1,6 +1,5 @@
 .tally {
-  display: grid;
-  grid-template-columns: repeat(3, 1fr);
+  display: flex;
   gap: 0;
   margin: 0;
   padding: 0.45rem 0;
@@ -10,6 +9,7 @@
 
 .tally div {
   display: flex;
+  flex: 1;
   flex-direction: column-reverse;
 }
 
@@ -109,58 +109,4 @@ li {
 
 .letter.delivered :global(svg) {
   color: var(--green);
-}
-
-@media (max-width: 52rem) and (orientation: portrait), (max-height: 30rem) {
-  .tally {
-    padding: 0;
-    border: 0;
-  }
-
-  .tally div {
-    flex-direction: row;
-    gap: 0.4rem;
-    align-items: baseline;
-    justify-content: center;
-  }
-
-  dd {
-    font-size: 1.3rem;
-  }
-
-  .letter i {
-    display: none;
-  }
-
-  .letter :global(svg) {
-    grid-row: auto;
-  }
-}
-
-@media (max-width: 52rem) and (orientation: portrait) {
-  .mailbag {
-    display: flex;
-    contain: none;
-    min-height: 0;
-    padding-bottom: 0.4rem;
-    scroll-padding-inline: var(--gutter);
-    overflow-x: auto;
-  }
-
-  .letter {
-    height: 100%;
-    white-space: nowrap;
-  }
-}
-
-/* With large text, the three figures may not fit on one line. */
-@media (max-height: 30rem) {
-  .tally {
-    display: flex;
-    flex-wrap: wrap;
-  }
-
-  .tally div {
-    flex: 1;
-  }
 }

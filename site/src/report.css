@@ -67,27 +67,3 @@ p {
   width: 100%;
   margin-block: 0.6rem 3px;
 }
-
-@media (max-width: 52rem) and (orientation: portrait) {
-  .journey {
-    aspect-ratio: 1;
-    border: 0;
-  }
-
-  .summary {
-    contain: none;
-  }
-
-  .actions {
-    padding: 0.75rem var(--gutter);
-    border: 0;
-  }
-
-  .actions button {
-    flex: 1;
-  }
-
-  .actions label {
-    width: 100%;
-  }
-}
