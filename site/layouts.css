@@ -23,8 +23,8 @@ main {
   min-height: 100dvh;
 }
 
-/* This holds the map's place open. With a min-height on the map itself, Chromium makes its container
-   units 0 whenever that minimum applies. */
+/* This holds the map's place open. With a min-height on the map itself, Chromium makes its
+   container units 0 whenever that minimum applies. */
 main::before {
   content: "";
   grid-area: map;

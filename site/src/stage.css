@@ -62,7 +62,9 @@
   }
 }
 
-/* On these, a button of the usual size would cover part of the boot's circle. */
+/* On these, a button of the usual size could cover part of the boot's circle. That's up to 210px
+   across, in the middle, while the button takes 2.5rem of the corner and so grows with the font.
+   120px + 10rem, in width or in height, parts them with each font that test/screens.mjs tries. */
 @container (width < calc(120px + 10rem)) and (height < calc(120px + 10rem)) {
   .fit {
     right: 2px;

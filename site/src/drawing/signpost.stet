@@ -13,6 +13,14 @@ pub data Sight { sheet: Rect, stage: Rect, button: Rect? }
 // How far the arrow's middle keeps from an edge.
 const margin = 14.0
 
+// How many spots are tried between the heel and the address. On a map that needs a signpost those
+// are at most 900 px apart, so this puts the arrow within 2 px of its margin.
+const spots_tried = 500
+
+// What the name needs above the arrow's middle: half of the arrow, and two lines of the largest
+// text. With less, it goes below.
+const headroom = 70.0
+
 // From the stage's top left corner.
 fn Sight.spot(self, point: Point) -> Spot {
   paper.spot(point) * (@sheet.width / paper.width) + @corner_of(@sheet)
@@ -33,8 +41,8 @@ fn Sight.shows(self, spot: Spot, room: F64) -> Bool {
 // The last spot that has room for the arrow, on the line from the heel to the address.
 fn Sight.arrow_spot(self, heel: Point, address: Point) -> Spot {
   (from, to) = (@spot(heel), @spot(address))
-  for step in reverse 0..500 {
-    spot = from + (to - from) * (F64(step) / 500.0)
+  for step in reverse 0..spots_tried {
+    spot = from + (to - from) * (F64(step) / F64(spots_tried))
     if @shows(spot, margin) { return spot }
   }
 
@@ -67,7 +75,7 @@ pub view Signpost(sight: Sight, heel: Point, letter: Letter) {
     </svg>
     // The further right the arrow is, the more of the name is to its left, so that all of it shows.
     <span
-      class.below={arrow.y < 5.0 * margin}
+      class.below={arrow.y < headroom}
       style.max-width="{width}px"
       style.translate="{-100.0 * arrow.x / width}%"
     >
