@@ -9,6 +9,7 @@ import ./rules/country { generate }
 
 with test_tabs
 
+// README.md has a newcomer deliver this letter.
 test "the way that is shown leads to the chosen village, for a player who is early or late" {
   tab = open_country(1)
   expect tab.count(css(".hint")) == 0
@@ -18,6 +19,7 @@ test "the way that is shown leads to the chosen village, for a player who is ear
 
   off_by = each(-4, 4)
   follow_hint(tab, off_by: off_by)
+  expect headline(tab) == "A hilltop."
   follow_hint(tab, off_by: off_by)
   expect headline(tab) == "Delivered to Short Ganderby."
   tab.press("h")
